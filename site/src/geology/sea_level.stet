@@ -1,0 +1,23 @@
+// The level of the sea, which is the same for every island.
+import ./strata { meter }
+
+pub const years_per_step = 10_000
+pub const steps_per_ice_age = 10
+
+// How many meters the sea stood below today's, going back through one ice age. The ice melts far
+// faster than it gathers.
+const drops = [0, 55, 120, 105, 85, 70, 60, 35, 40, 25]
+
+// Some ice ages were milder than the last one. These are percentages, and they repeat.
+const severities = [100, 92, 78, 100, 85, 70, 95]
+
+// The height of the sea above today's.
+pub fn sea_level(steps_ago: Int) -> Int {
+  claim -120 * meter <= result <= 0
+
+  drop = drops[steps_ago.floor_mod(steps_per_ice_age)]
+  severity = severities[(steps_ago / steps_per_ice_age).floor_mod(severities.size)]
+  -drop * meter * severity / 100
+}
+
+expect [0, 2, 10, 22].map(sea_level) == [0, -12_000, 0, -9360]

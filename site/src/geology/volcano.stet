@@ -1,0 +1,48 @@
+// What sets one volcano apart: its age, its size and the pace at which it sinks.
+import ./sea_level { sea_level }
+import ./strata { meter }
+
+// A volcano erupts up to and including this step.
+pub const last_eruption = 30
+
+// A new volcano bends the plate under its weight, and half of that is over in this many steps.
+const settling_steps = 50
+
+// The plate carries every island out of the tropics between these ages.
+const cooling_starts = 900
+const cooling_ends = 1100
+
+pub type Steps = Int where 0 <= it <= 5000
+pub type Meters = Int where 0 <= it <= 5000
+
+pub data Volcano {
+  name: Text,
+  age: Steps,
+  peak: Meters,      // Its height when the eruptions end.
+  radius: Meters,    // How far the shore is from the summit then.
+  settling: Meters,  // How far it sinks under its own weight.
+  pace: Meters,      // How much further it sinks every million years, as the plate cools.
+}
+
+// How far the volcano has sunk by the end of a step.
+pub fn Volcano.sunk(self, step: Int) -> Int {
+  quiet_steps = max(0, step - last_eruption)
+
+  // A meter in a million years is a centimeter in a step.
+  @settling * meter * quiet_steps / (quiet_steps + settling_steps) + @pace * quiet_steps
+}
+
+// How high on the island the sea stands during a step.
+pub fn Volcano.waterline(self, step: Int) -> Int { @sunk(step) + sea_level(@age - step) }
+
+// The height of the finished cone, this many meters from its summit.
+pub fn Volcano.cone_height(self, distance: Int) -> Int {
+  out = F64(distance) / F64(max(@radius, 1))
+  share = if out < 1.0 { (1.0 - out) * (1.0 - 0.4 * out) } else { (1.0 - out) * (0.6 * out) }
+  (share * F64(@peak * meter)).to_int_clamped(-6000 * meter, 6000 * meter)
+}
+
+// How well coral likes the water round an island of this age, as a percentage.
+pub fn warmth(step: Int) -> Int {
+  ((cooling_ends - step) * 100 / (cooling_ends - cooling_starts)).clamp(0, 100)
+}
