@@ -1,0 +1,19 @@
+import ./island { Island }
+import ./stage { Stage, stage_of }
+
+test "sailing down the chain turns a peak into a ring, and then drowns it" {
+  expected: List<Stage> = [
+    :erupting, :fringing_reef, :barrier_reef, :almost_atoll, :atoll, :atoll, :drowned,
+  ]
+  expect volcanoes.map(volcano => stage_of(Island(volcano).today())) == expected
+}
+
+test "the oldest island has been each of the others in its time" {
+  sleeper = Island(volcanoes[6])
+  expected: List<Stage> = [:erupting, :fringing_reef, :barrier_reef, :almost_atoll, :atoll]
+  expect [30, 40, 200, 400, 800].map(step => stage_of(sleeper.survey(step))) == expected
+}
+
+test "an atoll isn't one while an ice age has drained its lagoon" {
+  expect stage_of(Island(volcanoes[4]).survey(648)) == :raised_reef
+}

@@ -1,0 +1,62 @@
+// An island is a wheel of transects, and a survey is how it looked at one moment of its life.
+import math { tau }
+import ./strata { Column }
+import ./transect { Transect, simulate }
+import ./volcano { Volcano }
+
+// The spokes run clockwise from north.
+pub const spoke_count = 12
+
+pub type Island { pub readonly volcano: Volcano, pub readonly spokes: List<Transect> }
+  claim @spokes.size == spoke_count
+  claim every spoke in @spokes { spoke.volcano == @volcano }
+
+pub fn Island.new(volcano: Volcano) -> Island {
+  spokes = List.filled_by(spoke_count, spoke => simulate(volcano, steepness(volcano, spoke)))
+  Island { volcano, spokes }
+}
+
+// No volcano is round, so each has lobes and bays of its own.
+fn steepness(volcano: Volcano, spoke: Int) -> Int {
+  angle = tau * F64(spoke) / F64(spoke_count)
+  twist = F64(volcano.age + volcano.peak)
+  lobes = 9.0 * (2.0 * angle + twist).sin() + 6.0 * (3.0 * angle + 1.7 * twist).sin()
+  100 + lobes.to_int_clamped(-20, 20)
+}
+
+pub type Cover = basalt | living_coral | dead_coral | sand
+
+// One column's surface and the volcano's rock beneath it, as heights above the sea.
+pub data Sounding { ground: Int, rock: Int, cover: Cover }
+
+pub data Survey { step: Int, spokes: List<List<Sounding>> }
+
+pub fn Island.survey(self, step: Int) -> Survey {
+  waterline = @volcano.waterline(step)
+  spokes = @spokes.map(spoke => spoke.columns.map(column => sound(column, step, waterline)))
+  Survey { step, spokes }
+}
+
+pub fn Island.today(self) -> Survey { @survey(@volcano.age) }
+
+fn sound(column: Column, step: Int, waterline: Int) -> Sounding {
+  // Coral counts as living just when it grew in this very step.
+  claim (result.cover == :living_coral)
+    == any layer in column.layers { layer.step == step and layer.material == :coral }
+  claim result.rock == column.rock_at(step) - waterline
+
+  rock = column.rock_at(step) - waterline
+  surface = column.surface_at(step) else return Sounding { ground: rock, rock, cover: :basalt }
+  cover: Cover = match surface.material {
+    :sand => :sand
+    :coral if surface.step == step => :living_coral
+    :coral => :dead_coral
+  }
+
+  Sounding { ground: surface.top - waterline, rock, cover }
+}
+
+// The height of the volcano's own summit, which may be drowned or buried.
+pub fn Survey.summit(self) -> Int {
+  @spokes.filter_map(spoke => spoke.map(sounding => sounding.rock).max()).max() else 0
+}

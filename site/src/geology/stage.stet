@@ -1,0 +1,81 @@
+// What an island is called. That depends only on what a survey finds, and never on its age alone.
+import ./island { Sounding, Survey, spoke_count }
+import ./strata { meter }
+import ./volcano { last_eruption }
+
+pub table Stage | label: Str       | description: Str {
+  erupting      | "Active volcano" | "Lava is still building it, and buries any coral that settles."
+  bare          | "Bare volcano"   | "The fires are out, and no coral is growing on its shores."
+  fringing_reef | "Fringing reef"  | "The fires are out. As it begins to sink, coral takes hold along the shore."
+  barrier_reef  | "Barrier reef"   | "The reef grows upward as the shore sinks away, and a lagoon opens between them."
+  almost_atoll  | "Last peak"      | "Only the summit still stands in the lagoon."
+  atoll         | "Atoll"          | "The volcano has gone under. A ring of living coral remembers its outline."
+  raised_reef   | "Stranded reef"  | "The sea has fallen, and left the old reef standing dry."
+  bank          | "Coral bank"     | "Some coral still lives, but it makes no whole ring round a lagoon."
+  drowned       | "Drowned island" | "The coral couldn't keep up, and the island sank out of the light."
+}
+
+// A lagoon's floor lies at least this far below its reef.
+const least_lagoon = 10 * meter
+
+// A volcano that's lower than this is down to its last peak.
+const last_peak = 350 * meter
+
+pub fn stage_of(survey: Survey) -> Stage {
+  claim (result == :atoll) == (survey.step > last_eruption and is_atoll(survey))
+
+  if survey.step <= last_eruption { return :erupting }
+  has_living_reef = survey.spokes.any(spoke => spoke.any(it => it.cover == :living_coral))
+  if survey.spokes.any(spoke => spoke.any(it => it.rock > 0)) {
+    if not has_living_reef { return :bare }
+    if survey.spokes.count(spoke => lagoon_floor(spoke) is not none) * 2 < spoke_count {
+      return :fringing_reef
+    }
+
+    return if survey.summit() < last_peak { :almost_atoll } else { :barrier_reef }
+  }
+
+  if survey.spokes.size == spoke_count and survey.spokes.all(spoke => rings_the_middle(spoke)) {
+    return :atoll
+  }
+
+  if survey.spokes.any(spoke => spoke.any(it => it.ground > 0)) { return :raised_reef }
+  if has_living_reef { :bank } else { :drowned }
+}
+
+// The brief's rule. No volcano is above water, and whichever way you swim from the middle, you
+// cross open water and come to living reef that stands 10 m or more above where you began.
+spec fn is_atoll(survey: Survey) -> Bool {
+  survey.spokes.size == 12 and every spoke in survey.spokes {
+    (every sounding in spoke { sounding.rock <= 0 }) and any reef in 0..spoke.size {
+      spoke[reef].cover == :living_coral
+        and spoke[reef].ground >= spoke[0].ground + 1000
+        and every inside in 0..=reef { spoke[inside].ground < 0 }
+    }
+  }
+}
+
+fn rings_the_middle(spoke: [Sounding]) -> Bool {
+  for sounding in spoke {
+    if sounding.ground >= 0 { return false }
+    if sounding.cover == :living_coral and sounding.ground - spoke[0].ground >= least_lagoon {
+      return true
+    }
+  }
+
+  false
+}
+
+// The column of a spoke where living coral stands highest.
+pub fn living_crest(spoke: [Sounding]) -> Int? {
+  highest = try spoke.filter(it => it.cover == :living_coral).max_by(it => it.ground)
+  spoke.find_last_where(it => it == highest)
+}
+
+// The deepest column behind a spoke's living reef, if it's deep enough to call a lagoon.
+pub fn lagoon_floor(spoke: [Sounding]) -> Int? {
+  crest = try living_crest(spoke)
+  deepest = try spoke[..crest].min_by(it => it.ground)
+  if spoke[crest].ground - deepest.ground < least_lagoon { return none }
+  spoke.find(deepest)
+}

@@ -1,0 +1,40 @@
+import ./island { Cover }
+
+fn at(meters: Int, cover: Cover) -> Sounding {
+  Sounding { ground: meters * meter, rock: -300 * meter, cover }
+}
+
+fn ring() -> Survey {
+  spoke: List<Sounding> = [
+    at(-30, :sand), at(-20, :sand), at(-1, :living_coral), at(-90, :dead_coral),
+  ]
+  Survey { step: 500, spokes: List.filled(spoke_count, spoke) }
+}
+
+expect stage_of(ring()) == :atoll
+
+test "one centimeter of volcano above the water is too much for an atoll" {
+  var survey = ring()
+  survey.spokes[7][each(0..4)] = Sounding { ground: 1, rock: 1, cover: :basalt }
+  expect stage_of(survey) == :almost_atoll
+}
+
+test "a ring that's dead on any one side isn't an atoll" {
+  var survey = ring()
+  survey.spokes[each(0..12)][2].cover = :dead_coral
+  expect stage_of(survey) == :bank
+}
+
+test "a ring whose lagoon has filled up isn't an atoll" {
+  var survey = ring()
+  for edit spoke in survey.spokes { spoke[0] = at(-10, :sand) }
+  expect stage_of(survey) == :bank
+}
+
+test "a ring with no living coral has drowned" {
+  var survey = ring()
+  for edit spoke in survey.spokes { spoke[2].cover = :dead_coral }
+  expect stage_of(survey) == :drowned
+}
+
+expect stage_of(Survey { step: 500, spokes: [] }) == :drowned
