@@ -1,0 +1,23 @@
+import ../geology/chain { volcanoes }
+import ../geology/island { Island }
+
+test "along a spoke, the relief is just what was surveyed" {
+  survey = Island(volcanoes[2]).today()
+  relief = Relief(survey)
+  for spoke, soundings in survey.spokes {
+    for column, sounding in soundings {
+      ground = relief.at(tau * F64(spoke) / 12.0, F64(column * 50))
+      expect ground.height.is_near(F64(sounding.ground) / 100.0, 0.01)
+    }
+  }
+}
+
+test "an atoll is drawn with nothing higher than its islets, and water in the middle" {
+  terrain = Terrain(Island(volcanoes[4]).today(), Grain(), 129, 0.0)
+  expect 0.0 < terrain.peak <= 30.0
+  expect terrain.height_at(0.0, 0.0).is_near(stretched(-42.0), 10.0)
+}
+
+test "a drowned island is drawn wholly under water" {
+  expect Terrain(Island(volcanoes[6]).today(), Grain(), 129, 0.0).peak < stretched(-100.0)
+}
