@@ -1,18 +1,18 @@
 import browser
+import site
 import ./geology/chain { volcanoes }
 import ./geology/island { Island }
 import ./scene/camera { Camera }
-import ./scene/grain { Grain }
 import ./scene/painter { Painter }
-import ./scene/terrain { Terrain }
 import ./voyage/pose { Pose }
+
+const config = site.Config { wasm: ["site/src/scene/landscape"] }
 
 fn paint(canvas: HTMLCanvasElement) {
   pen = canvas.get_context("2d") else return
-  grain = Grain()
-  terrains = volcanoes.map(it => Terrain(Island(it).today(), grain, 512, F64(it.age)))
   var painter = Painter()
-  painter.paint(pen, Camera(Pose {}, 1280.0, 800.0), 1.0, terrains, grain)
+  for i, volcano in volcanoes { painter.set_island(i, Island(volcano).today(), 256) }
+  painter.paint(pen, Camera(Pose {}, 1280.0, 800.0))
 }
 
 view Page() {

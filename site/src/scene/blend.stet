@@ -3,9 +3,9 @@
 pub fn mix(from: F64, to: F64, share: F64) -> F64 { from + (to - from) * share }
 
 // Eases from 0 to 1 as `value` goes from `start` to `end`, which may be in either order.
-pub fn ramp(value: F64, start: F64, end: F64) -> F64 {
-  share = ((value - start) / (end - start)).clamp(0.0, 1.0)
-  share * share * (3.0 - 2.0 * share)
+pub inline fn ramp(value: F64, start: F64, end: F64) -> F64 {
+  share = (value - start) * (1.0 / (end - start))
+  if share <= 0.0 { 0.0 } else if share >= 1.0 { 1.0 } else { share * share * (3.0 - 2.0 * share) }
 }
 
 // Each part is from 0 to 255.

@@ -47,14 +47,14 @@ pub fn Camera.new(pose: Pose, width: F64, height: F64) -> Camera {
     horizon: mix(height * 0.54, height * 0.3, under),
   }
 
-  visibility = mix(5600.0, 900.0 + min(pose.depth, 300.0) * 5.0, under)
+  visibility = mix(15_000.0, 1900.0 + min(pose.depth, 300.0) * 12.0, under)
   Camera {
     width,
     height,
     waterline,
     above,
     below,
-    visibility: max(visibility, pose.range - 3000.0),
+    visibility: max(visibility, (pose.range - 4000.0) * 3.0),
   }
 }
 
@@ -74,9 +74,9 @@ pub fn Lens.project(self, point: Point) -> Projected? {
 }
 
 // How much of something shows through this much water or air.
-pub fn clarity(distance: F64, visibility: F64) -> F64 {
-  murk = distance / visibility
-  1.0 / (1.0 + murk * murk)
+pub inline fn clarity(distance: F64, visibility: F64) -> F64 {
+  left = 1.0 - distance * (1.0 / visibility)
+  if left > 0.0 { left } else { 0.0 }
 }
 
 test "both lenses put the island's middle in the middle, and east on the right when facing north" {

@@ -1,31 +1,42 @@
 // The randomness in the scenery, which is the same on every visit.
 import extra/perlin
-import ./blend { mix }
+
+import ./pixel { between }
 
 const side = 256
 
 // A tile of noise that repeats for ever. Looking it up is far quicker than computing it.
-pub type Grain { values: List<F32> }
+pub type Grain { values: List<u8> } where values.size == side * side
 
 pub fn Grain.new() -> Grain {
-  noise = perlin.Noise { grid_spacing: 32.0, seed: 11, kind: :tiled(8), octaves: 4, gain: 0.55 }
-  Grain {
-    values: List.filled_by(side * side, i => F32(2.2 * noise.sample(F64(i % side), F64(i / side)))),
-  }
+  noise = perlin.Noise { grid_spacing: 32.0, seed: 11, kind: :tiled(8), octaves: 4, gain: 0.58 }
+  values = List.filled_by(side * side, i => {
+    u8((128.0 + 250.0 * noise.sample(F64(i % side), F64(i / side))).to_int_clamped(0, 255))
+  })
+
+  Grain { values }
 }
 
-// This is roughly from -1 to 1. The largest bumps are 32 apart, and the tile is 256 across.
-pub fn Grain.at(self, x: F64, y: F64) -> F64 {
-  left = x.floor().to_int_clamped(-1_000_000, 1_000_000)
-  top = y.floor().to_int_clamped(-1_000_000, 1_000_000)
-  across = x - F64(left)
-  upper = mix(@value(left, top), @value(left + 1, top), across)
-  lower = mix(@value(left, top + 1), @value(left + 1, top + 1), across)
-  mix(upper, lower, y - F64(top))
+// This is from -1 to 1. The largest bumps are 32 apart, and the tile is 256 across.
+pub inline fn Grain.at(self, x: F64, y: F64) -> F64 {
+  F64(@at_fixed(fixed(x), fixed(y))) / 128.0 - 1.0
 }
 
-fn Grain.value(self, x: Int, y: Int) -> F64 {
-  F64(@values[(y & (side - 1)) * side + (x & (side - 1))])
+// The same as a byte, at a place that's given in 256ths.
+pub inline fn Grain.at_fixed(self, x: Int, y: Int) -> u8 {
+  (left, top) = (x >> 8, y >> 8)
+  upper = between(@value(left, top), @value(left + 1, top), u8.wrap(x))
+  lower = between(@value(left, top + 1), @value(left + 1, top + 1), u8.wrap(x))
+  u8.wrap(between(upper, lower, u8.wrap(y)))
+}
+
+inline fn Grain.value(self, x: Int, y: Int) -> u64 {
+  @values[(y & (side - 1)) * side + (x & (side - 1))]
+}
+
+// A number in 256ths.
+pub inline fn fixed(value: F64) -> Int {
+  (value * 256.0).to_int_clamped(-1_000_000_000, 1_000_000_000)
 }
 
 // A number from 0 to 1 for one item of a crowd. Each `quality`, such as size or speed, gets its

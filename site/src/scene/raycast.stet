@@ -1,10 +1,17 @@
 // Paints terrain into pixels. For each column of the picture, a ray walks away from the eye, and
 // paints whatever ground shows above all that it has passed.
-import ./blend { Color, mix, ramp, rgb }
+import ./blend { rgb }
 import ./camera { Lens, Point, clarity, island_spacing }
-import ./grain { Grain }
+import ./grain { Grain, fixed }
+import ./pixel { Pixel, between, pack, rgba, tinted, unpack }
 import ./relief { reach }
 import ./terrain { Terrain }
+
+const haze = unpack(rgba(rgb(170.0, 208.0, 228.0), 1.0))
+const shade_blue = unpack(rgba(rgb(0.0, 34.0, 62.0), 1.0))
+
+// Under water, distance makes ground transparent, so it fades into whatever blue is behind it.
+const clear_blue = unpack(rgba(rgb(6.0, 84.0, 128.0), 0.0))
 
 // A band of the screen to paint. Its pixels are stored a column at a time, as the rays fill them.
 pub data Shot {
@@ -19,11 +26,23 @@ pub data Shot {
 
 pub type Pixels = Int where 1 <= it <= 8192
 
+// The same view, with `share` times as many pixels each way.
+pub fn Shot.scaled(self, share: F64) -> Shot {
+  Shot {
+    ..self,
+    sharpness: @sharpness * share,
+    columns: whole_pixels(F64(@columns) * share),
+    rows: whole_pixels(F64(@rows) * share),
+  }
+}
+
+pub fn whole_pixels(length: F64) -> Pixels { length.ceil().to_int_clamped(1, 8192) }
+
 // The ray starts at (x, y), measured from an island's middle. It has painted from row `lowest`
 // down.
 data Ray { column: Int, x: F64, y: F64, east: F64, north: F64, lowest: Int }
 
-pub fn cast(edit pixels: [u8], shot: Shot, terrains: [Terrain], grain: Grain) {
+pub fn cast(edit pixels: [u32], shot: Shot, terrains: [Terrain], grain: Grain) {
   lens = shot.lens
   for column in 0..shot.columns {
     aside = ((F64(column) + 0.5) / shot.sharpness - lens.center) / lens.focal
@@ -50,78 +69,50 @@ fn crossing(ray: Ray) -> (F64, F64)? {
 }
 
 // Returns the row from which the column is now painted.
-fn walk(edit pixels: [u8], shot: Shot, ray: Ray, terrain: Terrain, grain: Grain) -> Int {
+fn walk(edit pixels: [u32], shot: Shot, ray: Ray, terrain: Terrain, grain: Grain) -> Int {
   (near, far) = crossing(ray) else return ray.lowest
-  end = min(far, shot.visibility * 3.0)
+  end = min(far, shot.visibility)
+  eye = shot.lens.eye.height
   horizon = (shot.lens.horizon - shot.top) * shot.sharpness
   focal = shot.lens.focal * shot.sharpness
   stride = 0.002 + 0.002 / shot.sharpness
   var lowest = ray.lowest, distance = near, last_distance = near, last_row = F64(lowest)
   while distance < end and lowest > 0 {
-    ground = terrain.height_at(ray.x + ray.east * distance, ray.y + ray.north * distance)
-    height = if shot.is_underwater { min(ground, 0.0) } else { max(ground, 0.0) }
-    row = horizon + (shot.lens.eye.height - height) * focal / distance
+    ground =
+      terrain.height_at(terrain.place(ray.x + ray.east * distance, ray.y + ray.north * distance))
+
+    // Each lens sees the sea's surface in place of any ground that's on the other side of it.
+    height = if shot.is_underwater == (ground < 0.0) { ground } else { 0.0 }
+    row = horizon + (eye - height) * focal / distance
+    meters_per_row = (distance - last_distance) / (last_row - row)
     while lowest > 0 and F64(lowest) - 0.5 > row {
       lowest -= 1
-      share = ((last_row - F64(lowest) - 0.5) / (last_row - row)).clamp(0.0, 1.0)
-      at = (ray.column * shot.rows + lowest) * 4
-      shade(edit pixels, at, shot, ray, mix(last_distance, distance, share), terrain, grain)
+      hit = last_distance + (last_row - F64(lowest) - 0.5) * meters_per_row
+      hit_height = eye - (F64(lowest) - horizon) * hit * (1.0 / focal)
+      point = Point { x: ray.x + ray.east * hit, y: ray.y + ray.north * hit, height: hit_height }
+      pixels[ray.column * shot.rows + lowest] = pack(shade(shot, point, hit, terrain, grain))
     }
 
+    // Ground that's far below the line of sight can't rise into it soon, so the ray can hurry.
+    hidden_by = (row - F64(lowest)) * distance * (1.0 / focal)
     (last_distance, last_row) = (distance, row)
-    distance += 3.0 + distance * stride
+    distance += 6.0 + distance * stride + hidden_by.abs() * 0.3
   }
 
   lowest
 }
 
-// Distance makes a pixel transparent, so that it fades into the water or sky that's behind it.
-fn shade(
-  edit pixels: [u8],
-  at: Int,
-  shot: Shot,
-  ray: Ray,
-  distance: F64,
-  terrain: Terrain,
-  grain: Grain,
-) {
-  x = ray.x + ray.east * distance
-  y = ray.y + ray.north * distance
-  point = Point { x, y, height: terrain.height_at(x, y) }
-  var color = terrain.color_at(x, y), opacity = clarity(distance, shot.visibility)
-  if shot.is_underwater {
-    color = seen_from_below(color, point, distance / shot.visibility, grain)
-    opacity *= ramp(x * x + y * y, reach * reach, reach * reach * 0.6)
-      * ramp(distance / shot.visibility, 3.0, 1.5)
-  } else {
-    color = seen_from_above(color, point, grain)
-    opacity *= ramp(point.height, -270.0, -120.0)
+inline fn shade(shot: Shot, point: Point, distance: F64, terrain: Terrain, grain: Grain) -> Pixel {
+  color = terrain.color_at(terrain.place(point.x, point.y), shot.is_underwater)
+  murk = u8((255.0 - 255.0 * clarity(distance, shot.visibility)).to_int_clamped(0, 255))
+
+  // Height goes into the texture's place, so that it isn't smeared down a cliff.
+  (across, along) = (fixed(point.x + point.height * 0.5), fixed(point.y + point.height * 0.5))
+  rough = grain.at_fixed(across >> 2, along >> 2)
+  if not shot.is_underwater {
+    return tinted(tinted(color, 0, rough >> if point.height > 8.0 { 2 } else { 5 }), haze, murk)
   }
 
-  pixels[at] = byte(color.red)
-  pixels[at + 1] = byte(color.green)
-  pixels[at + 2] = byte(color.blue)
-  pixels[at + 3] = byte(opacity * 255.0)
-}
-
-fn byte(value: F64) -> u8 { u8(value.to_int_clamped(0, 255)) }
-
-fn seen_from_above(ground: Color, point: Point, grain: Grain) -> Color {
-  speckle = grain.at(point.x / 3.0, point.y / 3.0)
-  if point.height > 0.0 { return ground.toward(rgb(0.0, 10.0, 10.0), 0.16 * speckle) }
-  water = rgb(96.0, 232.0, 214.0).toward(rgb(24.0, 176.0, 200.0), ramp(point.height, -30.0, -170.0))
-  ground.toward(water, mix(0.5, 0.93, ramp(point.height + 12.0 * speckle, 0.0, -70.0)))
-}
-
-// Water soaks up red light first, both on its way down and on its way to the eye.
-fn seen_from_below(ground: Color, point: Point, murk: F64, grain: Grain) -> Color {
-  rough = grain.at(point.x / 1.3 + point.height * 0.6, point.y / 1.3 + point.height * 0.8)
-  ledges = grain.at((point.x + point.y) / 30.0, point.height / 1.6)
-  light = 0.86 + 0.2 * rough + 0.14 * ledges
-  water = 0.12 + murk * 0.7 - point.height / 520.0
-  rgb(
-    ground.red * light / (1.0 + water * (1.6 + water)),
-    ground.green * light / (1.0 + water * 0.5),
-    (ground.blue + 24.0) * light / (1.0 + water * 0.25),
-  )
+  fine = if distance < 1500.0 { grain.at_fixed(along, across) } else { 128 }
+  between(tinted(color, shade_blue, (rough >> 2) + (fine >> 2)), clear_blue, murk)
 }

@@ -1,3 +1,5 @@
+import math { tau }
+import ./relief { stretched }
 import ../geology/chain { volcanoes }
 import ../geology/island { Island }
 
@@ -14,8 +16,8 @@ test "along a spoke, the relief is just what was surveyed" {
 
 test "an atoll is drawn with nothing higher than its islets, and water in the middle" {
   terrain = Terrain(Island(volcanoes[4]).today(), Grain(), 129, 0.0)
-  expect 0.0 < terrain.peak <= 30.0
-  expect terrain.height_at(0.0, 0.0).is_near(stretched(-42.0), 10.0)
+  expect 0.0 < terrain.peak <= 34.0
+  expect terrain.height_at(terrain.place(0.0, 0.0)).is_near(stretched(-42.0), 10.0)
 }
 
 test "a drowned island is drawn wholly under water" {
