@@ -2,8 +2,7 @@
 // like a ring, and the other is in the water. They face the same way, so the halves of an island
 // line up.
 import ../voyage/pose { Pose }
-import ./blend { mix, ramp }
-import ./relief { stretched }
+import ../blend { mix, ramp }
 
 // The islands are drawn far closer together than they are, so that the next ones can be seen.
 pub const island_spacing = 19_000.0
@@ -28,7 +27,7 @@ pub data Camera {
 }
 
 pub fn Camera.new(pose: Pose, width: F64, height: F64) -> Camera {
-  angle = pose.bearing.to_radians()
+  angle = (pose.bearing + pose.glance).to_radians()
   under = ramp(pose.depth, 0.0, 9.0)
   focal = min(width * 1.15, max(height * 1.36, width * 0.6))
   waterline = mix(height * 0.54, -2.0 * swell, under)
@@ -55,6 +54,16 @@ pub fn Camera.new(pose: Pose, width: F64, height: F64) -> Camera {
     above,
     below,
     visibility: max(visibility, (pose.range - 4000.0) * 3.0),
+  }
+}
+
+// The height at which something is drawn. Everything is stretched upward, and the shallows most of
+// all, or a lagoon would be too thin to see.
+pub fn stretched(height: F64) -> F64 {
+  if height >= 0.0 {
+    height * 1.5 + 160.0 * height / (height + 250.0)
+  } else {
+    height * 1.2 + 190.0 * height / (60.0 - height)
   }
 }
 

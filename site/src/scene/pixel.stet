@@ -1,6 +1,6 @@
 // A color packed for the innermost loop. Red, blue, green and opacity each have 16 bits of one
 // word, so a single multiplication scales all four. Shares here are in 256ths.
-import ./blend { Color }
+import ../blend { Color }
 
 const parts: u64 = 0x00ff_00ff_00ff_00ff
 const opacity_part: u64 = 0x00ff_0000_0000_0000

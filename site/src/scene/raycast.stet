@@ -1,10 +1,10 @@
 // Paints terrain into pixels. For each column of the picture, a ray walks away from the eye, and
 // paints whatever ground shows above all that it has passed.
-import ./blend { rgb }
+import ../blend { rgb }
 import ./camera { Lens, Point, clarity, island_spacing }
 import ./grain { Grain, fixed }
 import ./pixel { Pixel, between, pack, rgba, tinted, unpack }
-import ./relief { reach }
+import ../geology/relief { reach }
 import ./terrain { Terrain }
 
 const haze = unpack(rgba(rgb(170.0, 208.0, 228.0), 1.0))

@@ -2,9 +2,10 @@
 // and islets only stand on living reef, so no drowned volcano is drawn above the water.
 import math { tau }
 
-import ./blend { Color, mix, ramp, rgb }
+import ../blend { Color, mix, ramp, rgb }
 import ./grain { Grain }
-import ./relief { Ground, Relief, stretched }
+import ../geology/relief { Ground, Relief }
+import ./camera { stretched }
 
 pub data Spot {
   distance: F64,

@@ -1,10 +1,10 @@
 // A survey as a lit grid of heights, with the colors that it has from above and from under water.
 import ../geology/island { Survey }
 import ../geology/volcano { last_eruption }
-import ./blend { Color, mix, ramp, rgb }
+import ../blend { Color, mix, ramp, rgb }
 import ./grain { Grain }
 import ./pixel { Pixel, between, rgba, unpack }
-import ./relief { Relief, reach }
+import ../geology/relief { Relief, reach }
 import ./scenery { spot_at }
 
 pub type Side = Int where 2 <= it <= 1024

@@ -1,5 +1,5 @@
 import math { tau }
-import ./relief { stretched }
+import ./camera { stretched }
 import ../geology/chain { volcanoes }
 import ../geology/island { Island }
 

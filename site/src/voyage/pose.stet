@@ -1,4 +1,4 @@
-// Where the traveler is. She always faces the middle of the island that she's at.
+// Where the traveler is, and which way she's looking.
 
 // How far out the canoe lies, and on which side it passes each island. From there, the rest of the
 // chain shows on the horizon.
@@ -10,4 +10,5 @@ pub data Pose {
   bearing: F64 = sea_lane,  // Degrees clockwise from north, as seen from the island.
   range: F64 = anchorage,   // Meters from the island's middle.
   depth: F64 = 0.0,         // Meters under the surface.
+  glance: F64 = 0.0,        // Degrees that she has turned right from facing the island's middle.
 }

@@ -1,9 +1,9 @@
-// Fills in the ground between a survey's spokes. Lengths in the scene are in meters.
+// Fills in the ground between a survey's spokes. Lengths here are in meters.
 import math { tau }
-import ../geology/island { Cover, Sounding, Survey, spoke_count }
-import ../geology/strata { meter }
-import ../geology/transect { column_count, column_meters }
-import ./blend { mix, ramp }
+import ./island { Cover, Sounding, Survey, spoke_count }
+import ./strata { meter }
+import ./transect { column_count, column_meters }
+import ../blend { mix, ramp }
 
 // How far the simulated ground reaches from an island's middle.
 pub const reach = F64((column_count - 1) * column_meters)
@@ -46,8 +46,9 @@ fn share_of(sounding: Sounding, cover: Cover) -> F64 {
   if sounding.cover == cover { 1.0 } else { 0.0 }
 }
 
-fn Profile.at(self, distance: F64) -> Ground {
-  place = distance / F64(column_meters)
+// `out` is 0 at the middle, and 1 at the rim.
+fn Profile.at(self, out: F64) -> Ground {
+  place = out * @rim / F64(column_meters)
   inner = place.to_int_clamped(0, column_count - 2)
   @grounds[inner].toward(@grounds[inner + 1], place - F64(inner))
 }
@@ -55,22 +56,32 @@ fn Profile.at(self, distance: F64) -> Ground {
 // The bearing is in radians, clockwise from north. The two nearest spokes are stretched until their
 // rims meet, since plainly averaging them would make two low reefs out of one high one.
 pub fn Relief.at(self, bearing: F64, distance: F64) -> Ground {
+  (before, after, share) = spokes_beside(bearing)
+  out = distance / mix(@profiles[before].rim, @profiles[after].rim, share)
+  @profiles[before].at(out).toward(@profiles[after].at(out), share)
+}
+
+pub fn Relief.rim(self, bearing: F64) -> F64 {
+  (before, after, share) = spokes_beside(bearing)
+  mix(@profiles[before].rim, @profiles[after].rim, share)
+}
+
+// How far out the island's flank is at a depth. Above a drowned island, it's as far as the rim.
+pub fn Relief.flank(self, bearing: F64, depth: F64) -> F64 {
+  var inside = @rim(bearing), outside = reach
+  while outside - inside > 0.1 {
+    middle = (inside + outside) / 2.0
+    if @at(bearing, middle).height > -depth { inside = middle } else { outside = middle }
+  }
+
+  outside
+}
+
+// The spokes on either side of a bearing, and how much the second one counts.
+inline fn spokes_beside(bearing: F64) -> (Int, Int, F64) {
   turns = bearing / tau
   place = (turns - turns.floor()) * F64(spoke_count)
   spoke = place.to_int_clamped(0, spoke_count - 1)
-  before = @profiles[spoke]
-  after = @profiles[(spoke + 1) % spoke_count]
-  share = mix(place - F64(spoke), ramp(place - F64(spoke), 0.0, 1.0), 0.4)
-  out = distance / mix(before.rim, after.rim, share)
-  before.at(out * before.rim).toward(after.at(out * after.rim), share)
-}
-
-// The height at which something is drawn. Everything is stretched upward, and the shallows most of
-// all, or a lagoon would be too thin to see.
-pub fn stretched(height: F64) -> F64 {
-  if height >= 0.0 {
-    height * 1.5 + 160.0 * height / (height + 250.0)
-  } else {
-    height * 1.2 + 190.0 * height / (60.0 - height)
-  }
+  past = place - F64(spoke)
+  (spoke, (spoke + 1) % spoke_count, mix(past, ramp(past, 0.0, 1.0), 0.4))
 }

@@ -1,0 +1,58 @@
+import random
+
+import ../geology/chain { volcanoes }
+import ../geology/island { Island }
+
+fn relief_of(island: Int) -> Relief { Relief(Island(volcanoes[island]).today()) }
+
+fn run(edit voyage: Voyage, relief: Relief, frames: Int) {
+  for _ in 0..frames {
+    voyage.advance(0.05, relief)
+    pose = voyage.pose
+    if pose.range < 6000.0 {
+      expect relief.at(pose.bearing.to_radians(), pose.range).height < -pose.depth
+    }
+  }
+}
+
+expect turn_between(350.0, 10.0) == 20.0 and turn_between(730.0, 350.0) == -20.0
+
+test "from deep on the far side, she surfaces and comes to rest at the next island" {
+  relief = relief_of(1)
+  var voyage = Voyage(1)
+  voyage.set_course(Course { island: 1, bearing: 300.0, depth: 800.0 })
+  run(edit voyage, relief, 200)
+  expect voyage.pose.depth == 800.0
+  voyage.set_course(Course { island: 2 })
+  run(edit voyage, relief, 300)
+  expect voyage.pose == Pose { along: 2.0 }
+}
+
+test "she crosses the reef into a lagoon, and leaves it by surfacing" {
+  relief = relief_of(4)
+  var voyage = Voyage(4)
+  voyage.set_course(Course { island: 4, depth: 20.0, is_in_lagoon: true })
+  run(edit voyage, relief, 200)
+  expect voyage.pose.depth == 20.0 and voyage.pose.range < relief.rim(sea_lane.to_radians())
+  voyage.dive_to(0.0)
+  run(edit voyage, relief, 200)
+  expect voyage.pose == Pose { along: 4.0 }
+}
+
+test "no run of orders takes her into the ground" {
+  island = IslandNumber.of(each(0..7)) else panic("there are seven islands")
+  relief = relief_of(island)
+  var voyage = Voyage(island), dice = random.new(u64(island))
+  for _ in 0..1500 {
+    match dice.below(7) {
+      0 | 1 => voyage.circle(F64(dice.below(240) - 120))
+      2 => voyage.dive()
+      3 => voyage.rise()
+      4 => voyage.dive_to(F64(dice.below(1200) - 200))
+      5 if 2 <= island <= 5 => voyage.set_course(Course { island, depth: 20.0, is_in_lagoon: true })
+      else => voyage.dive_to(0.0)
+    }
+
+    run(edit voyage, relief, dice.below(40))
+  }
+}
