@@ -1,27 +1,31 @@
-import browser
+// A voyage down a chain of volcanic islands, each older than the last.
 import site
-import ./geology/chain { volcanoes }
-import ./geology/island { Island }
-import ./scene/camera { Camera }
-import ./scene/painter { Painter }
-import ./voyage/pose { Pose }
+import widgets/shortcuts
+import widgets/tooltips
+
+import ./helm { Order }
+import ./views/chart { Chart }
+import ./views/instruments { Heading, Helm }
+import ./views/sea { Sea }
 
 const config = site.Config { wasm: ["site/src/scene/landscape"] }
 
-fn paint(canvas: HTMLCanvasElement) {
-  pen = canvas.get_context("2d") else return
-  var painter = Painter()
-  for i, volcano in volcanoes { painter.set_island(i, Island(volcano).today(), 256) }
-  painter.paint(pen, Camera(Pose {}, 1280.0, 800.0))
-}
+const commands =
+  Order.all.map(order => shortcuts.Command { id: order, label: order.label, keys: order.keys })
 
 view Page() {
-  <canvas
-    class="sea"
-    width="1280"
-    height="800"
-    role="img"
-    aria-label="The islands"
-    on.mount={paint(element)}
-  ></canvas>
+  var listener = shortcuts.Listener()
+
+  <main
+    class="voyage light"
+    on.keydown={if @listener.press(event, commands) is some(order) { helm.obey(order) }}
+  >
+    <Sea/>
+    <div class="instruments">
+      <Heading/>
+      <Chart/>
+      <Helm/>
+    </div>
+    <tooltips.Tooltips/>
+  </main>
 }

@@ -1,7 +1,62 @@
-import test_tabs { css, open_tab }
+import test_tabs { css, wait }
 
-test "the first volcano stands dark against the sky" with test_tabs {
-  tab = open_tab("/")
-  expect tab.color_at(css(".sea"), 640.0, 220.0).b < 140
-  expect tab.color_at(css(".sea"), 200.0, 100.0).b > 200
+import ./browsing { read, set_out }
+
+with test_tabs
+
+test "sailing on leads to an older island, and the years pass on the way" {
+  set_time_limit(120s)
+  tab = set_out()
+  expect read(tab, "h2, .stage") == "Kindling | Active volcano · 300,000 years old"
+  expect read(tab, ".figures") == "Summit 1,300 m above the sea · sunk 0 m"
+  expect tab.is_disabled("Sail back")
+  tab.click("Sail on")
+  wait(2s)
+  expect tab.is_disabled("Dive")
+  expect not ["300,000", "900,000"].any(age => read(tab, ".stage").contains(age))
+  wait(7s)
+  expect read(tab, "h2, .stage") == "High Fern | Fringing reef · 900,000 years old"
+
+  // That's 900 m × 60 / 110 of settling, and 130 m a million years for 600,000 years.
+  expect read(tab, ".figures").ends_with("sunk 569 m")
+}
+
+test "the buttons and the keys circle and dive" {
+  set_time_limit(120s)
+  tab = set_out()
+  expect read(tab, ".position") == "0 m SE side"
+  tab.click("Dive")
+  tab.press("down")
+  tab.click("Circle right")
+  tab.press("right")
+  wait(4s)
+  expect read(tab, ".position") == "30 m E side"
+  tab.click("Surface")
+  tab.press("left")
+  tab.press("left")
+  wait(4s)
+  expect read(tab, ".position") == "0 m SE side"
+}
+
+test "a drag turns the island and pulls her under, and stops when it's interrupted" {
+  set_time_limit(120s)
+  tab = set_out()
+  tab.finger_down(css(".sea"), 300.0, 400.0)
+  tab.finger_move(css(".sea"), 700.0, 400.0)
+  tab.finger_move(css(".sea"), 700.0, 230.0)
+  tab.cancel_touch()
+  tab.point_at(css(".sea"), 500.0, 50.0)
+  wait(4s)
+  expect read(tab, ".position") == "21 m SW side"
+}
+
+test "she can turn back halfway" {
+  set_time_limit(120s)
+  tab = set_out()
+  tab.press("n")
+  wait(2s)
+  tab.press("b")
+  tab.press("b")
+  wait(6s)
+  expect read(tab, "h2, .stage") == "Kindling | Active volcano · 300,000 years old"
 }

@@ -24,6 +24,8 @@ pub fn Plate.new() -> Plate {
 // Call this when the ground itself has changed.
 pub fn Plate.forget(edit self) { @shot = none }
 
+pub fn Plate.is_moving(self) -> Bool { @sharp_columns == 0 }
+
 // A sketch has `detail` times as many pixels each way as the shot asks for.
 pub fn Plate.draw(edit self, pen: Pen, shot: Shot, detail: F64, landscape: Landscape) {
   if @shot != shot {

@@ -1,0 +1,13 @@
+// What the page tests share.
+import test_tabs { BrowserTab, css, open_blank_tab }
+
+// Painting is most of what a test costs, so this has few frames.
+pub fn set_out(width: Int = 1000, height: Int = 640) -> BrowserTab {
+  tab = open_blank_tab()
+  tab.resize(width, height)
+  tab.visit("/")
+  tab.set_frame_rate(2)
+  tab
+}
+
+pub fn read(tab: BrowserTab, selector: Str) -> Text { tab.texts(css(selector)).join(" | ") }

@@ -1,0 +1,81 @@
+// The state of the voyage, and the orders that the traveler can give.
+import ./blend { mix }
+import ./geology/chain { island_count, volcanoes }
+import ./geology/island { Island }
+import ./geology/relief { Relief }
+import ./voyage/voyage { Course, IslandNumber, Voyage }
+
+const longest_move = 0.05
+
+pub var islands = volcanoes.map(volcano => Island(volcano))
+pub live surveys = @islands.map(island => island.today())
+pub var voyage = Voyage(0)
+
+pub live nearest = @voyage.nearest_island()
+pub live is_sailing = @voyage.is_sailing()
+pub live survey = @surveys[@nearest]
+live relief = Relief(@survey)
+
+// The age of the chain where she is, which runs smoothly from one island's to the next.
+pub live age = age_along(@voyage.pose.along)
+
+fn age_along(along: F64) -> Int {
+  behind = along.to_int_clamped(0, island_count - 2)
+  steps = mix(F64(volcanoes[behind].age), F64(volcanoes[behind + 1].age), along - F64(behind))
+  steps.round().to_int_clamped()
+}
+
+pub table Order | label: Str     | keys: Str {
+  left          | "Circle left"  | "left"
+  right         | "Circle right" | "right"
+  dive          | "Dive"         | "down"
+  rise          | "Rise"         | "up"
+  surface       | "Surface"      | "s"
+  sail_on       | "Sail on"      | "n"
+  sail_back     | "Sail back"    | "b"
+}
+
+pub fn can_obey(order: Order) -> Bool {
+  course = @voyage.course
+  match order {
+    :left | :right => not @is_sailing
+    :dive => not @is_sailing and course.depth < @voyage.deepest()
+    :rise | :surface => course.depth > 0.0
+    :sail_on => course.island < island_count - 1
+    :sail_back => course.island > 0
+  }
+}
+
+pub fn obey(order: Order) {
+  if not can_obey(order) { return }
+  match order {
+    :left => @voyage.circle(30.0)
+    :right => @voyage.circle(-30.0)
+    :dive => @voyage.dive()
+    :rise => @voyage.rise()
+    :surface => @voyage.dive_to(0.0)
+    :sail_on => sail_to(@voyage.course.island + 1)
+    :sail_back => sail_to(@voyage.course.island - 1)
+  }
+}
+
+pub fn sail_to(island: Int) {
+  @voyage.set_course(Course { island: IslandNumber.of(island) else return })
+}
+
+// The world follows the pointer, so a drag upward takes her down. It goes further in deep water.
+pub fn drag(right: F64, down: F64) {
+  if @is_sailing { return }
+  if right.abs() >= down.abs() {
+    @voyage.circle(right * 0.2)
+  } else {
+    @voyage.dive_to((@voyage.course.depth + 12.0) * (-down / 170.0).exp() - 12.0)
+  }
+}
+
+pub fn advance(seconds: F64) {
+  moves = (seconds / longest_move).ceil().to_int_clamped(1, 1000)
+  var moved = copy @voyage
+  for _ in 0..moves { moved.advance(seconds / F64(moves), @relief) }
+  if moved != @voyage { @voyage = moved }
+}

@@ -1,0 +1,16 @@
+// How numbers are put to the traveler.
+import ./geology/sea_level { years_per_step }
+import ./geology/strata { meter }
+
+pub fn years(steps: Int) -> Text {
+  count = steps * years_per_step
+  if count < 1_000_000 { "{count.with_commas()} years" } else { "{F64(count) / 1e6} million years" }
+}
+
+// The size of a height or a depth, to the nearest meter.
+pub fn meters(height: Int) -> Text { "{((height.abs() + meter / 2) / meter).with_commas()} m" }
+
+expect [3, 99, 100, 1234].map(years)
+  == ["30,000 years", "990,000 years", "1 million years", "12.34 million years"]
+
+expect [-150, 149, 123_400].map(meters) == ["2 m", "1 m", "1,234 m"]
