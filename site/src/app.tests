@@ -60,3 +60,15 @@ test "she can turn back halfway" {
   wait(6s)
   expect read(tab, "h2, .stage") == "Kindling | Active volcano · 300,000 years old"
 }
+
+test "the volcano stands dark against the sky, until a dive fills the view with water" {
+  set_time_limit(120s)
+  tab = set_out()
+  wait(1s)
+  expect tab.color_at(css(".sea"), 500.0, 170.0).b < 130
+  expect tab.color_at(css(".sea"), 100.0, 20.0).b > 160
+  for _ in 0..8 { tab.press("down") }
+  wait(6s)
+  expect read(tab, ".position") == "600 m SE side"
+  expect tab.color_at(css(".sea"), 100.0, 20.0).b < 130
+}

@@ -18,6 +18,8 @@ pub data Projected { x: F64, y: F64, distance: F64, scale: F64 }
 pub data Lens { eye: Point, ahead_x: F64, ahead_y: F64, focal: F64, center: F64, horizon: F64 }
 
 pub data Camera {
+  pose: Pose,
+  immersion: F64,  // From 0 at the surface to 1 when the view is all water.
   width: F64,
   height: F64,
   waterline: F64,
@@ -48,6 +50,8 @@ pub fn Camera.new(pose: Pose, width: F64, height: F64) -> Camera {
 
   visibility = mix(15_000.0, 1900.0 + min(pose.depth, 300.0) * 12.0, under)
   Camera {
+    pose,
+    immersion: under,
     width,
     height,
     waterline,
@@ -56,6 +60,9 @@ pub fn Camera.new(pose: Pose, width: F64, height: F64) -> Camera {
     visibility: max(visibility, (pose.range - 4000.0) * 3.0),
   }
 }
+
+// About how many pixels she has moved to her right, for things that slide past close by.
+pub fn Camera.travel(self) -> F64 { @pose.along * 2400.0 - (@pose.bearing - @pose.glance) * 14.0 }
 
 // The height at which something is drawn. Everything is stretched upward, and the shallows most of
 // all, or a lagoon would be too thin to see.

@@ -2,7 +2,11 @@
 import browser
 
 import ../geology/island { Survey }
-import ./camera { Camera, swell }
+import ./camera { Camera, Point, point_at, stretched, swell }
+import ./sky
+import ./water
+import ../geology/stage { stage_of }
+import ../geology/strata { meter }
 import ./landscape { Landscape, empty_landscape }
 import ./pen { Pen }
 import ./plate { Plate }
@@ -15,7 +19,7 @@ const air_visibility = 130_000.0
 const most_pixels = 3_500_000.0
 
 // Which moment of an island's life is in the landscape, and how finely.
-data Built { step: Int, side: Side }
+data Built { step: Int, side: Side, crater: Point? }
 
 pub unique type Painter {
   landscape: Landscape,
@@ -36,7 +40,7 @@ pub fn Painter.show(edit self, island: Int, survey: Survey, is_close: Bool = fal
     return
   }
 
-  @built[island] = Built { step: survey.step, side }
+  @built[island] = Built { step: survey.step, side, crater: crater_of(island, survey) }
   @landscape.set_island(island, survey, side)
   @land.forget()
   @seabed.forget()
@@ -48,13 +52,37 @@ pub fn Painter.keep_pace(edit self, seconds: F64) {
   @detail = (@detail * if seconds > 0.03 { 0.95 } else { 1.005 }).clamp(0.26, 0.65)
 }
 
-pub fn Painter.paint(edit self, pen: Pen, camera: Camera) {
-  pen.fill_style = "#bfe3f0"
-  pen.fill_rect(0, 0, camera.width, camera.height)
-  pen.fill_style = "#11689c"
-  pen.fill_rect(0, camera.above.horizon, camera.width, camera.height * 2.0)
+// `clock` is in seconds, and drives the waves and all else that moves by itself.
+pub fn Painter.paint(edit self, pen: Pen, camera: Camera, clock: F64) {
+  if camera.immersion < 1.0 { @paint_above(pen, camera, clock) }
+  @paint_below(pen, camera, clock)
+  water.draw_waterline(pen, camera, clock)
+}
+
+fn Painter.paint_above(edit self, pen: Pen, camera: Camera, clock: F64) {
+  sky.draw_sky(pen, camera, clock)
+  sky.draw_open_sea(pen, camera, clock)
+  for _, built in @built {
+    if built.crater is some(crater) { sky.draw_plume(pen, camera, crater, clock) }
+  }
+
   @land.draw(pen, shot_of(camera, false), @detail, @landscape)
+}
+
+fn Painter.paint_below(edit self, pen: Pen, camera: Camera, clock: F64) {
+  pen.save()
+  water.flood(pen, camera, clock)
+  water.draw_ceiling(pen, camera, clock)
   @seabed.draw(pen, shot_of(camera, true), @detail, @landscape)
+  water.draw_sunbeams(pen, camera, clock)
+  water.draw_specks(pen, camera, clock)
+  pen.restore()
+}
+
+// Where the smoke comes from, if the island is erupting into the air.
+fn crater_of(island: Int, survey: Survey) -> Point? {
+  if stage_of(survey) != :erupting or survey.summit() <= 0 { return none }
+  point_at(F64(island), 0.0, 0.0, 0.76 * stretched(F64(survey.summit() / meter)))
 }
 
 fn shot_of(camera: Camera, is_underwater: Bool) -> Shot {

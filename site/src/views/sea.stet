@@ -19,7 +19,7 @@ task follow_window {
 
 fn animate(canvas: HTMLCanvasElement) {
   pen = canvas.get_context("2d", alpha: false) else return
-  var painter = Painter()
+  var painter = Painter(), clock = 0.0
   var last_frame = await Window.next_frame()
   loop {
     now = await Window.next_frame()
@@ -31,11 +31,12 @@ fn animate(canvas: HTMLCanvasElement) {
     // For someone who has asked for less motion, the sea holds still and each move ends at once.
     is_calm = Window.matches_media("(prefers-reduced-motion: reduce)")
     helm.advance(if is_calm { 20.0 } else { seconds })
+    if not is_calm { clock += seconds }
 
     show_islands(edit painter)
     painter.keep_pace(seconds)
     fit(canvas, pen)
-    painter.paint(pen, @camera)
+    painter.paint(pen, @camera, clock)
   }
 }
 
