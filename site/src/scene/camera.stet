@@ -39,16 +39,16 @@ pub fn Camera.new(pose: Pose, width: F64, height: F64) -> Camera {
     ahead_y: -angle.cos(),
     focal,
     center: width / 2.0,
-    horizon: waterline - 0.215 * focal,
+    horizon: waterline - 0.228 * focal,
   }
 
   below = Lens {
     ..above,
     eye: Point { ..above.eye, height: stretched(-pose.depth) - 2.0 },
-    horizon: mix(height * 0.54, height * 0.3, under),
+    horizon: mix(height * 0.54, height * mix(0.42, 0.3, ramp(pose.depth, 10.0, 100.0)), under),
   }
 
-  visibility = mix(15_000.0, 1900.0 + min(pose.depth, 300.0) * 12.0, under)
+  visibility = mix(15_000.0, 2500.0 + min(pose.depth, 300.0) * 12.0, under)
   Camera {
     pose,
     immersion: under,

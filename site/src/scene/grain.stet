@@ -17,6 +17,25 @@ pub fn Grain.new() -> Grain {
   Grain { values }
 }
 
+// A tile of heaped stones, which are bright on top and dark in the cracks.
+pub fn cobbles() -> Grain {
+  var values = List.filled(side * side, u8(30))
+  for stone in 0..2600 {
+    radius = (3.0 + 11.0 * scatter(stone, 0).powi(5)).to_int_clamped(3, 14)
+    (x, y) = (fixed(scatter(stone, 1)), fixed(scatter(stone, 2)))
+    for down in -radius..=radius {
+      for across in -radius..=radius {
+        dome = 1.0 - F64(across * across + down * down) / F64(radius * radius)
+        at = ((y + down) & (side - 1)) * side + ((x + across) & (side - 1))
+        values[at] =
+          max(values[at], u8((dome.sqrt() * F64(115 + 10 * radius)).to_int_clamped(0, 255)))
+      }
+    }
+  }
+
+  Grain { values }
+}
+
 // This is from -1 to 1. The largest bumps are 32 apart, and the tile is 256 across.
 pub inline fn Grain.at(self, x: F64, y: F64) -> F64 {
   F64(@at_fixed(fixed(x), fixed(y))) / 128.0 - 1.0

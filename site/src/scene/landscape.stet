@@ -1,12 +1,15 @@
 // The ground of the whole chain. This module and all that it calls run as Wasm, for speed.
+import ./growth { Sighting, sightings }
 import ../geology/island { Survey }
-import ./grain { Grain }
+import ./grain { Grain, cobbles }
 import ./raycast { Shot, cast }
 import ./terrain { Side, Terrain }
 
-pub unique type Landscape { grain: Grain, terrains: List<Terrain> }
+pub unique type Landscape { grain: Grain, texture: Grain, terrains: List<Terrain> }
 
-export fn empty_landscape() -> Landscape { Landscape { grain: Grain(), terrains: [] } }
+export fn empty_landscape() -> Landscape {
+  Landscape { grain: Grain(), texture: cobbles(), terrains: [] }
+}
 
 // Replaces an island's ground, or adds that of the next island.
 export fn Landscape.set_island(edit self, island: Int, survey: Survey, side: Side) {
@@ -16,6 +19,18 @@ export fn Landscape.set_island(edit self, island: Int, survey: Survey, side: Sid
 
 export fn Landscape.pixels(self, shot: Shot) -> List<u32> {
   var pixels = List.filled(shot.columns * shot.rows, u32(0))
-  cast(edit pixels, shot, @terrains, @grain)
+  cast(edit pixels, shot, @terrains, @texture)
   pixels
+}
+
+// What's growing in view, with the furthest first.
+export fn Landscape.growths(self, shot: Shot) -> List<Sighting> {
+  visibility = if shot.is_underwater { 2300.0 } else { 24_000.0 }
+  var seen = List<Sighting>()
+  for island, terrain in @terrains {
+    seen.append(sightings(terrain, island, shot.lens, visibility))
+  }
+
+  seen.sort_with((a, b) => a.clarity < b.clarity)
+  seen
 }

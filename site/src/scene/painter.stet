@@ -1,5 +1,6 @@
 // Puts the whole view together, from the sky down to the deep.
 import browser
+import ./sprites { Sprites }
 
 import ../geology/island { Survey }
 import ./camera { Camera, Point, point_at, stretched, swell }
@@ -30,7 +31,8 @@ pub unique type Painter {
 }
 
 pub fn Painter.new() -> Painter {
-  Painter { landscape: empty_landscape(), land: Plate(), seabed: Plate() }
+  sprites = Sprites()
+  Painter { landscape: empty_landscape(), land: Plate(sprites), seabed: Plate(sprites) }
 }
 
 // Builds an island's ground, unless it's already there in enough detail.

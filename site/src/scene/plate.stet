@@ -1,6 +1,7 @@
 // A picture of the terrain, which is kept between frames. While the view moves it's a quick sketch.
 // Once the view is still, a sharp one is made a strip at a time, so that no frame is held up.
 import browser
+import ./sprites { Sprites }
 
 import ./camera { Lens }
 import ./landscape { Landscape }
@@ -10,6 +11,7 @@ import ./raycast { Shot }
 const pixels_per_strip = 110_000
 
 pub type Plate {
+  sprites: Sprites,
   sketch: OffscreenCanvas,
   sharp: OffscreenCanvas,
   shot: Shot? = none,
@@ -17,8 +19,8 @@ pub type Plate {
   sharp_columns: Int = 0,
 }
 
-pub fn Plate.new() -> Plate {
-  Plate { sketch: OffscreenCanvas(1, 1), sharp: OffscreenCanvas(1, 1) }
+pub fn Plate.new(sprites: Sprites) -> Plate {
+  Plate { sprites, sketch: OffscreenCanvas(1, 1), sharp: OffscreenCanvas(1, 1) }
 }
 
 // Call this when the ground itself has changed.
@@ -32,6 +34,7 @@ pub fn Plate.draw(edit self, pen: Pen, shot: Shot, detail: F64, landscape: Lands
     rough = shot.scaled(detail)
     resize(@sketch, rough)
     expose(@sketch, rough, 0, landscape)
+    @add_growths(@sketch, rough, landscape)
     (@shot, @sketch_sharpness, @sharp_columns) = (some(shot), rough.sharpness, 0)
   } else if @sharp_columns < shot.columns {
     @add_strip(shot, landscape)
@@ -52,6 +55,13 @@ fn Plate.add_strip(edit self, shot: Shot, landscape: Landscape) {
   strip = Shot { ..shot, lens, columns: (pixels_per_strip / shot.rows).clamp(1, shot.columns) }
   expose(@sharp, strip, @sharp_columns, landscape)
   @sharp_columns += strip.columns
+  if @sharp_columns >= shot.columns { @add_growths(@sharp, shot, landscape) }
+}
+
+fn Plate.add_growths(self, canvas: OffscreenCanvas, shot: Shot, landscape: Landscape) {
+  brush = canvas.get_context("2d") else panic("a new canvas has a 2D context")
+  brush.set_transform(0, shot.sharpness, shot.sharpness, 0, -shot.top * shot.sharpness, 0)
+  for seen in landscape.growths(shot) { @sprites.stamp(brush, seen) }
 }
 
 fn resize(canvas: OffscreenCanvas, shot: Shot) {

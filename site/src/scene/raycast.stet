@@ -42,7 +42,7 @@ pub fn whole_pixels(length: F64) -> Pixels { length.ceil().to_int_clamped(1, 819
 // down.
 data Ray { column: Int, x: F64, y: F64, east: F64, north: F64, lowest: Int }
 
-pub fn cast(edit pixels: [u32], shot: Shot, terrains: [Terrain], grain: Grain) {
+pub fn cast(edit pixels: [u32], shot: Shot, terrains: [Terrain], texture: Grain) {
   lens = shot.lens
   for column in 0..shot.columns {
     aside = ((F64(column) + 0.5) / shot.sharpness - lens.center) / lens.focal
@@ -54,7 +54,7 @@ pub fn cast(edit pixels: [u32], shot: Shot, terrains: [Terrain], grain: Grain) {
       island = if north >= 0.0 { turn } else { terrains.size - 1 - turn }
       y = lens.eye.y - F64(island) * island_spacing
       ray = Ray { column, x: lens.eye.x, y, east, north, lowest }
-      lowest = walk(edit pixels, shot, ray, terrains[island], grain)
+      lowest = walk(edit pixels, shot, ray, terrains[island], texture)
     }
   }
 }
@@ -69,7 +69,7 @@ fn crossing(ray: Ray) -> (F64, F64)? {
 }
 
 // Returns the row from which the column is now painted.
-fn walk(edit pixels: [u32], shot: Shot, ray: Ray, terrain: Terrain, grain: Grain) -> Int {
+fn walk(edit pixels: [u32], shot: Shot, ray: Ray, terrain: Terrain, texture: Grain) -> Int {
   (near, far) = crossing(ray) else return ray.lowest
   end = min(far, shot.visibility)
   eye = shot.lens.eye.height
@@ -90,7 +90,7 @@ fn walk(edit pixels: [u32], shot: Shot, ray: Ray, terrain: Terrain, grain: Grain
       hit = last_distance + (last_row - F64(lowest) - 0.5) * meters_per_row
       hit_height = eye - (F64(lowest) - horizon) * hit * (1.0 / focal)
       point = Point { x: ray.x + ray.east * hit, y: ray.y + ray.north * hit, height: hit_height }
-      pixels[ray.column * shot.rows + lowest] = pack(shade(shot, point, hit, terrain, grain))
+      pixels[ray.column * shot.rows + lowest] = pack(shade(shot, point, hit, terrain, texture))
     }
 
     // Ground that's far below the line of sight can't rise into it soon, so the ray can hurry.
@@ -102,17 +102,30 @@ fn walk(edit pixels: [u32], shot: Shot, ray: Ray, terrain: Terrain, grain: Grain
   lowest
 }
 
-inline fn shade(shot: Shot, point: Point, distance: F64, terrain: Terrain, grain: Grain) -> Pixel {
+inline fn shade(
+  shot: Shot,
+  point: Point,
+  distance: F64,
+  terrain: Terrain,
+  texture: Grain,
+) -> Pixel {
   color = terrain.color_at(terrain.place(point.x, point.y), shot.is_underwater)
   murk = u8((255.0 - 255.0 * clarity(distance, shot.visibility)).to_int_clamped(0, 255))
 
-  // Height goes into the texture's place, so that it isn't smeared down a cliff.
-  (across, along) = (fixed(point.x + point.height * 0.5), fixed(point.y + point.height * 0.5))
-  rough = grain.at_fixed(across >> 2, along >> 2)
+  // The texture is spread outward with depth, so that it isn't smeared down a cliff.
+  spread = 1.0 - point.height * (1.0 / 5000.0)
+  (across, along) = (fixed(point.x * spread), fixed(point.y * spread))
+  rough = 255 - texture.at_fixed(across >> 3, along >> 3)
   if not shot.is_underwater {
-    return tinted(tinted(color, 0, rough >> if point.height > 8.0 { 2 } else { 5 }), haze, murk)
+    return tinted(tinted(color, 0, if point.height > 20.0 { rough >> 2 } else { 0 }), haze, murk)
   }
 
-  fine = if distance < 1500.0 { grain.at_fixed(along, across) } else { 128 }
-  between(tinted(color, shade_blue, (rough >> 2) + (fine >> 2)), clear_blue, murk)
+  // The fine texture would only shimmer in the distance, so it fades to its average there.
+  var fine: u8 = 140
+  if distance < 2048.0 {
+    fading = u8((distance / 8.0).to_int_clamped(0, 255))
+    fine = u8(between(255 - texture.at_fixed(along, across), fine, fading))
+  }
+
+  between(tinted(color, shade_blue, u8((Int(rough) + 100) * fine / 400)), clear_blue, murk)
 }

@@ -39,7 +39,7 @@ pub inline fn Spot.height(self) -> F64 {
     return stretched(ground.height) * (1.0 - ground.basalt * (worn * @gully + crater))
   }
 
-  roughness = min(-ground.height * 0.6, 110.0) * (1.0 - 0.9 * ground.sand)
+  roughness = min(-ground.height * 0.6, mix(55.0, 130.0, ground.basalt)) * (1.0 - 0.7 * ground.sand)
   seabed = stretched(ground.height) + roughness * (0.5 - @gully + 0.4 * @patches)
 
   // Storms heap islets on a living reef that has reached the surface.
@@ -56,7 +56,7 @@ pub inline fn Spot.land_color(self, height: F64) -> Color {
     mix(330.0, 1900.0, ramp(@quiet, 0.0, 50.0)) * (1.2 + 0.7 * @patches + @wander - @gully)
   beach = rgb(60.0, 56.0, 60.0).toward(rgb(252.0, 240.0, 205.0), ramp(@quiet, 0.0, 40.0))
   inland = forest.toward(lava, ramp(height - tree_line, -150.0, 150.0))
-  beach.toward(inland, ramp(height, 12.0, 24.0))
+  beach.toward(inland, ramp(height, 16.0, 28.0))
 }
 
 pub inline fn Spot.seabed_color(self) -> Color {

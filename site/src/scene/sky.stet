@@ -9,7 +9,7 @@ import ./pen { Pen, downward, oval }
 
 pub fn draw_sky(pen: Pen, camera: Camera, clock: F64) {
   horizon = camera.above.horizon
-  top = horizon - max(camera.height * 0.54 - camera.above.focal * 0.215, 120.0)
+  top = min(0.0, horizon - 150.0)
   pen.fill_style = downward(pen, top, horizon, [
     (0.0, "#2563ab"), (0.55, "#4f97cf"), (0.88, "#a9d3e6"), (1.0, "#f0ead8"),
   ])

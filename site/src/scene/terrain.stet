@@ -1,4 +1,6 @@
 // A survey as a lit grid of heights, with the colors that it has from above and from under water.
+import ./growth { Growth, plant }
+import ./camera { Point }
 import ../geology/island { Survey }
 import ../geology/volcano { last_eruption }
 import ../blend { Color, mix, ramp, rgb }
@@ -11,7 +13,12 @@ pub type Side = Int where 2 <= it <= 1024
 
 data Cell { height: F32, from_above: u32 = 0, from_below: u32 = 0 }
 
-pub type Terrain { side: Side, cells: List<Cell>, pub readonly peak: F64 }
+pub type Terrain {
+  side: Side,
+  cells: List<Cell>,
+  pub readonly peak: F64,
+  pub readonly growths: List<Growth>,
+}
 
 // The sun is in the southwest, and the cells are made from that corner, so each one's light depends
 // only on those that came before.
@@ -19,6 +26,7 @@ pub fn Terrain.new(survey: Survey, grain: Grain, side: Side, seed: F64) -> Terra
   relief = Relief(survey)
   spacing = 2.0 * reach / F64(side - 1)
   var cells = List.filled(side * side, Cell { height: -3000.0 }), peak = -reach
+  var growths = List<Growth>()
   for row in 1..side {
     var shadow_top = -reach
     for column in 1..side {
@@ -29,6 +37,7 @@ pub fn Terrain.new(survey: Survey, grain: Grain, side: Side, seed: F64) -> Terra
       at = row * side + column
       rise_east = (height - F64(cells[at - 1].height)) / spacing
       rise_north = (height - F64(cells[at - side].height)) / spacing
+      slope = (rise_east * rise_east + rise_north * rise_north).sqrt()
       shadow_top = max(shadow_top - 1.2 * spacing, height)
       paint = if height > 0.0 { spot.land_color(height) } else { spot.seabed_color() }
       color = lit(paint, rise_east, rise_north, shadow_top - height)
@@ -36,14 +45,15 @@ pub fn Terrain.new(survey: Survey, grain: Grain, side: Side, seed: F64) -> Terra
       cells[at] = Cell {
         height: F32(height),
         from_above: seen_from_above(color, height, spot.patches),
-        from_below: seen_from_below(color, height, spot.distance),
+        from_below: seen_from_below(silted(color.toward(paint, 0.2), slope), height, spot.distance),
       }
 
       peak = max(peak, height)
+      plant(edit growths, spot, at, Point { x, y, height }, slope)
     }
   }
 
-  Terrain { side, cells, peak }
+  Terrain { side, cells, peak, growths }
 }
 
 // Sunlight is warm, and the light from the sky that fills the shadows is blue.
@@ -63,13 +73,18 @@ inline fn lit(paint: Color, rise_east: F64, rise_north: F64, shadow_depth: F64) 
 inline fn seen_from_above(color: Color, height: F64, patches: F64) -> u32 {
   if height > 0.0 { return rgba(color, 1.0) }
   water = rgb(104.0, 234.0, 214.0)
-    .toward(rgb(22.0, 178.0, 204.0), ramp(height + 50.0 * patches, -30.0, -190.0))
-  rgba(color.toward(water, mix(0.5, 0.93, ramp(height, 0.0, -70.0))), ramp(height, -280.0, -125.0))
+    .toward(rgb(18.0, 168.0, 204.0), ramp(height + 22.0 * patches, -40.0, -160.0))
+  rgba(color.toward(water, mix(0.5, 0.93, ramp(height, 0.0, -70.0))), ramp(height, -280.0, -100.0))
+}
+
+// Pale silt settles on level ground, which picks out the terraces.
+inline fn silted(color: Color, slope: F64) -> Color {
+  color.toward(rgb(255.0, 250.0, 220.0), 0.6 * ramp(slope, 0.45, 0.0))
 }
 
 // Water soaks up red light first. The edge of the simulated ground fades into the deep.
 inline fn seen_from_below(color: Color, height: F64, distance: F64) -> u32 {
-  water = 0.14 + height.abs() / 620.0
+  water = 0.04 + height.abs() / 620.0
   dimmed = rgb(
     color.red / (1.0 + water * (2.0 + water)),
     (color.green + 12.0) / (1.0 + water * 0.5),

@@ -23,3 +23,12 @@ test "an atoll is drawn with nothing higher than its islets, and water in the mi
 test "a drowned island is drawn wholly under water" {
   expect Terrain(Island(volcanoes[6]).today(), Grain(), 129, 0.0).peak < stretched(-100.0)
 }
+
+test "coral is planted on a living reef, and not on lava or a drowned one" {
+  has_coral = [0, 4, 6].map(island => {
+    Terrain(Island(volcanoes[island]).today(), Grain(), 129, 0.0).growths
+      .any(it => it.species == :coral)
+  })
+
+  expect has_coral == [false, true, false]
+}
