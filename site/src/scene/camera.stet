@@ -61,6 +61,9 @@ pub fn Camera.new(pose: Pose, width: F64, height: F64) -> Camera {
   }
 }
 
+// How large to draw the traveler and the animals on this screen.
+pub fn Camera.zoom(self) -> F64 { 0.3 + @above.focal / 1600.0 }
+
 // About how many pixels she has moved to her right, for things that slide past close by.
 pub fn Camera.travel(self) -> F64 { @pose.along * 2400.0 - (@pose.bearing - @pose.glance) * 14.0 }
 

@@ -1,5 +1,7 @@
 // Puts the whole view together, from the sky down to the deep.
 import browser
+import ./traveler
+import ./wildlife
 import ./sprites { Sprites }
 
 import ../geology/island { Survey }
@@ -58,6 +60,7 @@ pub fn Painter.keep_pace(edit self, seconds: F64) {
 pub fn Painter.paint(edit self, pen: Pen, camera: Camera, clock: F64) {
   if camera.immersion < 1.0 { @paint_above(pen, camera, clock) }
   @paint_below(pen, camera, clock)
+  traveler.draw_canoe(pen, camera, clock)
   water.draw_waterline(pen, camera, clock)
 }
 
@@ -77,6 +80,8 @@ fn Painter.paint_below(edit self, pen: Pen, camera: Camera, clock: F64) {
   water.draw_ceiling(pen, camera, clock)
   @seabed.draw(pen, shot_of(camera, true), @detail, @landscape)
   water.draw_sunbeams(pen, camera, clock)
+  wildlife.draw_wildlife(pen, camera, clock)
+  traveler.draw_diver(pen, camera, clock)
   water.draw_specks(pen, camera, clock)
   pen.restore()
 }

@@ -16,3 +16,17 @@ pub fn oval(pen: Pen, x: F64, y: F64, across: F64, down: F64) {
   pen.move_to(x + across, y)
   pen.ellipse(x, y, across, down, 0, 0, tau)
 }
+
+// These take a shape that's written as an SVG path.
+pub fn fill_shape(pen: Pen, color: Str, shape: Str) {
+  pen.fill_style = color
+  pen.fill(Path2D(shape))
+}
+
+pub fn stroke_shape(pen: Pen, color: Str, width: F64, shape: Str) {
+  pen.stroke_style = color
+  pen.line_width = width
+  pen.line_cap = :round
+  pen.line_join = :round
+  pen.stroke(Path2D(shape))
+}
