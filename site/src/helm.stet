@@ -3,7 +3,7 @@ import ./blend { mix }
 import ./geology/chain { island_count, volcanoes }
 import ./geology/island { Island }
 import ./geology/relief { Relief }
-import ./voyage/voyage { Course, IslandNumber, Voyage }
+import ./voyage/voyage { Course, IslandNumber, Voyage, deepest_dive }
 
 const longest_move = 0.05
 
@@ -39,7 +39,7 @@ pub fn can_obey(order: Order) -> Bool {
   course = @voyage.course
   match order {
     :left | :right => not @is_sailing
-    :dive => not @is_sailing and course.depth < @voyage.deepest()
+    :dive => not @is_sailing and course.depth < deepest_dive
     :rise | :surface => course.depth > 0.0
     :sail_on => course.island < island_count - 1
     :sail_back => course.island > 0

@@ -7,6 +7,10 @@ pub fn years(steps: Int) -> Text {
   if count < 1_000_000 { "{count.with_commas()} years" } else { "{F64(count) / 1e6} million years" }
 }
 
+pub fn ago(steps: Int) -> Text {
+  if steps == 0 { "in the last {years(1)}" } else { "{years(steps)} ago" }
+}
+
 // The size of a height or a depth, to the nearest meter.
 pub fn meters(height: Int) -> Text { "{((height.abs() + meter / 2) / meter).with_commas()} m" }
 

@@ -8,7 +8,7 @@ pub const volcanoes: List<Volcano> = [
   Volcano { name: "Last Tooth", age: 430, peak: 1550, radius: 4400, settling: 640, pace: 85 },
   Volcano { name: "Garland", age: 650, peak: 1200, radius: 4900, settling: 520, pace: 100 },
   Volcano { name: "Little Halo", age: 920, peak: 1250, radius: 3800, settling: 450, pace: 110 },
-  Volcano { name: "The Sleeper", age: 1240, peak: 1150, radius: 4100, settling: 400, pace: 95 },
+  Volcano { name: "The Sleeper", age: 1340, peak: 1150, radius: 4100, settling: 400, pace: 95 },
 ]
 
 pub const island_count = volcanoes.size

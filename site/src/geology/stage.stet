@@ -28,9 +28,7 @@ pub fn stage_of(survey: Survey) -> Stage {
   has_living_reef = survey.spokes.any(spoke => spoke.any(it => it.cover == :living_coral))
   if survey.spokes.any(spoke => spoke.any(it => it.rock > 0)) {
     if not has_living_reef { return :bare }
-    if survey.spokes.count(spoke => lagoon_floor(spoke) is not none) * 2 < spoke_count {
-      return :fringing_reef
-    }
+    if survey.spokes.count(spoke => has_lagoon(spoke)) * 2 < spoke_count { return :fringing_reef }
 
     return if survey.summit() < last_peak { :almost_atoll } else { :barrier_reef }
   }
@@ -72,10 +70,7 @@ pub fn living_crest(spoke: [Sounding]) -> Int? {
   spoke.find_last_where(it => it == highest)
 }
 
-// The deepest column behind a spoke's living reef, if it's deep enough to call a lagoon.
-pub fn lagoon_floor(spoke: [Sounding]) -> Int? {
-  crest = try living_crest(spoke)
-  deepest = try spoke[..crest].min_by(it => it.ground)
-  if spoke[crest].ground - deepest.ground < least_lagoon { return none }
-  spoke.find(deepest)
+fn has_lagoon(spoke: [Sounding]) -> Bool {
+  crest = living_crest(spoke) else return false
+  spoke[..crest].any(it => spoke[crest].ground - it.ground >= least_lagoon)
 }

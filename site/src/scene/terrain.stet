@@ -90,7 +90,7 @@ inline fn seen_from_below(color: Color, height: F64, distance: F64) -> u32 {
     (color.green + 12.0) / (1.0 + water * 0.5),
     (color.blue + 36.0) / (1.0 + water * 0.27),
   )
-  rgba(dimmed, ramp(distance, reach, reach * 0.8))
+  rgba(dimmed, ramp(distance, reach, reach * 0.88))
 }
 
 // A point on the grid, in 256ths of a cell.

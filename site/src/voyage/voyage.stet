@@ -46,13 +46,10 @@ pub fn Voyage.circle(edit self, degrees: F64) {
   @course.bearing = (@course.bearing + degrees).clamp(@pose.bearing - 120.0, @pose.bearing + 120.0)
 }
 
+// Surfacing takes her out of a lagoon, and so does a dive that's too deep for it.
 pub fn Voyage.dive_to(edit self, depth: F64) {
-  @course.depth = depth.clamp(0.0, @deepest())
-  if @course.depth == 0.0 { @course.is_in_lagoon = false }
-}
-
-pub fn Voyage.deepest(self) -> F64 {
-  if @course.is_in_lagoon { deepest_in_lagoon } else { deepest_dive }
+  @course.depth = depth.clamp(0.0, deepest_dive)
+  if not 0.0 < @course.depth <= deepest_in_lagoon { @course.is_in_lagoon = false }
 }
 
 pub fn Voyage.dive(edit self) {
@@ -138,13 +135,14 @@ fn Voyage.next_goal(self, relief: Relief) -> Pose {
   // She stands further off as she goes deeper, and waits for that before she sinks into the slope.
   flank = relief.flank(angle, min(@course.depth, @pose.depth + 200.0))
   close = max(flank, relief.flank(angle, @pose.depth)) + 290.0 + 2.8 * min(@pose.depth, 220.0)
+  over_summit = -relief.at(angle, rim).height - @pose.depth
   has_room = @pose.range > relief.flank(angle, @pose.depth) + clearance
   Pose {
     ..afloat,
     range: mix(anchorage, close, ramp(@course.depth, 0.0, 12.0)),
 
     // Once she's close, she looks along the slope, which shows its steps against the open water.
-    glance: 42.0 * ramp(@pose.range - close, 1500.0, 300.0),
+    glance: 42.0 * ramp(@pose.range - close, 1500.0, 300.0) * ramp(over_summit, 120.0, 0.0),
     depth: if has_room { @course.depth } else { min(@course.depth, @pose.depth) },
   }
 }

@@ -1,0 +1,25 @@
+import ../geology/chain { volcanoes }
+import ../voyage/voyage { IslandNumber }
+import ./sites { sites_of }
+
+fn stories(number: IslandNumber) -> List<Text> {
+  island = Island(volcanoes[number])
+  sites_of(number, island.today()).map(site => story(site, island))
+}
+
+// In step 7 the summit is at 1,300 − 23 × 60 = −80 m, and the sea is at −105 × 78% = −82 m.
+expect stories(0)[0].contains("broke the surface, 230,000 years ago.")
+
+// By step 43 it had sunk 900 × 13 / 63 + 1.3 × 13 = 203 of its 569 m, and the sea was at −35 × 85%.
+test "a terrace's story adds up to its depth of 397 m" {
+  expect stories(1)[2].contains("grew 470,000 years ago, and came within 1 m of the surface.")
+  expect stories(1)[2].contains("has sunk 366 m and the sea has risen 30 m")
+}
+
+test "a lagoon's story gives the limestone between its floor and the rock" {
+  island = Island(volcanoes[4])
+  site = sites_of(4, island.today())[1]
+  sounding = island.today().spokes[site.spoke][site.column]
+  expect story(site, island)
+    .contains("under {meters(sounding.ground - sounding.rock)} of limestone")
+}
