@@ -1,0 +1,92 @@
+// A cutaway is a grid of cells, each of which says what the simulation put at that spot.
+import ../geology/island { Island, spoke_count }
+import ../geology/sea_level { steps_per_ice_age }
+import ../geology/strata { Column, Layer, meter }
+import ../geology/transect { column_count }
+import ./sites { Site }
+
+pub const row_count = 340
+
+pub type Fill = air | water | rock | layer(Layer)
+
+// A frame cuts through the island's middle. Its places count columns from there, out along `spoke`
+// to the right, and below zero out along the opposite spoke to the left.
+pub data Frame { spoke: Int, first_place: Int, place_count: Size, top: Int, row_height: Int }
+
+pub fn Frame.height_of(self, row: Int) -> Int { @top - row * @row_height }
+
+pub fn Frame.column(self, island: Island, across: Int) -> read Column {
+  place = @first_place + across
+  if place >= 0 { return island.spokes[@spoke].columns[place] }
+  island.spokes[(@spoke + spoke_count / 2) % spoke_count].columns[-1 - place]
+}
+
+// The island as it was at the end of a step, as a list of cells from top to bottom for each place.
+pub fn cut(island: Island, frame: Frame, step: Int) -> List<List<Fill>> {
+  claim result.size == frame.place_count
+  claim every across in 0..result.size {
+    result[across].size == row_count and every row in 0..row_count {
+      shows_exactly(result[across][row], frame.column(island, across), frame.height_of(row), step)
+    }
+  }
+
+  waterline = island.volcano.waterline(step)
+  List.filled_by(frame.place_count, across => {
+    column = frame.column(island, across)
+    rock = column.rock_at(step)
+    List.filled_by(row_count, row => fill_at(column, frame.height_of(row), step, rock, waterline))
+  })
+}
+
+// No layer is invented, moved or shown before its time, and none that's at this height is left out.
+spec fn shows_exactly(fill: Fill, column: Column, height: Int, step: Int) -> Bool {
+  (if fill is :layer(shown) { column.layers.has(shown) } else { true })
+    and every layer in column.layers {
+      (fill == :layer(layer)) == (layer.step <= step and layer.base <= height < layer.top)
+    }
+}
+
+fn fill_at(column: Column, height: Int, step: Int, rock: Int, waterline: Int) -> Fill {
+  claim shows_exactly(result, column, height, step)
+
+  below = column.layers.partition_point(layer => layer.top <= height)
+  if column.layers.get(below) is some(layer) and layer.base <= height and layer.step <= step {
+    return :layer(layer)
+  }
+
+  if height < rock { :rock } else if height < waterline { :water } else { :air }
+}
+
+pub table Zoom | label: Str {
+  whole        | "Whole island"
+  close        | "Close up"
+}
+
+// The wide frame is pinned to today's sea level, so the island sinks through it. The close one is
+// pinned to the island, so the sea climbs and falls across the site.
+pub fn frame_for(site: Site, island: Island, zoom: Zoom, step: Int) -> Frame {
+  if zoom == :whole {
+    top = island.volcano.sunk(step) + (island.volcano.peak + 100) * meter
+    return Frame {
+      spoke: site.spoke,
+      first_place: -column_count,
+      place_count: 2 * column_count,
+      top,
+      row_height: 9 * meter,
+    }
+  }
+
+  top = island.spokes[site.spoke].columns[site.column].top + 130 * meter
+  first_place = min(site.column - 16, column_count - 32)
+  Frame { spoke: site.spoke, first_place, place_count: 32, top, row_height: meter }
+}
+
+// The steps that a replay shows. It skips from one warm age to the next, so that the sea doesn't
+// flicker, and takes every step while the site gets its shape.
+pub fn replay_steps(site: Site, island: Island) -> List<Int> {
+  age = island.volcano.age
+  shaped = island.spokes[site.spoke].columns[site.column].layers.last()?.step else age
+  List
+    .filled_by(age + 1, step => Int(step))
+    .filter(step => (age - step) % steps_per_ice_age == 0 or shaped - 30 <= step <= shaped + 10)
+}

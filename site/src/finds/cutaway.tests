@@ -1,0 +1,27 @@
+import ../geology/chain { volcanoes }
+import ./sites { sites_of }
+
+test "a cut through an atoll's lagoon meets air, water, ever older layers and then rock" {
+  island = Island(volcanoes[4])
+  site = sites_of(4, island.today())[1]
+  cells = cut(island, frame_for(site, island, :whole, 650), 650)[column_count]
+
+  // The frame starts 1,300 m up, in rows of 9 m. The floor is 42 m down, and the summit 142 m.
+  expect cells.find(:water) == 145 and cells.find_where(cell => cell is :layer(_)) == 150
+  expect cells.find(:rock) == 161
+  steps = cells.filter_map(cell => if cell is :layer(layer) { layer.step } else { none })
+  expect steps.size == 11 and steps == steps.sorted().reversed()
+}
+
+test "the left of a frame is the far side of the island" {
+  island = Island(volcanoes[1])
+  frame = Frame { spoke: 8, first_place: -60, place_count: 120, top: 0, row_height: 1 }
+  expect frame.column(island, 0) == island.spokes[2].columns[59]
+  expect frame.column(island, 119) == island.spokes[8].columns[59]
+}
+
+test "a replay runs from birth to today, and slows down for the terrace's last coral in step 43" {
+  island = Island(volcanoes[1])
+  steps = replay_steps(sites_of(1, island.today())[2], island)
+  expect steps[..4] == [0, 10, 13, 14] and steps[steps.size - 6..] == [52, 53, 60, 70, 80, 90]
+}
