@@ -34,6 +34,8 @@ body { margin: 0; background: #06304f; }
 .instruments :is(button, input) { pointer-events: auto; }
 .instruments :focus-visible { outline: 2px solid var(--sun); outline-offset: 2px; }
 
+.tools { grid-area: tools; display: flex; gap: 0.5rem; align-items: start; justify-content: end; }
+
 .glass { border: 1px solid rgb(255 255 255 / 0.16); border-radius: 1rem; background: var(--glass); }
 
 .instruments button { color: inherit; box-shadow: none; }

@@ -1,4 +1,5 @@
 // What the page tests share.
+import json
 import test_tabs { BrowserTab, css, open_blank_tab }
 
 // Painting is most of what a test costs, so this has few frames.
@@ -11,3 +12,10 @@ pub fn set_out(width: Int = 1000, height: Int = 640) -> BrowserTab {
 }
 
 pub fn read(tab: BrowserTab, selector: Str) -> Text { tab.texts(css(selector)).join(" | ") }
+
+// The finds arrive as they would from another tab.
+pub fn with_finds(ids: List<Text>) -> BrowserTab {
+  tab = set_out()
+  tab.store(:local, "log", "\{\"found\":{json.encode(ids)}}")
+  tab
+}

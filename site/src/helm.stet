@@ -59,8 +59,10 @@ pub fn obey(order: Order) {
   }
 }
 
+pub fn steer(course: Course) { @voyage.set_course(course) }
+
 pub fn sail_to(island: Int) {
-  @voyage.set_course(Course { island: IslandNumber.of(island) else return })
+  steer(Course { island: IslandNumber.of(island) else return })
 }
 
 // The world follows the pointer, so a drag upward takes her down. It goes further in deep water.

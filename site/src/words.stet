@@ -2,6 +2,12 @@
 import ./geology/sea_level { years_per_step }
 import ./geology/strata { meter }
 
+const compass = ["N", "NE", "E", "SE", "S", "SW", "W", "NW"]
+
+pub fn side_name(bearing: F64) -> Str {
+  compass[(bearing / 45.0).round().to_int_clamped().floor_mod(8)]
+}
+
 pub fn years(steps: Int) -> Text {
   count = steps * years_per_step
   if count < 1_000_000 { "{count.with_commas()} years" } else { "{F64(count) / 1e6} million years" }

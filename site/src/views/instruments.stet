@@ -4,9 +4,7 @@ import icons { Icon }
 import ../geology/chain { volcanoes }
 import ../geology/stage { stage_of }
 import ../helm { Order }
-import ../words { meters, years }
-
-const compass = ["N", "NE", "E", "SE", "S", "SW", "W", "NW"]
+import ../words { meters, side_name, years }
 
 pub view Heading() {
   live stage = stage_of(helm.survey)
@@ -27,7 +25,7 @@ pub view Heading() {
 
 pub view Helm() {
   live depth = helm.voyage.pose.depth.round().to_int_clamped()
-  live side = compass[(helm.voyage.pose.bearing / 45.0).round().to_int_clamped().floor_mod(8)]
+  live side = side_name(helm.voyage.pose.bearing)
 
   <div class="helm glass" role="group" aria-label="Helm">
     <HelmButton order={:rise}><Icon name={icons.chevron_up}/></HelmButton>

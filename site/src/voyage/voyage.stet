@@ -33,12 +33,7 @@ pub fn Voyage.nearest_island(self) -> IslandNumber {
   @pose.along.round().to_int_clamped(0, island_count - 1)
 }
 
-pub fn Voyage.set_course(edit self, course: Course) {
-  @course = Course {
-    ..course,
-    bearing: @pose.bearing + turn_between(@pose.bearing, course.bearing),
-  }
-}
+pub fn Voyage.set_course(edit self, course: Course) { @course = course }
 
 // A clockwise turn takes her to her left. A held key can't send her course far ahead of her.
 pub fn Voyage.circle(edit self, degrees: F64) {
@@ -112,7 +107,9 @@ fn Voyage.fend_off(edit self, before: Pose, relief: Relief) {
 
 // She can only cross a reef or leave an island at the surface, so those take more than one leg.
 fn Voyage.next_goal(self, relief: Relief) -> Pose {
-  afloat = Pose { along: F64(@course.island), bearing: @course.bearing }
+  bearing = @pose.bearing
+    + turn_between(@pose.bearing, if @is_sailing() { sea_lane } else { @course.bearing })
+  afloat = Pose { along: F64(@course.island), bearing: bearing.round_to(6) }
   angle = @pose.bearing.to_radians()
   rim = relief.rim(angle)
   is_diving = @course.depth > 0.0 and not @is_sailing()

@@ -56,3 +56,17 @@ test "no run of orders takes her into the ground" {
     run(edit voyage, relief, dice.below(40))
   }
 }
+
+test "bound for the far side of another island, she keeps to the sea lane until she's there" {
+  reliefs = [0, 1, 2].map(relief_of)
+  var voyage = Voyage(0)
+  voyage.set_course(Course { island: 2, bearing: 0.0, depth: 30.0 })
+  for _ in 0..400 {
+    voyage.advance(0.05, reliefs[voyage.nearest_island()])
+    if voyage.is_sailing() {
+      expect voyage.pose.bearing == sea_lane and voyage.pose.depth == 0.0
+    }
+  }
+
+  expect voyage.pose.bearing == 0.0 and voyage.pose.depth == 30.0
+}

@@ -1,0 +1,59 @@
+import test_tabs { css, wait }
+
+import ./browsing { read, set_out, with_finds }
+
+with test_tabs
+
+test "the hints lead to the first find, which is logged once and kept" {
+  set_time_limit(120s)
+  tab = set_out()
+  expect read(tab, ".hint").starts_with("Something is hissing: circle left and dive.")
+  tab.press("f")
+  expect read(tab, ".open-log, .log") == "Log 0/14"
+  for key in ["left", "down", "down"] { tab.press(key) }
+  wait(5s)
+  tab.click("Look closer")
+  expect read(tab, "h3, .whereabouts span") == "Pillow lava | Kindling, S side, 59 m down"
+  tab.press("escape")
+  expect read(tab, ".hint") == "You've logged all there is here. Sail on."
+  tab.click("Pillow lava")
+  expect tab.stored(:local, "log") == `{"found":["0-lava"]}`
+  tab.reload()
+  expect read(tab, ".open-log") == "Log 1/14"
+}
+
+test "an empty log says what to do, and one that names unknown finds counts as empty" {
+  set_time_limit(120s)
+  tab = with_finds(["9-kraken"])
+  expect read(tab, ".open-log") == "Log 0/14"
+  tab.press("l")
+  expect read(tab, ".log .story").starts_with("The pages are blank.")
+  expect tab.count(css(".unfound")) == 14
+}
+
+test "the log takes her back to a find on another island" {
+  set_time_limit(120s)
+  tab = with_finds(["1-terrace", "4-lagoon"])
+  tab.press("l")
+  tab.click("Drowned terrace at High Fern")
+  tab.click("Go there")
+  wait(13s)
+  expect read(tab, ".heading h2, .marker, .position")
+    == "High Fern | Drowned terrace | 27 m NW side"
+}
+
+test "a full log says so, and is only erased once she agrees" {
+  set_time_limit(120s)
+  tab = with_finds([
+    "0-lava", "1-reef", "1-terrace", "1-lower_terrace", "2-lagoon", "2-terrace", "3-lagoon",
+    "3-terrace", "4-reef", "4-lagoon", "4-terrace", "5-reef", "5-lagoon", "6-summit",
+  ])
+  expect read(tab, ".hint").starts_with("Your log is full.")
+  tab.press("l")
+  tab.click("Start a new log")
+  tab.click("Cancel")
+  expect tab.count(css(".contents button")) == 14
+  tab.click("Start a new log")
+  tab.click("Erase")
+  expect read(tab, ".open-log, .log") == "Log 0/14"
+}

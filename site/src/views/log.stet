@@ -1,0 +1,87 @@
+// The traveler's log, which has an entry for each find.
+import icons { Icon }
+import widgets/dialog
+
+import ../finds/sites { Site }
+import ../finds/story { story }
+import ../geology/chain { volcanoes }
+import ../helm
+import ../logbook
+import ../words { meters, side_name }
+
+pub view Log() {
+  <dialog.Sheet
+    side={:right}
+    class="log"
+    aria-label="The traveler's log"
+    on.close={logbook.close()}
+  >
+    <header id="log-top">
+      <h2>"The traveler's log"</h2>
+      <button class="icon ghost" aria-label="Close the log" on.click={logbook.close()}>
+        <Icon name={icons.x}/>
+      </button>
+    </header>
+    if logbook.entry is some(site) {
+      <Entry site={site} key={site.id}/>
+    } else {
+      <p class="story">
+        "The pages are blank. Circle an island and dive, and look closer at what you find."
+      </p>
+    }
+    <Contents/>
+    if not logbook.found.is_empty() {
+      <button class="ghost small" on.click={await ask_to_start_over()}>"Start a new log"</button>
+    }
+  </dialog.Sheet>
+}
+
+fn ask_to_start_over() {
+  if await dialog.confirm(
+    "Erase every find, and start again?",
+    accept: "Erase",
+    is_destructive: true,
+  ) {
+    logbook.start_over()
+  }
+}
+
+view Entry(site: Site) {
+  <article>
+    <h3>{site.feature.title}</h3>
+    <p class="whereabouts">
+      <span>
+        "{volcanoes[site.island].name}, {side_name(site.bearing())} side, {meters(site.depth)} down"
+      </span>
+      <button class="link" on.click={logbook.return_to(site)}>"Go there"</button>
+    </p>
+    <p class="story">{story(site, helm.islands[site.island])}</p>
+  </article>
+}
+
+view Contents() {
+  <ol class="contents" aria-label="Finds">
+    for island, volcano in volcanoes key island {
+      <li>
+        <span class="island">{volcano.name}</span>
+        for site in logbook.sites.filter(it => it.island == island) {
+          if logbook.found.has(site) {
+            <button
+              class="small"
+              aria-label="{site.feature.title} at {volcano.name}"
+              aria-pressed={logbook.entry == site}
+              on.click={
+                logbook.turn_to(site)
+                Window.scroll_into_view("log-top")
+              }
+            >
+              {site.feature.title}
+            </button>
+          } else {
+            <span class="unfound" role="img" aria-label="Not found yet">"?"</span>
+          }
+        }
+      </li>
+    }
+  </ol>
+}
