@@ -17,6 +17,10 @@ pub fn ago(steps: Int) -> Text {
   if steps == 0 { "in the last {years(1)}" } else { "{years(steps)} ago" }
 }
 
+pub fn moment(steps_ago: Int) -> Text {
+  if steps_ago == 0 { "Today" } else { ago(steps_ago) }
+}
+
 // The size of a height or a depth, to the nearest meter.
 pub fn meters(height: Int) -> Text { "{((height.abs() + meter / 2) / meter).with_commas()} m" }
 

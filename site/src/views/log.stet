@@ -1,6 +1,7 @@
 // The traveler's log, which has an entry for each find.
 import icons { Icon }
 import widgets/dialog
+import ./cutaway { Cutaway }
 
 import ../finds/sites { Site }
 import ../finds/story { story }
@@ -56,6 +57,7 @@ view Entry(site: Site) {
       <button class="link" on.click={logbook.return_to(site)}>"Go there"</button>
     </p>
     <p class="story">{story(site, helm.islands[site.island])}</p>
+    <Cutaway site={site}/>
   </article>
 }
 

@@ -1,0 +1,132 @@
+// A find's cutaway, which can be wound back to any moment of the island's life.
+import browser
+import icons { Icon }
+import widgets/tabs
+
+import ../finds/cutaway { Fill, Zoom, cut, frame_for, replay_steps, row_count }
+import ../finds/section {
+  Ink, draw_cells, draw_pin, draw_scale, ink_of, section_width, steps_per_stripe,
+}
+import ../finds/sites { Site }
+import ../geology/chain { volcanoes }
+import ../geology/sea_level { sea_level }
+import ../geology/stage { stage_of }
+import ../helm
+import ../words { ago, meters, moment, years }
+
+pub view Cutaway(site: Site) {
+  var step = Int(volcanoes[site.island].age)
+  var zoom = Zoom.whole
+  var probed: (Int, Int)? = none
+
+  live volcano = volcanoes[site.island]
+  live frame = frame_for(site, helm.islands[site.island], @zoom, @step)
+  live cells = cut(helm.islands[site.island], @frame, @step)
+  live survey = helm.islands[site.island].survey(@step)
+
+  action replay() {
+    restart if running
+
+    for next in replay_steps(site, helm.islands[site.island]) {
+      @step = next
+      await sleep(130ms)
+    }
+  }
+
+  task paint {
+    restart on @step, @zoom
+
+    await next_draw()
+    pen = document.element("canvas#cutaway").get_context("2d") else return
+    pen.set_transform(2, 0, 0, 2, 0, 0)
+    draw_cells(pen, @cells, @frame, @step)
+    draw_scale(pen, @frame, @volcano.sunk(@step))
+    ground = @survey.spokes[site.spoke][site.column].ground + @volcano.waterline(@step)
+    draw_pin(pen, @frame, site.column, ground)
+  }
+
+  // This keeps a point of the picture, and not a cell, since the frame may change under it.
+  fn probe(event: PointerEvent) {
+    x = (event.x / event.width * section_width).to_int_clamped(0, section_width - 1)
+    @probed = (x, (event.y / event.height * F64(row_count)).to_int_clamped(0, row_count - 1))
+  }
+
+  <div class="views">
+    <tabs.Tabs
+      id="zoom"
+      aria-label="Cutaway"
+      items={Zoom.all}
+      selected={@zoom}
+      on.select={@zoom = value}
+    >
+      view label(choice) { {choice.label} }
+    </tabs.Tabs>
+    <p class="moment">{caption(@volcano.age - @step, stage_of(@survey).label)}</p>
+  </div>
+  <tabs.Panel id="zoom" class="panel">
+    <canvas
+      id="cutaway"
+      width="1280"
+      height="680"
+      role="img"
+      aria-label="A cutaway of {@volcano.name}"
+      on.pointerdown={probe(event)}
+      on.pointermove={probe(event)}
+      on.pointerleave={if not event.touch { @probed = none }}
+    ></canvas>
+  </tabs.Panel>
+  <Key/>
+  <p class="reading">
+    if @probed is some((x, row)) {
+      {describe(@cells[x * @cells.size / section_width][row], @step, @volcano.age)}
+    } else {
+      "Point at a layer to date it. Each stripe is {years(steps_per_stripe)}."
+    }
+  </p>
+  <div class="replay">
+    <button class="primary" on.click={if replay.running { replay.stop() } else { replay() }}>
+      if replay.running {
+        <Icon name={icons.square}/> "Stop"
+      } else {
+        <Icon name={icons.play}/> "Watch it form"
+      }
+    </button>
+    <input
+      type="range"
+      aria-label="Time in the cutaway"
+      min="0"
+      max={@volcano.age}
+      value={@step}
+      aria-valuetext={moment(@volcano.age - @step)}
+      on.input={
+        replay.stop()
+        @step = value
+      }
+    />
+  </div>
+}
+
+view Key() {
+  <ul class="key">
+    for ink in Ink.all {
+      <li>
+        <i style.background-color="rgb({ink.color.red} {ink.color.green} {ink.color.blue})"></i>
+        {ink.label}
+      </li>
+    }
+  </ul>
+}
+
+fn caption(steps_ago: Int, stage: Str) -> Text {
+  sea = if sea_level(steps_ago) == 0 { "" } else { " · sea {meters(sea_level(steps_ago))} lower" }
+  "{moment(steps_ago)} · {stage}{sea}"
+}
+
+fn describe(fill: Fill, step: Int, today: Int) -> Text {
+  match fill {
+    :air => "Air"
+    :water => "Sea"
+    :rock => "Volcanic rock"
+    :layer(layer) => "{ink_of(layer, step).label}, laid {ago(today - layer.step)} under {meters(layer.waterline - layer.base)} of water"
+  }
+}

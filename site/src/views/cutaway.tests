@@ -1,0 +1,96 @@
+import test_tabs { BrowserTab, css, wait }
+
+import ../browsing { read, with_finds }
+import ../geology/island { Island }
+
+with test_tabs
+
+// Where a point of the 640 by 340 picture is on the canvas.
+fn on_canvas(tab: BrowserTab, x: Int, y: Int) -> (F64, F64) {
+  scale = tab.bounding_box(css("#cutaway")).width / 640.0
+  ((F64(x) + 0.5) * scale, (F64(y) + 0.5) * scale)
+}
+
+// Names a pixel by its look alone.
+fn seen_at(tab: BrowserTab, x: Int, y: Int) -> Str {
+  (left, top) = on_canvas(tab, x, y)
+  color = tab.color_at(css("#cutaway"), left, top)
+  if color.b > 235 { return "air" }
+  if color.b > 200 { return "water" }
+  if color.r < 100 {
+    return if color.g > 120 { "living" } else { "rock" }
+  }
+
+  if color.g > 145 { "sand" } else { "coral" }
+}
+
+test "an atoll's cutaway has its summit under the lagoon, and once had it in the air" {
+  set_time_limit(120s)
+  tab = with_finds(["4-lagoon"])
+  tab.press("l")
+  expect read(tab, ".moment") == "Today · Atoll"
+
+  // Rows are 9 m, from 1,300 m up. The lagoon is 42 m deep, and the summit is 142 m down.
+  expect [20, 143, 147, 152, 159, 163].map(y => seen_at(tab, 321, y))
+    == ["air", "air", "water", "sand", "sand", "rock"]
+  tab.type("Time in the cutaway", "30")
+  expect read(tab, ".moment") == "6.2 million years ago · Active volcano"
+  expect [8, 20, 152].map(y => seen_at(tab, 321, y)) == ["air", "rock", "rock"]
+  tab.type("Time in the cutaway", "648")
+  expect read(tab, ".moment") == "20,000 years ago · Stranded reef · sea 120 m lower"
+}
+
+test "the close-up's pixels are the simulated layers" {
+  set_time_limit(120s)
+  tab = with_finds(["4-reef"])
+  tab.press("l")
+  tab.click("Close up")
+
+  // The reef is at column 63 on the south side. It's drawn 17th of 32, with its top in row 130.
+  columns = Island(volcanoes[4]).spokes[6].columns
+  var kinds = Set<Text>()
+  for across in 7..22 by 2 {
+    for row in 134..325 by 11 {
+      (column, height) = (columns[47 + across], columns[63].top + (130 - row) * 100)
+      expected = match column.layers.first_where(it => it.base <= height < it.top) {
+        none => "water"
+        some(layer) if layer.material == :coral and layer.step == 650 => "living"
+        some(layer) => layer.material.name
+      }
+
+      expect seen_at(tab, across * 20 + 10, row) == expected
+      kinds.add(expected)
+    }
+  }
+
+  expect kinds.size == 4
+}
+
+test "pointing at a terrace dates it as its story does" {
+  set_time_limit(120s)
+  tab = with_finds(["1-lower_terrace"])
+  tab.press("l")
+  tab.click("Close up")
+  (x, y) = on_canvas(tab, 330, 132)
+  tab.point_at(css("#cutaway"), x, y)
+  expect read(tab, ".reading").starts_with("Old coral, laid 470,000 years ago under ")
+}
+
+test "a replay ends at today, and is stopped by the slider or by turning the page" {
+  set_time_limit(120s)
+  tab = with_finds(["0-lava", "6-summit"])
+  tab.press("l")
+  tab.click("Watch it form")
+  wait(1s)
+  tab.click("Pillow lava at Kindling")
+  wait(1s)
+  expect read(tab, ".moment") == "Today · Active volcano"
+  tab.click("Watch it form")
+  expect read(tab, ".moment") == "300,000 years ago · Active volcano"
+  tab.type("Time in the cutaway", "20")
+  wait(1s)
+  expect read(tab, ".moment") == "100,000 years ago · Active volcano"
+  tab.click("Watch it form")
+  wait(5s)
+  expect read(tab, ".moment, .replay button") == "Today · Active volcano | Watch it form"
+}
