@@ -4,6 +4,7 @@ import site
 import widgets/dialog
 import widgets/shortcuts { Command }
 import widgets/tooltips
+import ./views/past { Past }
 
 import ./helm { Order }
 import ./logbook
@@ -52,6 +53,7 @@ view Page() {
       <Tools/>
       if logbook.in_sight is some(sighted) { <Marker site={sighted}/> }
       <Hint/>
+      <Past/>
       <Chart/>
       <Helm/>
     </div>

@@ -1,4 +1,6 @@
 // The state of the voyage, and the orders that the traveler can give.
+import ./geology/sea_level { steps_per_ice_age }
+import ./geology/volcano { last_eruption }
 import ./blend { mix }
 import ./geology/chain { island_count, volcanoes }
 import ./geology/island { Island }
@@ -11,13 +13,16 @@ pub var islands = volcanoes.map(volcano => Island(volcano))
 pub live surveys = @islands.map(island => island.today())
 pub var voyage = Voyage(0)
 
+// How far she has wound back the island that she's at. It's always 0 while she sails.
+pub var steps_ago = 0
+
 pub live nearest = @voyage.nearest_island()
 pub live is_sailing = @voyage.is_sailing()
-pub live survey = @surveys[@nearest]
+pub live survey = @islands[@nearest].survey(volcanoes[@nearest].age - @steps_ago)
 live relief = Relief(@survey)
 
 // The age of the chain where she is, which runs smoothly from one island's to the next.
-pub live age = age_along(@voyage.pose.along)
+pub live age = if @is_sailing { age_along(@voyage.pose.along) } else { @survey.step }
 
 fn age_along(along: F64) -> Int {
   behind = along.to_int_clamped(0, island_count - 2)
@@ -59,7 +64,11 @@ pub fn obey(order: Order) {
   }
 }
 
-pub fn steer(course: Course) { @voyage.set_course(course) }
+pub fn steer(course: Course) {
+  replay_life.stop()
+  @steps_ago = 0
+  @voyage.set_course(course)
+}
 
 pub fn sail_to(island: Int) {
   steer(Course { island: IslandNumber.of(island) else return })
@@ -80,4 +89,30 @@ pub fn advance(seconds: F64) {
   var moved = copy @voyage
   for _ in 0..moves { moved.advance(seconds / F64(moves), @relief) }
   if moved != @voyage { @voyage = moved }
+}
+
+// An old island's past is shown a whole ice age at a time, or its lagoon would flicker wet and dry.
+pub live time_stride = if volcanoes[@nearest].age > last_eruption { steps_per_ice_age } else { 1 }
+
+// She watches from the surface, since the ground is about to move.
+pub fn look_back(steps: Int) {
+  if @is_sailing { return }
+  replay_life.stop()
+  @voyage.dive_to(0.0)
+  @steps_ago = steps
+}
+
+pub action replay_life() {
+  restart if running
+
+  if @is_sailing { return }
+  @voyage.dive_to(0.0)
+  if @steps_ago == 0 { @steps_ago = volcanoes[@nearest].age }
+  while @steps_ago > 0 {
+    await sleep(140ms)
+
+    // The eruptions are over so soon that they're shown a step at a time.
+    is_erupting = @survey.step < last_eruption
+    @steps_ago = max(0, @steps_ago - if is_erupting { 1 } else { @time_stride })
+  }
 }

@@ -20,7 +20,9 @@ live sites_here = @sites.filter(site => site.island == helm.nearest)
 pub live next_site = @sites_here.filter(site => not @found.has(site)).min_by(site => site.depth)
 
 pub live in_sight = @sites_here.first_where(
-  site => not helm.is_sailing and directions(site, helm.voyage.pose).is_empty()
+  site => not helm.is_sailing
+    and helm.steps_ago == 0
+    and directions(site, helm.voyage.pose).is_empty()
 )
 
 pub var is_open = false

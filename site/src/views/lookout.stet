@@ -22,6 +22,7 @@ fn advice() -> Text {
     return "Sailing for {volcanoes[helm.voyage.course.island].name}…"
   }
 
+  if helm.steps_ago > 0 { return "This is how it was. Come back to today to explore." }
   if logbook.in_sight is some(site) and not logbook.found.has(site) {
     return "There it is. Look closer."
   }

@@ -7,6 +7,7 @@ import ../scene/camera { Camera }
 import ../scene/painter { Painter }
 
 var size = Window.size()
+var is_time_moving = false
 
 pub live camera = Camera(helm.voyage.pose, F64(max(@size.0, 1)), F64(max(@size.1, 1)))
 
@@ -40,9 +41,23 @@ fn animate(canvas: HTMLCanvasElement) {
   }
 }
 
+// Building an island in full detail takes a moment, so that waits while its past is being played.
+task wait_for_time_to_rest {
+  restart on helm.steps_ago
+
+  @is_time_moving = helm.steps_ago > 0
+  await sleep(600ms)
+  @is_time_moving = false
+}
+
 fn show_islands(edit painter: Painter) {
-  for island, survey in helm.surveys {
-    painter.show(island, survey, is_close: island == helm.voyage.course.island)
+  for island, today in helm.surveys {
+    is_close = island == helm.voyage.course.island and not @is_time_moving
+    painter.show(
+      island,
+      if island == helm.nearest { helm.survey } else { today },
+      is_close: is_close,
+    )
   }
 }
 

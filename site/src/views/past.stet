@@ -1,0 +1,38 @@
+// Winds back the island that she's at, to show that it once looked like the younger ones.
+import icons { Icon }
+
+import ../geology/chain { volcanoes }
+import ../helm
+import ../words { moment }
+
+pub view Past() {
+  live age = Int(volcanoes[helm.nearest].age)
+  live label = if helm.replay_life.running { "Pause" } else { "Replay this island's life" }
+
+  <div class="past glass">
+    <button
+      class="icon"
+      aria-label={@label}
+      data-tip={@label}
+      disabled={helm.is_sailing}
+      on.click={if helm.replay_life.running { helm.replay_life.stop() } else { helm.replay_life() }}
+    >
+      <Icon name={if helm.replay_life.running { icons.pause } else { icons.history }}/>
+    </button>
+    <div>
+      <p>"Its past" <strong>{moment(helm.steps_ago)}</strong></p>
+      <input
+        type="range"
+        aria-label="This island's past"
+        min="0"
+        max={@age}
+        step={helm.time_stride}
+        value={@age - helm.steps_ago}
+        aria-valuetext={moment(helm.steps_ago)}
+        disabled={helm.is_sailing}
+        on.input={helm.look_back(@age - value)}
+        on.keydown={if event.key is "ArrowLeft" | "ArrowRight" { event.stop_propagation() }}
+      />
+    </div>
+  </div>
+}

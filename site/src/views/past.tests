@@ -1,0 +1,54 @@
+import test_tabs { css, wait }
+
+import ../browsing { read, set_out }
+
+with test_tabs
+
+test "an atoll that's wound back is a mountain, until she sails on" {
+  set_time_limit(120s)
+  tab = set_out()
+
+  // With less motion, she's there at once.
+  tab.set_reduced_motion(true)
+  tab.click("Sail to Garland")
+  wait(2s)
+  expect read(tab, ".stage, .figures")
+    == "Atoll · 6.5 million years old | Summit 142 m below the sea · sunk 1,101 m"
+  expect tab.color_at(css(".sea"), 500.0, 190.0).b > 150
+  tab.type("This island's past", "30")
+  wait(1s)
+  expect read(tab, ".stage, .figures")
+    == "Active volcano · 300,000 years old | Summit 1,200 m above the sea · sunk 0 m"
+  expect read(tab, ".past strong") == "6.2 million years ago"
+  expect tab.color_at(css(".sea"), 500.0, 190.0).b < 120
+  tab.click("Sail on")
+  wait(2s)
+  expect read(tab, ".stage, .past strong") == "Atoll · 9.2 million years old | Today"
+}
+
+test "nothing can be found in the past, and a replay comes back to today" {
+  set_time_limit(120s)
+  tab = set_out()
+  tab.set_reduced_motion(true)
+  tab.press_in("This island's past", "left")
+  for order in ["Circle left", "Dive", "Dive"] { tab.click(order) }
+  wait(1s)
+  expect read(tab, ".past strong") == "10,000 years ago"
+  expect read(tab, ".marker, .position") == "30 m S side"
+  tab.click("Replay this island's life")
+  wait(7s)
+  expect read(tab, ".past strong") == "Today"
+  for order in ["Dive", "Dive"] { tab.click(order) }
+  wait(1s)
+  expect read(tab, ".marker") == "Look closer"
+}
+
+test "sailing away ends a replay" {
+  set_time_limit(120s)
+  tab = set_out()
+  tab.click("Replay this island's life")
+  wait(1s)
+  tab.click("Sail on")
+  wait(1s)
+  expect read(tab, ".past strong") == "Today" and tab.is_disabled("This island's past")
+}
