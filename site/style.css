@@ -26,7 +26,7 @@ body { margin: 0; background: #06304f; }
     "chart   chart   helm" auto / 17rem 1fr auto;
   gap: 0.75rem;
   padding: 1.25rem 1.5rem;
-  background: radial-gradient(34rem 19rem at 0 3rem, rgb(8 44 92 / 0.62), rgb(8 44 92 / 0.4) 45%, transparent);
+  background: radial-gradient(34rem min(19rem, 38vh) at 0 3rem, rgb(8 44 92 / 0.62), rgb(8 44 92 / 0.4) 45%, transparent);
   color: var(--foam);
   pointer-events: none;
 }

@@ -1,6 +1,6 @@
 import test_tabs { css, wait }
 
-import ./browsing { read, set_out }
+import ./browsing { read, set_out, with_finds }
 
 with test_tabs
 
@@ -8,7 +8,7 @@ test "sailing on leads to an older island, and the years pass on the way" {
   set_time_limit(120s)
   tab = set_out()
   expect read(tab, "h2, .stage") == "Kindling | Active volcano · 300,000 years old"
-  expect read(tab, ".figures") == "Summit 1,300 m above the sea · sunk 0 m"
+  expect read(tab, ".figures") == "Volcano's peak 1,300 m above the sea · sunk 0 m"
   expect tab.is_disabled("Sail back")
   tab.click("Sail on")
   wait(2s)
@@ -71,4 +71,20 @@ test "the volcano stands dark against the sky, until a dive fills the view with 
   wait(6s)
   expect read(tab, ".position") == "600 m SE side"
   expect tab.color_at(css(".sea"), 100.0, 20.0).b < 130
+}
+
+test "on a phone, the instruments are all on the screen and clear of each other" {
+  set_time_limit(120s)
+  (width, height) = each((360, 700), (780, 370))
+  tab = set_out(width: width, height: height)
+  boxes = tab.bounding_boxes(css(".instruments > *"))
+  for i, box in boxes {
+    expect box.x + box.width <= F64(width) and box.y + box.height <= F64(height)
+    expect not boxes[..i].any(other => other.overlaps(box))
+  }
+}
+
+test "nothing breaks under random use" {
+  set_time_limit(240s)
+  with_finds(["0-lava", "2-lagoon", "6-summit"]).run_random_steps(30)
 }

@@ -60,7 +60,7 @@ pub fn ink_of(layer: Layer, step: Int) -> Ink {
 
 // `zero` is the height on the island that the scale counts from.
 pub fn draw_scale(pen: Pen, frame: Frame, zero: Int) {
-  pen.font = "12px system-ui, sans-serif"
+  pen.font = "14px system-ui, sans-serif"
   pen.text_baseline = :middle
   spacing = if frame.row_height <= meter { 100 } else { 500 }
   for tick in -30..=30 {
@@ -72,7 +72,7 @@ pub fn draw_scale(pen: Pen, frame: Frame, zero: Int) {
 
   bar = F64(2 * spacing / column_meters) * section_width / F64(frame.place_count)
   stroke_shape(pen, "#33291f", 1.5, "M{section_width - 14.0} 14 v5 h{-bar} v-5")
-  label(pen, "{(2 * spacing).with_commas()} m", section_width - bar - 66.0, 16.0)
+  label(pen, "{(2 * spacing).with_commas()} m", section_width - bar - 78.0, 16.0)
 }
 
 pub fn draw_pin(pen: Pen, frame: Frame, place: Int, height: Int) {

@@ -57,7 +57,7 @@ pub fn Camera.new(pose: Pose, width: F64, height: F64) -> Camera {
     waterline,
     above,
     below,
-    visibility: max(visibility, (pose.range - 4000.0) * 3.0),
+    visibility: max(visibility, pose.range * 2.1 * ramp(pose.glance, 30.0, 0.0)),
   }
 }
 

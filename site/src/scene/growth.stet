@@ -5,12 +5,13 @@ import ./grain { scatter }
 import ./scenery { Spot }
 import ./terrain { Terrain }
 
-// Everything is drawn far larger than life. The sizes are in meters.
+// Everything is drawn far larger than life. The sizes are in meters. A pillow is a bud of lava.
 pub table Species | size: F64 {
   coral           | 26.0
   seagrass        | 24.0
   sponge          | 34.0
   palm            | 105.0
+  pillow          | 46.0
 }
 
 pub data Growth { species: Species, x: F64, y: F64, seed: Int }
@@ -20,6 +21,8 @@ pub inline fn plant(edit growths: List<Growth>, spot: Spot, cell: Int, at: Point
   ground = spot.ground
   (species, density): (Species, F64) = if at.height > 0.0 {
     (:palm, if 15.0 < at.height < 45.0 and spot.quiet > 0.0 { 0.05 } else { 0.0 })
+  } else if spot.quiet <= 0.0 and ground.height > -220.0 {
+    (:pillow, if spot.patches > 0.05 { 0.8 } else { 0.03 })
   } else if ground.living > 0.0 {
     (:coral, 0.2 + min(slope * 1.6, 3.8))
   } else if ground.height < -60.0 {
@@ -80,7 +83,7 @@ fn can_stand(species: Species, height: F64, size: F64) -> Bool {
   match species {
     :palm => height > 0.0
     :coral => stretched(-F64(sunlit_depth / meter)) <= height < -size * 0.7
-    :seagrass | :sponge => height < -size
+    :seagrass | :sponge | :pillow => height < -size
   }
 }
 

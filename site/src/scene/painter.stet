@@ -53,7 +53,7 @@ pub fn Painter.show(edit self, island: Int, survey: Survey, is_close: Bool = fal
 // Trades detail for smoothness, by how long the last frame took.
 pub fn Painter.keep_pace(edit self, seconds: F64) {
   if not @seabed.is_moving() { return }
-  @detail = (@detail * if seconds > 0.03 { 0.95 } else { 1.005 }).clamp(0.26, 0.65)
+  @detail = (@detail * if seconds > 0.03 { 0.92 } else { 1.005 }).clamp(0.24, 0.65)
 }
 
 // `clock` is in seconds, and drives the waves and all else that moves by itself.

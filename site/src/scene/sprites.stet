@@ -78,6 +78,7 @@ fn draw(brush: Brush, species: Species, variety: Int, murk: F64) {
       rgb(130.0, 186.0, 204.0).toward(rgb(10.0, 76.0, 120.0), murk + 0.1),
     )
     :palm => draw_palm(brush, variety)
+    :pillow => draw_pillows(brush, variety, rgb(44.0, 56.0, 78.0).toward(blue, murk * 0.55))
   }
 }
 
@@ -141,6 +142,31 @@ fn draw_sponge(brush: Brush, variety: Int, color: Color) {
     brush.begin_path()
     brush.ellipse(lean, height + 2.0, 4.5, 2.5, 0, 0, 2.0 * pi)
     brush.fill()
+  }
+}
+
+// Some pillows are still molten, and glow through their cracks.
+fn draw_pillows(brush: Brush, variety: Int, crust: Color) {
+  for pillow, (x, y) in [(0.0, 24.0), (-21.0, 9.0), (20.0, 7.0)] {
+    radius = mix(15.0, 22.0, scatter(pillow, variety))
+    sheen = brush.create_radial_gradient(x - 4.0, y + 9.0, 0, x, y, radius)
+    sheen.add_color_stop(0, crust.toward(rgb(150.0, 190.0, 205.0), 0.4).css())
+    sheen.add_color_stop(1, crust.css())
+    brush.fill_style = sheen
+    brush.begin_path()
+    brush.ellipse(x, y, radius, radius * 0.75, 0, 0, 2.0 * pi)
+    brush.fill()
+    if (variety + pillow) % 4 != 0 { continue }
+    for (width, color) in [(12.0, "#ff4a1030"), (5.0, "#ff5a14c0"), (1.6, "#ffd879")] {
+      brush.line_width = width
+      brush.stroke_style = color
+      stroke(
+        brush,
+        (x - 10.0, y - 5.0),
+        (x - 3.0, y + 14.0 * scatter(variety, 2)),
+        (x + 11.0, y - 2.0),
+      )
+    }
   }
 }
 

@@ -13,7 +13,7 @@ data School { animal: Animal, count: Int, depth: F64, size: F64, speed: F64, col
 
 const schools = [
   School { animal: :whale, count: 1, depth: 70.0, size: 1.1, speed: -13.0, color: "#062c5290" },
-  School { animal: :manta, count: 2, depth: 34.0, size: 0.9, speed: 21.0, color: "#07365ab0" },
+  School { animal: :manta, count: 1, depth: 34.0, size: 0.9, speed: 21.0, color: "#07365ab0" },
   School { animal: :fish, count: 38, depth: 20.0, size: 0.5, speed: -27.0, color: "#c4eef5a0" },
   School { animal: :fish, count: 13, depth: 9.0, size: 0.75, speed: 19.0, color: "#ffd75ee0" },
   School { animal: :fish, count: 24, depth: 190.0, size: 0.8, speed: 24.0, color: "#062848a0" },

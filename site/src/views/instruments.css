@@ -28,3 +28,8 @@ h2 { font: 500 clamp(1.8rem, 6vmin, 3.2rem) / 1.15 var(--font-heading); }
 @media (max-height: 520px) {
   .story { display: none; }
 }
+
+/* On a phone, the lower lines run on under the buttons that are beside the name. */
+@media (max-width: 620px) and (orientation: portrait) {
+  .heading p { width: calc(100vw - 1.5rem); }
+}

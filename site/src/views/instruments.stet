@@ -17,7 +17,7 @@ pub view Heading() {
     <p class="stage"><strong>{@stage.label}</strong>" · {years(helm.age)} old"</p>
     <p class="story">{@stage.description}</p>
     <p class="figures">
-      "Summit {meters(@summit)} {if @summit > 0 { "above" } else { "below" }} the sea"
+      "Volcano's peak {meters(@summit)} {if @summit > 0 { "above" } else { "below" }} the sea"
       " · sunk {meters(@volcano.sunk(helm.survey.step))}"
     </p>
   </header>

@@ -13,12 +13,12 @@ test "an atoll that's wound back is a mountain, until she sails on" {
   tab.click("Sail to Garland")
   wait(2s)
   expect read(tab, ".stage, .figures")
-    == "Atoll · 6.5 million years old | Summit 142 m below the sea · sunk 1,101 m"
+    == "Atoll · 6.5 million years old | Volcano's peak 142 m below the sea · sunk 1,101 m"
   expect tab.color_at(css(".sea"), 500.0, 190.0).b > 150
   tab.type("This island's past", "30")
   wait(1s)
   expect read(tab, ".stage, .figures")
-    == "Active volcano · 300,000 years old | Summit 1,200 m above the sea · sunk 0 m"
+    == "Active volcano · 300,000 years old | Volcano's peak 1,200 m above the sea · sunk 0 m"
   expect read(tab, ".past strong") == "6.2 million years ago"
   expect tab.color_at(css(".sea"), 500.0, 190.0).b < 120
   tab.click("Sail on")

@@ -132,14 +132,16 @@ fn Voyage.next_goal(self, relief: Relief) -> Pose {
   // She stands further off as she goes deeper, and waits for that before she sinks into the slope.
   flank = relief.flank(angle, min(@course.depth, @pose.depth + 200.0))
   close = max(flank, relief.flank(angle, @pose.depth)) + 290.0 + 2.8 * min(@pose.depth, 220.0)
-  over_summit = -relief.at(angle, rim).height - @pose.depth
+
+  // Above a drowned island she backs away and faces it, to take in the whole summit.
+  overhead = ramp(-relief.at(angle, rim).height - @pose.depth, 0.0, 120.0)
   has_room = @pose.range > relief.flank(angle, @pose.depth) + clearance
   Pose {
     ..afloat,
-    range: mix(anchorage, close, ramp(@course.depth, 0.0, 12.0)),
+    range: mix(anchorage, close + 3000.0 * overhead, ramp(@course.depth, 0.0, 12.0)),
 
     // Once she's close, she looks along the slope, which shows its steps against the open water.
-    glance: 42.0 * ramp(@pose.range - close, 1500.0, 300.0) * ramp(over_summit, 120.0, 0.0),
+    glance: 42.0 * ramp(@pose.range - close, 1500.0, 300.0) * (1.0 - overhead),
     depth: if has_room { @course.depth } else { min(@course.depth, @pose.depth) },
   }
 }
