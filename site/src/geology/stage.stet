@@ -1,5 +1,5 @@
 // What an island is called. That depends only on what a survey finds, and never on its age alone.
-import ./island { Sounding, Survey, spoke_count }
+import ./island { Island, Sounding, Survey, spoke_count }
 import ./strata { meter }
 import ./volcano { last_eruption }
 
@@ -49,6 +49,19 @@ spec fn is_atoll(survey: Survey) -> Bool {
       spoke[reef].cover == :living_coral
         and spoke[reef].ground >= spoke[0].ground + 1000
         and every inside in 0..=reef { spoke[inside].ground < 0 }
+    }
+  }
+}
+
+// What would mislead the traveler, said of the simulated columns and not of their survey. At no
+// moment is she told "atoll" while any rock is in the air, or while any side has no growing coral.
+pub proof fn no_false_atoll(island: Island, step: Int) {
+  claim if stage_of(island.survey(step)) == :atoll {
+    every spoke in island.spokes {
+      (every column in spoke.columns { column.rock_at(step) <= island.volcano.waterline(step) })
+        and any column in spoke.columns {
+          any layer in column.layers { layer.step == step and layer.material == :coral }
+        }
     }
   }
 }
