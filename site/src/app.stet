@@ -77,8 +77,8 @@ view Help() {
   <dialog.Dialog aria-label="How to sail" on.close={@shows_help = false}>
     <h2>"How to sail"</h2>
     <p>
-      "Each island is older than the last. Drag sideways to circle one, and drag up or scroll to dive. "
-      "Follow the hints to fill your log."
+      "Each island is older than the last. Drag sideways to circle one, "
+      "and drag up or scroll to dive. Follow the hints to fill your log."
     </p>
     <shortcuts.Sheet commands={commands}/>
     <button class="primary" on.click={@shows_help = false}>"Back to the sea"</button>

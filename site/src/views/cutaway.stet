@@ -127,6 +127,9 @@ fn describe(fill: Fill, step: Int, today: Int) -> Text {
     :air => "Air"
     :water => "Sea"
     :rock => "Volcanic rock"
-    :layer(layer) => "{ink_of(layer, step).label}, laid {ago(today - layer.step)} under {meters(layer.waterline - layer.base)} of water"
+    :layer(layer) => {
+      depth = meters(layer.waterline - layer.base)
+      "{ink_of(layer, step).label}, laid {ago(today - layer.step)} under {depth} of water"
+    }
   }
 }

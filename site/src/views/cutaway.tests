@@ -66,6 +66,20 @@ test "the close-up's pixels are the simulated layers" {
   expect kinds.size == 4
 }
 
+test "the scale counts from today's sea, and the pin stands over the find" {
+  set_time_limit(120s)
+  tab = with_finds(["4-lagoon"])
+  tab.press("l")
+
+  // The line for 500 m is 800 / 9 rows down. The find is in column 58, which is 2.5 × 186.5 across.
+  is_inked = [(200, 80), (200, 89), (440, 125), (466, 125)].map(((x, y)) => {
+    (left, top) = on_canvas(tab, x, y)
+    tab.color_at(css("#cutaway"), left, top).r < 240
+  })
+
+  expect is_inked == [false, true, false, true]
+}
+
 test "pointing at a terrace dates it as its story does" {
   set_time_limit(120s)
   tab = with_finds(["1-lower_terrace"])
@@ -73,7 +87,9 @@ test "pointing at a terrace dates it as its story does" {
   tab.click("Close up")
   (x, y) = on_canvas(tab, 330, 132)
   tab.point_at(css("#cutaway"), x, y)
-  expect read(tab, ".reading").starts_with("Old coral, laid 470,000 years ago under ")
+
+  // That layer began 158.21 m up the island, when the waterline was at 172.86 m.
+  expect read(tab, ".reading") == "Old coral, laid 470,000 years ago under 15 m of water"
 }
 
 test "a replay ends at today, and is stopped by the slider or by turning the page" {
