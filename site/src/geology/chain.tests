@@ -17,3 +17,14 @@ test "the oldest island has been each of the others in its time" {
 test "an atoll isn't one while an ice age has drained its lagoon" {
   expect stage_of(Island(volcanoes[4]).survey(648)) == :raised_reef
 }
+
+fn stages(island: Int, steps_ago: [Int]) -> List<Stage> {
+  simulated = Island(volcanoes[island])
+  steps_ago.map(steps => stage_of(simulated.survey(simulated.volcano.age - steps)))
+}
+
+test "a ring is an atoll as soon as its volcano has gone under, though that leaves a shoal" {
+  expect stages(4, [140, 130]) == [:almost_atoll, :atoll]
+  expect stages(5, [370]) == [:atoll]
+  expect stages(6, [760]) == [:atoll]
+}

@@ -52,3 +52,15 @@ test "sailing away ends a replay" {
   wait(1s)
   expect read(tab, ".past strong") == "Today" and tab.is_disabled("This island's past")
 }
+
+test "Garland's last peak gives way to an atoll" {
+  set_time_limit(120s)
+  tab = set_out()
+  tab.set_reduced_motion(true)
+  tab.click("Sail to Garland")
+  wait(1s)
+  tab.type("This island's past", "510")
+  expect read(tab, ".stage strong, .past strong") == "Last peak | 1.4 million years ago"
+  tab.type("This island's past", "520")
+  expect read(tab, ".stage strong, .past strong") == "Atoll | 1.3 million years ago"
+}
