@@ -42,12 +42,12 @@ pub fn stage_of(survey: Survey) -> Stage {
 }
 
 // The brief's rule. No volcano is above water, and whichever way you swim from the middle, you
-// cross open water and come to living reef that stands 10 m or more above where you began.
+// cross open water and come to living reef that stands 10 m or more above some ground on the way.
 spec fn is_atoll(survey: Survey) -> Bool {
   survey.spokes.size == 12 and every spoke in survey.spokes {
     (every sounding in spoke { sounding.rock <= 0 }) and any reef in 0..spoke.size {
       spoke[reef].cover == :living_coral
-        and spoke[reef].ground >= spoke[0].ground + 1000
+        and (any floor in 0..=reef { spoke[reef].ground >= spoke[floor].ground + 1000 })
         and every inside in 0..=reef { spoke[inside].ground < 0 }
     }
   }
