@@ -45,11 +45,15 @@ pub fn stage_of(survey: Survey) -> Stage {
 // cross open water and come to living reef that stands 10 m or more above some ground on the way.
 spec fn is_atoll(survey: Survey) -> Bool {
   survey.spokes.size == 12 and every spoke in survey.spokes {
-    (every sounding in spoke { sounding.rock <= 0 }) and any reef in 0..spoke.size {
-      spoke[reef].cover == :living_coral
-        and (any floor in 0..=reef { spoke[reef].ground >= spoke[floor].ground + 1000 })
-        and every inside in 0..=reef { spoke[inside].ground < 0 }
-    }
+    (every sounding in spoke { sounding.rock <= 0 }) and is_ringed(spoke)
+  }
+}
+
+spec fn is_ringed(spoke: [Sounding]) -> Bool {
+  any reef in 0..spoke.size {
+    spoke[reef].cover == :living_coral
+      and (any floor in 0..=reef { spoke[reef].ground >= spoke[floor].ground + 1000 })
+      and every inside in 0..=reef { spoke[inside].ground < 0 }
   }
 }
 
@@ -67,11 +71,16 @@ pub proof fn no_false_atoll(island: Island, step: Int) {
 }
 
 fn rings_the_middle(spoke: [Sounding]) -> Bool {
-  for sounding in spoke {
+  claim result == is_ringed(spoke)
+
+  var floor = 0
+  for at, sounding in spoke {
+    invariant floor == 0 or any inside in 0..at { spoke[inside].ground == floor }
+    invariant every inside in 0..at { floor <= spoke[inside].ground < 0 }
+
     if sounding.ground >= 0 { return false }
-    if sounding.cover == :living_coral and sounding.ground - spoke[0].ground >= least_lagoon {
-      return true
-    }
+    floor = min(floor, sounding.ground)
+    if sounding.cover == :living_coral and sounding.ground - floor >= least_lagoon { return true }
   }
 
   false

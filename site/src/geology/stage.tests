@@ -27,7 +27,20 @@ test "a ring that's dead on any one side isn't an atoll" {
 
 test "a ring whose lagoon has filled up isn't an atoll" {
   var survey = ring()
-  for edit spoke in survey.spokes { spoke[0] = at(-10, :sand) }
+  for edit spoke in survey.spokes { spoke[..2].fill(at(-10, :sand)) }
+  expect stage_of(survey) == :bank
+}
+
+test "a shoal doesn't undo a lagoon that's 10 m below its reef, on either side of the shoal" {
+  var survey = ring()
+  deep = each(0, 1)
+  for edit spoke in survey.spokes {
+    spoke[deep] = at(-11, :sand)
+    spoke[1 - deep] = at(-1, :basalt)
+  }
+
+  expect stage_of(survey) == :atoll
+  survey.spokes[5][deep].ground += 1
   expect stage_of(survey) == :bank
 }
 
