@@ -28,3 +28,17 @@ test "a ring is an atoll as soon as its volcano has gone under, though that leav
   expect stages(5, [370]) == [:atoll]
   expect stages(6, [760]) == [:atoll]
 }
+
+test "a barrier reef is stranded all through the last ice age" {
+  expect stages(2, [9, 8, 7, 6, 5, 4, 3, 2, 1]) == List.filled(9, Stage.raised_reef)
+  expect stages(2, [10, 0]) == [:barrier_reef, :barrier_reef]
+}
+
+test "a ring that stands dry is stranded, though coral lives inside it" {
+  expect stages(3, [9, 7, 0]) == [:raised_reef, :raised_reef, :almost_atoll]
+  expect stages(4, [59]) == [:raised_reef]
+}
+
+test "dry reef isn't stranded while coral lives seaward of it" {
+  expect stages(1, [5, 2]) == [:raised_reef, :fringing_reef]
+}

@@ -110,3 +110,14 @@ test "a replay ends at today, and is stopped by the slider or by turning the pag
   wait(5s)
   expect read(tab, ".moment, .replay button") == "Today · Active volcano | Watch it form"
 }
+
+test "a volcano whose reef stands dry is captioned as a stranded reef" {
+  set_time_limit(120s)
+  tab = with_finds(["2-lagoon"])
+  tab.press("l")
+  expect read(tab, ".moment") == "Today · Barrier reef"
+  tab.type("Time in the cutaway", "238")
+  expect read(tab, ".moment") == "20,000 years ago · Stranded reef · sea 120 m lower"
+  tab.type("Time in the cutaway", "230")
+  expect read(tab, ".moment") == "100,000 years ago · Barrier reef"
+}
