@@ -22,7 +22,10 @@ const least_lagoon = 10 * meter
 const last_peak = 350 * meter
 
 pub fn stage_of(survey: Survey) -> Stage {
-  claim (result == :atoll) == (survey.step > last_eruption and is_atoll(survey))
+  spec is_quiet = survey.step > last_eruption
+  claim (result == :atoll) == (is_quiet and is_atoll(survey) and not is_stranded(survey))
+  claim (result == :raised_reef)
+    == (is_quiet and (is_stranded(survey) or (is_dry_limestone(survey) and not is_atoll(survey))))
 
   if survey.step <= last_eruption { return :erupting }
   has_living_reef = survey.spokes.any(spoke => spoke.any(it => it.cover == :living_coral))
@@ -57,6 +60,35 @@ spec fn is_ringed(spoke: [Sounding]) -> Bool {
   }
 }
 
+// Half of its sides are stranded, or one is and no coral lives anywhere.
+spec fn is_stranded(survey: Survey) -> Bool {
+  sides = survey.spokes.count(spoke => is_stranded_side(spoke))
+  is_lifeless = every spoke in survey.spokes {
+    every it in spoke { it.cover != :living_coral }
+  }
+
+  sides >= 6 or (sides >= 1 and is_lifeless)
+}
+
+// Old coral or lagoon sand stands above the sea, with no living coral seaward of it.
+spec fn is_stranded_side(spoke: [Sounding]) -> Bool {
+  any dry in 0..spoke.size {
+    spoke[dry].cover is :dead_coral | :sand
+      and spoke[dry].ground > 0
+      and every seaward in dry + 1..spoke.size { spoke[seaward].cover != :living_coral }
+  }
+}
+
+// There's land, and none of it is volcano.
+spec fn is_dry_limestone(survey: Survey) -> Bool {
+  (any spoke in survey.spokes {
+    any it in spoke { it.ground > 0 }
+  })
+    and every spoke in survey.spokes {
+      every it in spoke { it.rock <= 0 }
+    }
+}
+
 // What would mislead the traveler, said of the simulated columns and not of their survey. At no
 // moment is she told "atoll" while any rock is in the air, or while any side has no growing coral.
 pub proof fn no_false_atoll(island: Island, step: Int) {
@@ -66,6 +98,19 @@ pub proof fn no_false_atoll(island: Island, step: Int) {
         and any column in spoke.columns {
           any layer in column.layers { layer.step == step and layer.material == :coral }
         }
+    }
+  }
+}
+
+// Nor is she told "bare" while any layer that had been laid by then stands above the sea.
+pub proof fn no_false_bare(island: Island, step: Int) {
+  claim if stage_of(island.survey(step)) == :bare {
+    every spoke in island.spokes {
+      every column in spoke.columns {
+        every layer in column.layers {
+          layer.step > step or layer.top <= island.volcano.waterline(step)
+        }
+      }
     }
   }
 }
