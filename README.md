@@ -22,7 +22,9 @@ It's written in Stet, whose pages are experimental. It has only been tried in Ch
 
 **Layers always lie in order of age.** Proved: of any two layers in a column, the younger is wholly above the older, and neighbors have no gap between them.
 
-**An island is called an atoll only when living reef surrounds a lagoon, with no volcano above water.** An island is simulated along 12 spokes. Proved, for any moment of its life: it's named an atoll just when its eruptions are over, none of its rock is above the sea, and on every spoke open water runs from the middle out to coral that grew in that very step and stands at least 10 m above the deepest ground that this water crosses. So a shoal in the middle doesn't undo a lagoon. Looking up how high the rock stood at a step is only tested.
+**An island is called an atoll only when living reef surrounds a lagoon, with no volcano above water.** An island is simulated along 12 spokes. Proved, for any moment of its life: it's named an atoll just when its eruptions are over, it isn't a stranded reef, none of its rock is above the sea, and on every spoke open water runs from the middle out to coral that grew in that very step and stands at least 10 m above the deepest ground that this water crosses. So a shoal in the middle doesn't undo a lagoon. Looking up how high the rock stood at a step is only tested.
+
+**No island is called bare while old reef stands dry on it.** A side is stranded when old coral or lagoon sand stands above the sea there, with no living coral seaward of it. Once its eruptions are over, an island is a "Stranded reef" when six or more sides are stranded, or when any side is and no coral lives anywhere. That goes with or without a peak, and comes before every other name, "Atoll" included. The only other island that would get the name is one that has dry land but no peak, and isn't an atoll. All of that is proved, and so is that no layer stands above the sea on a "Bare volcano".
 
 **A cutaway shows exactly the layers that were simulated.** Proved: a cell of the cutaway holds a layer just when its column has that layer at that height, laid by the moment shown. Choosing the columns and heights, filling in rock, sea and air, and turning cells into pixels are only tested. A cell is 9 m high, or 1 m close up, so a thinner layer can fall between two rows.
 

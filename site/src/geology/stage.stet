@@ -29,6 +29,11 @@ pub fn stage_of(survey: Survey) -> Stage {
 
   if survey.step <= last_eruption { return :erupting }
   has_living_reef = survey.spokes.any(spoke => spoke.any(it => it.cover == :living_coral))
+  stranded_sides = survey.spokes.count(spoke => ends_in_dry_reef(spoke))
+  if stranded_sides * 2 >= spoke_count or (stranded_sides > 0 and not has_living_reef) {
+    return :raised_reef
+  }
+
   if survey.spokes.any(spoke => spoke.any(it => it.rock > 0)) {
     if not has_living_reef { return :bare }
     if survey.spokes.count(spoke => has_lagoon(spoke)) * 2 < spoke_count { return :fringing_reef }
@@ -126,6 +131,18 @@ fn rings_the_middle(spoke: [Sounding]) -> Bool {
     if sounding.ground >= 0 { return false }
     floor = min(floor, sounding.ground)
     if sounding.cover == :living_coral and sounding.ground - floor >= least_lagoon { return true }
+  }
+
+  false
+}
+
+// Coming in from the open sea, she would meet dry limestone before any living coral.
+fn ends_in_dry_reef(spoke: [Sounding]) -> Bool {
+  claim result == is_stranded_side(spoke)
+
+  for sounding in reverse spoke {
+    if sounding.cover == :living_coral { return false }
+    if sounding.cover != :basalt and sounding.ground > 0 { return true }
   }
 
   false

@@ -44,6 +44,30 @@ test "a shoal doesn't undo a lagoon that's 10 m below its reef, on either side o
   expect stage_of(survey) == :bank
 }
 
+test "six stranded sides come before any other name, and five don't" {
+  (peak, name) = each((-30, Stage.atoll), (100, Stage.almost_atoll), (900, Stage.barrier_reef))
+  dry = Sounding { ..at(0, each(Cover.dead_coral, Cover.sand)), ground: 1 }
+  var survey = ring()
+  survey.spokes[0][0] = Sounding { ground: peak * meter, rock: peak * meter, cover: :basalt }
+  for side in 0..5 { survey.spokes[side][3] = dry }
+  survey.spokes[5][3] = Sounding { ..dry, ground: 0 }
+  expect stage_of(survey) == name
+  survey.spokes[5][3] = dry
+  expect stage_of(survey) == :raised_reef
+}
+
+test "with no living coral, one stranded side is enough, and dry lava is none" {
+  var survey = ring()
+  for edit spoke in survey.spokes {
+    spoke[0] = Sounding { ground: 900, rock: 900, cover: :basalt }
+    spoke[2].cover = :dead_coral
+  }
+
+  expect stage_of(survey) == :bare
+  survey.spokes[7][2].ground = 1
+  expect stage_of(survey) == :raised_reef
+}
+
 test "a ring with no living coral has drowned" {
   var survey = ring()
   for edit spoke in survey.spokes { spoke[2].cover = :dead_coral }
