@@ -64,3 +64,17 @@ test "Garland's last peak gives way to an atoll" {
   tab.type("This island's past", "520")
   expect read(tab, ".stage strong, .past strong") == "Atoll | 1.3 million years ago"
 }
+
+test "a drowned ring that's still in the light is put down to the cold" {
+  set_time_limit(120s)
+  tab = set_out()
+  tab.set_reduced_motion(true)
+  tab.click("Sail to The Sleeper")
+  wait(1s)
+  for (step, moment) in [(1100, "2.4 million years ago"), (1110, "2.3 million years ago")] {
+    tab.type("This island's past", "{step}")
+    expect read(tab, ".stage strong, .past strong") == "Drowned island | {moment}"
+    expect read(tab, ".heading .story")
+      == "The water grew too cold for coral, and the dead reef sank with its volcano."
+  }
+}
