@@ -1,5 +1,6 @@
 import ./island { Island }
 import ./stage { Stage, stage_of }
+import ./volcano { warmth }
 
 test "sailing down the chain turns a peak into a ring, and then drowns it" {
   expected: List<Stage> = [
@@ -41,4 +42,19 @@ test "a ring that stands dry is stranded, though coral lives inside it" {
 
 test "dry reef isn't stranded while coral lives seaward of it" {
   expect stages(1, [5, 2]) == [:raised_reef, :fringing_reef]
+}
+
+test "at no moment is an island said to be dark while it's sunlit, or cold while it's warm" {
+  set_time_limit(120s)
+  island = Island(volcanoes[each(0..7)])
+  for step in 0..=island.volcano.age {
+    survey = island.survey(step)
+    stage = stage_of(survey)
+    if survey.spokes.any(spoke => spoke.any(it => it.ground >= -5000)) {
+      expect not ["light", "dark"].any(word => stage.description.contains(word))
+    }
+
+    expect stage.description.contains("cold") == (stage == :drowned)
+    if stage == :drowned { expect warmth(step) == 0 }
+  }
 }
