@@ -26,6 +26,8 @@ It's written in Stet, whose pages are experimental. It has only been tried in Ch
 
 **No island is called bare while old reef stands dry on it.** A side is stranded when old coral or lagoon sand stands above the sea there, with no living coral seaward of it. Once its eruptions are over, an island is a "Stranded reef" when six or more sides are stranded, or when any side is and no coral lives anywhere. That goes with or without a peak, and comes before every other name, "Atoll" included. The only other island that would get the name is one that has dry land but no peak, and isn't an atoll. All of that is proved, and so is that no layer stands above the sea on a "Bare volcano".
 
+**No island is said to be out of the light while any of it is in the light.** A "Drowned island" may still be sunlit, so its sentence blames the cold and doesn't speak of darkness. That's only tested, at every moment of all seven islands.
+
 **A cutaway shows exactly the layers that were simulated.** Proved: a cell of the cutaway holds a layer just when its column has that layer at that height, laid by the moment shown. Choosing the columns and heights, filling in rock, sea and air, and turning cells into pixels are only tested. A cell is 9 m high, or 1 m close up, so a thinner layer can fall between two rows.
 
 It's also proved that each island is older than the last, and that no two have the same pace of sinking.

@@ -12,7 +12,7 @@ pub table Stage | label: Str       | description: Str {
   atoll         | "Atoll"          | "The volcano has gone under. A ring of living coral remembers its outline."
   raised_reef   | "Stranded reef"  | "The sea has fallen, and left the old reef standing dry."
   bank          | "Coral bank"     | "Some coral still lives, but it makes no whole ring round a lagoon."
-  drowned       | "Drowned island" | "The coral couldn't keep up, and the island sank out of the light."
+  drowned       | "Drowned island" | "The water grew too cold for coral, and the dead reef sank with its volcano."
 }
 
 // A lagoon's floor lies at least this far below its reef.
