@@ -1,6 +1,6 @@
 import test_tabs { css, wait }
 
-import ../browsing { read, set_out }
+import ../browsing { read, set_out, with_finds }
 
 with test_tabs
 
@@ -77,4 +77,24 @@ test "a drowned ring that's still in the light is put down to the cold" {
     expect read(tab, ".heading .story")
       == "The water grew too cold for coral, and the dead reef sank with its volcano."
   }
+}
+
+test "wound back from down in the lagoon, the volcano never hides the sky" {
+  set_time_limit(120s)
+  tab = with_finds(["4-lagoon"])
+  tab.set_reduced_motion(true)
+  tab.press("l")
+  tab.click("Go there")
+  wait(2s)
+  expect read(tab, "h2, .position") == "Garland | 21 m NW side"
+  tab.set_reduced_motion(false)
+  tab.set_frame_rate(5)
+  tab.type("This island's past", "30")
+  for _ in 0..8 {
+    wait(200ms)
+    corner = tab.color_at(css(".sea"), 20.0, 20.0)
+    expect corner.b > 120 and corner.b > corner.r
+  }
+
+  expect read(tab, ".stage strong, .position") == "Active volcano | 0 m NW side"
 }

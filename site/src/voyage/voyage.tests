@@ -70,3 +70,28 @@ test "bound for the far side of another island, she keeps to the sea lane until 
 
   expect voyage.pose.bearing == 0.0 and voyage.pose.depth == 30.0
 }
+
+test "from down in Garland's lagoon, she's in open water when its volcano comes back" {
+  garland = Island(volcanoes[4])
+  var voyage = Voyage(4)
+  voyage.set_course(Course { island: 4, bearing: 307.0, depth: 21.0, is_in_lagoon: true })
+  run(edit voyage, Relief(garland.today()), 200)
+  voyage.dive_to(0.0)
+
+  // The slider goes straight there, and a replay takes every step from the island's birth.
+  for step in each(30, 0)..=30 { run(edit voyage, Relief(garland.survey(step)), 3) }
+  run(edit voyage, Relief(garland.survey(30)), 200)
+  expect voyage.pose == Pose { along: 4.0, bearing: 307.0 }
+}
+
+test "from 200 m down at Garland's birth, she's in open water when today comes back" {
+  garland = Island(volcanoes[4])
+  var voyage = Voyage(4)
+  bearing = F64(each(-1..11)) * 30.0
+  voyage.set_course(Course { island: 4, bearing, depth: 200.0 })
+  run(edit voyage, Relief(garland.survey(0)), 200)
+  expect voyage.pose.depth == 200.0
+  voyage.dive_to(0.0)
+  run(edit voyage, Relief(garland.today()), 200)
+  expect voyage.pose == Pose { along: 4.0, bearing }
+}
