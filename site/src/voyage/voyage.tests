@@ -2,6 +2,7 @@ import random
 
 import ../geology/chain { volcanoes }
 import ../geology/island { Island }
+import ../geology/relief { reach }
 
 fn relief_of(island: Int) -> Relief { Relief(Island(volcanoes[island]).today()) }
 
@@ -9,7 +10,7 @@ fn run(edit voyage: Voyage, relief: Relief, frames: Int) {
   for _ in 0..frames {
     voyage.advance(0.05, relief)
     pose = voyage.pose
-    if pose.range < 6000.0 {
+    if pose.range <= reach {
       expect relief.at(pose.bearing.to_radians(), pose.range).height < -pose.depth
     }
   }
@@ -94,4 +95,32 @@ test "from 200 m down at Garland's birth, she's in open water when today comes b
   voyage.dive_to(0.0)
   run(edit voyage, Relief(garland.today()), 200)
   expect voyage.pose == Pose { along: 4.0, bearing }
+}
+
+test "however the ground is wound, and whatever she's doing, she's in open water" (seed: u64) {
+  set_time_limit(120s)
+  number = IslandNumber.of(each(0..7)) else panic("there are seven islands")
+  island = Island(volcanoes[number])
+  var voyage = Voyage(number), relief = Relief(island.today()), dice = random.new(seed)
+  for _ in 0..100 {
+    match dice.below(7) {
+      0 => voyage.circle(F64(dice.below(240) - 120))
+      1 => voyage.dive()
+      2 => voyage.dive_to(F64(dice.below(1200) - 200))
+
+      // "Go there" brings back today, and it's the only way into a lagoon.
+      3 | 4 => {
+        relief = Relief(island.today())
+        voyage.set_course(Course { island: number, depth: 20.0, is_in_lagoon: 2 <= number <= 5 })
+      }
+
+      // The slider sends her up, but she may dive again while a replay runs.
+      else => {
+        if voyage.course.is_in_lagoon or dice.below(2) == 0 { voyage.dive_to(0.0) }
+        relief = Relief(island.survey(dice.below(island.volcano.age + 1)))
+      }
+    }
+
+    run(edit voyage, relief, [0, 1, 5, 20, 100][dice.below(5)])
+  }
 }
