@@ -23,10 +23,10 @@ fn Ground.toward(self, other: Ground, share: F64) -> Ground {
 // The rim is how far out the shore or the reef gives way to the long slope down.
 data Profile { grounds: List<Ground>, rim: F64 }
 
-pub type Relief { profiles: List<Profile> }
+pub type Relief { pub readonly step: Int, profiles: List<Profile> }
 
 pub fn Relief.new(survey: Survey) -> Relief {
-  Relief { profiles: survey.spokes.map(spoke => profile_of(spoke)) }
+  Relief { step: survey.step, profiles: survey.spokes.map(spoke => profile_of(spoke)) }
 }
 
 fn profile_of(spoke: [Sounding]) -> Profile {

@@ -21,7 +21,11 @@ pub data Course {
   is_in_lagoon: Bool = false,
 }
 
-pub type Voyage { pub readonly pose: Pose, pub readonly course: Course }
+pub type Voyage {
+  pub readonly pose: Pose,
+  pub readonly course: Course,
+  ground_step: Int? = none,  // The moment whose ground she last steered by.
+}
 
 pub fn Voyage.new(island: IslandNumber) -> Voyage {
   Voyage { pose: Pose { along: F64(island) }, course: Course { island } }
@@ -58,8 +62,9 @@ pub fn Voyage.rise(edit self) {
 // The shorter way round from one bearing to another, in degrees clockwise.
 pub fn turn_between(from: F64, to: F64) -> F64 { (to - from + 180.0).floor_mod(360.0) - 180.0 }
 
-// `relief` is that of the nearest island.
+// `relief` is that of the nearest island, at the moment that's shown.
 pub fn Voyage.advance(edit self, seconds: F64, relief: Relief) {
+  @escape_new_ground(relief)
   goal = @next_goal(relief)
   before = @pose
   @pose = Pose {
@@ -94,6 +99,19 @@ pub fn Voyage.advance(edit self, seconds: F64, relief: Relief) {
   @fend_off(before, relief)
 }
 
+// When an island is wound to another moment, a lagoon can turn into a mountain between two frames.
+// So unless she's well clear of the new ground, she's out at the anchorage at once.
+fn Voyage.escape_new_ground(edit self, relief: Relief) {
+  if @ground_step == relief.step { return }
+  @ground_step = relief.step
+  if @pose.range < least_range(@pose, relief) { @pose.range = anchorage }
+}
+
+// Outside the rim, she comes no closer to the island's middle than this.
+fn least_range(pose: Pose, relief: Relief) -> F64 {
+  relief.flank(pose.bearing.to_radians(), pose.depth) + clearance - 10.0
+}
+
 // No island is round, so circling one at a steady range would run her into it.
 fn Voyage.fend_off(edit self, before: Pose, relief: Relief) {
   angle = @pose.bearing.to_radians()
@@ -101,7 +119,7 @@ fn Voyage.fend_off(edit self, before: Pose, relief: Relief) {
   if before.range < rim_before {
     @pose.range += relief.rim(angle) - rim_before
   } else if @pose.depth > 0.0 {
-    @pose.range = max(@pose.range, relief.flank(angle, @pose.depth) + clearance - 10.0)
+    @pose.range = max(@pose.range, least_range(@pose, relief))
   }
 }
 
