@@ -124,3 +124,13 @@ test "however the ground is wound, and whatever she's doing, she's in open water
     run(edit voyage, relief, [0, 1, 5, 20, 100][dice.below(5)])
   }
 }
+
+test "she doesn't dive into a drowned reef that stands off the island" {
+  // The second of these is where random orders first found it.
+  (number, step, bearing) = each((IslandNumber(4), 160, 26.0), (IslandNumber(5), 91, sea_lane))
+  relief = Relief(Island(volcanoes[number]).survey(step))
+  var voyage = Voyage(number)
+  voyage.set_course(Course { island: number, bearing, depth: each(45.0, 60.0) })
+  run(edit voyage, relief, 200)
+  expect voyage.pose.depth == voyage.course.depth
+}
