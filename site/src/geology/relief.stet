@@ -20,8 +20,9 @@ fn Ground.toward(self, other: Ground, share: F64) -> Ground {
   }
 }
 
-// The rim is how far out the shore or the reef gives way to the long slope down.
-data Profile { grounds: List<Ground>, rim: F64 }
+// The rim is how far out the shore or the reef gives way to the long slope down. A column's crest
+// is the height of the highest ground from there outward.
+data Profile { grounds: List<Ground>, crests: List<F64>, rim: F64 }
 
 pub type Relief { pub readonly step: Int, profiles: List<Profile> }
 
@@ -37,20 +38,34 @@ fn profile_of(spoke: [Sounding]) -> Profile {
     sand: share_of(it, :sand),
   })
 
+  var crests = grounds.map(it => it.height)
+  for i in reverse 1..crests.size { crests[i - 1] = max(crests[i - 1], crests[i]) }
+
   highest = spoke.map(it => min(it.ground, 0)).max() else 0
   rim = spoke.find_last_where(it => it.ground > highest - 25 * meter) else 0
-  Profile { grounds, rim: F64(max(rim, 10) * column_meters) }
+  Profile { grounds, crests, rim: F64(max(rim, 10) * column_meters) }
 }
 
 fn share_of(sounding: Sounding, cover: Cover) -> F64 {
   if sounding.cover == cover { 1.0 } else { 0.0 }
 }
 
-// `out` is 0 at the middle, and 1 at the rim.
-fn Profile.at(self, out: F64) -> Ground {
+// The column just inside a point, and how much the next one counts. `out` is 0 at the middle, and 1
+// at the rim.
+inline fn Profile.column_at(self, out: F64) -> (Int, F64) {
   place = out * @rim / F64(column_meters)
   inner = place.to_int_clamped(0, column_count - 2)
-  @grounds[inner].toward(@grounds[inner + 1], place - F64(inner))
+  (inner, place - F64(inner))
+}
+
+fn Profile.at(self, out: F64) -> Ground {
+  (inner, share) = @column_at(out)
+  @grounds[inner].toward(@grounds[inner + 1], share)
+}
+
+fn Profile.crest(self, out: F64) -> F64 {
+  (inner, share) = @column_at(out)
+  mix(@crests[inner], @crests[inner + 1], share)
 }
 
 // The bearing is in radians, clockwise from north. The two nearest spokes are stretched until their
@@ -66,12 +81,16 @@ pub fn Relief.rim(self, bearing: F64) -> F64 {
   mix(@profiles[before].rim, @profiles[after].rim, share)
 }
 
-// How far out the island's flank is at a depth. Above a drowned island, it's as far as the rim.
+// How far out the island's flank is at a depth, which takes in any old reef that stands off it.
+// Above a drowned island, it's as far as the rim.
 pub fn Relief.flank(self, bearing: F64, depth: F64) -> F64 {
-  var inside = @rim(bearing), outside = reach
+  (before, after, share) = spokes_beside(bearing)
+  rim = @rim(bearing)
+  var inside = rim, outside = reach
   while outside - inside > 0.1 {
     middle = (inside + outside) / 2.0
-    if @at(bearing, middle).height > -depth { inside = middle } else { outside = middle }
+    crest = mix(@profiles[before].crest(middle / rim), @profiles[after].crest(middle / rim), share)
+    if crest > -depth { inside = middle } else { outside = middle }
   }
 
   outside
