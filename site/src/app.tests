@@ -99,3 +99,21 @@ test "the chart shows land just where a volcano is still above the sea" {
 
   expect has_land == [true, true, true, true, false, false, false]
 }
+
+test "with less motion, the very first frame at another island's lagoon shows open water" {
+  set_time_limit(120s)
+  tab = with_finds(["2-lagoon"])
+  tab.set_reduced_motion(true)
+  tab.click("Sail to Little Halo")
+  wait(1s)
+  tab.press("l")
+  always(
+    () => tab.color_at(css(".sea"), 20.0, 20.0).b > 150,
+    () => {
+      tab.click("Go there")
+      wait(1s)
+    },
+  )
+
+  expect read(tab, "h2, .position") == "Two Shores | 21 m N side"
+}
