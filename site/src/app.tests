@@ -1,6 +1,7 @@
 import test_tabs { css, wait }
 
 import ./browsing { read, set_out, with_finds }
+import ./geology/chain { volcanoes }
 
 with test_tabs
 
@@ -100,20 +101,17 @@ test "the chart shows land just where a volcano is still above the sea" {
   expect has_land == [true, true, true, true, false, false, false]
 }
 
-test "with less motion, the very first frame at another island's lagoon shows open water" {
-  set_time_limit(120s)
-  tab = with_finds(["2-lagoon"])
+test "with less motion, every frame from any island to any lagoon shows sky or open water" {
+  set_time_limit(240s)
+  tab = with_finds(["2-lagoon", "3-lagoon", "4-lagoon", "5-lagoon"])
   tab.set_reduced_motion(true)
-  tab.click("Sail to Little Halo")
-  wait(1s)
-  tab.press("l")
-  always(
-    () => tab.color_at(css(".sea"), 20.0, 20.0).b > 150,
-    () => {
-      tab.click("Go there")
-      wait(1s)
-    },
-  )
-
-  expect read(tab, "h2, .position") == "Two Shores | 21 m N side"
+  for goal in volcanoes[2..6] {
+    for start in volcanoes {
+      tab.click("Sail to {start.name}")
+      tab.press("l")
+      tab.click("Lagoon at {goal.name}")
+      always(() => tab.color_at(css(".sea"), 20.0, 20.0).b > 150, () => tab.click("Go there"))
+      expect read(tab, "h2, .marker") == "{goal.name} | Lagoon"
+    }
+  }
 }
