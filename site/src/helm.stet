@@ -87,7 +87,13 @@ pub fn drag(right: F64, down: F64) {
 pub fn advance(seconds: F64) {
   moves = (seconds / longest_move).ceil().to_int_clamped(1, 1000)
   var moved = copy @voyage
-  for _ in 0..moves { moved.advance(seconds / F64(moves), @relief) }
+  for _ in 0..moves {
+    moved.advance(seconds / F64(moves), @relief)
+
+    // One long frame can reach another island, and from there she has to steer by its relief.
+    if moved.nearest_island() != @nearest { @voyage = copy moved }
+  }
+
   if moved != @voyage { @voyage = moved }
 }
 
