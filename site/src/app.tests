@@ -115,3 +115,13 @@ test "with less motion, every frame from any island to any lagoon shows sky or o
     }
   }
 }
+
+test "just above High Fern's terrace, she sees open water and not the inside of a bump in it" {
+  set_time_limit(120s)
+  tab = set_out()
+  tab.set_reduced_motion(true)
+  for order in ["Sail on", "Dive", "Dive", "Dive"] { tab.click(order) }
+  wait(1s)
+  expect read(tab, "h2, .position") == "High Fern | 60 m SE side"
+  expect tab.color_at(css(".sea"), 950.0, 90.0).r < 70
+}
