@@ -43,6 +43,8 @@ pub fn whole_pixels(length: F64) -> Pixels { length.ceil().to_int_clamped(1, 819
 data Ray { column: Int, x: F64, y: F64, east: F64, north: F64, lowest: Int }
 
 pub fn cast(edit pixels: [u32], shot: Shot, terrains: [Terrain], texture: Grain) {
+  proved require not is_buried(shot.lens.eye, terrains)
+
   lens = shot.lens
   for column in 0..shot.columns {
     aside = ((F64(column) + 0.5) / shot.sharpness - lens.center) / lens.focal
@@ -57,6 +59,19 @@ pub fn cast(edit pixels: [u32], shot: Shot, terrains: [Terrain], texture: Grain)
       lowest = walk(edit pixels, shot, ray, terrains[island], texture)
     }
   }
+}
+
+// The height of the ground as it's drawn at a point's place, or none out in the deep.
+pub fn ground_at(point: Point, terrains: [Terrain]) -> F64? {
+  island = (point.y / island_spacing).round().to_int_clamped()
+  terrain = try terrains.get(island)
+  north = point.y - F64(island) * island_spacing
+  if point.x * point.x + north * north > reach * reach { return none }
+  terrain.height_at(terrain.place(point.x, north))
+}
+
+spec fn is_buried(eye: Point, terrains: [Terrain]) -> Bool {
+  ground_at(eye, terrains) is some(ground) and eye.height < ground
 }
 
 // The distances between which a ray is over an island's ground.
