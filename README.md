@@ -30,7 +30,7 @@ It's written in Stet, whose pages are experimental. It has only been tried in Ch
 
 **A cutaway shows exactly the layers that were simulated.** Proved: a cell of the cutaway holds a layer just when its column has that layer at that height, laid by the moment shown. Choosing the columns and heights, filling in rock, sea and air, and turning cells into pixels are only tested. A cell is 9 m high, or 1 m close up, so a thinner layer can fall between two rows.
 
-**The traveler is never shown inside the ground, today or in the past.** When an island is wound to another moment and she's in its lagoon, or too close to its new slope, she's moved out to open water at once. That's only tested, with random orders and windings at every island.
+**The traveler is never shown inside the ground, today or in the past.** When an island is wound to another moment and she's in its lagoon, or too close to its new slope, she's moved out to open water at once. That she keeps out of the simulated ground is only tested, with random orders and windings at every island. The view adds bumps and islets to that ground, and her lens rides over them. Proved: the terrain is never drawn from a point below the drawn ground. Looking up that ground's height is only tested.
 
 It's also proved that each island is older than the last, and that no two have the same pace of sinking.
 

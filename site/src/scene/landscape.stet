@@ -2,7 +2,7 @@
 import ./growth { Sighting, sightings }
 import ../geology/island { Survey }
 import ./grain { Grain, cobbles }
-import ./raycast { Shot, cast }
+import ./raycast { Shot, cast, clear_of_ground }
 import ./terrain { Side, Terrain }
 
 pub unique type Landscape { grain: Grain, texture: Grain, terrains: List<Terrain> }
@@ -19,17 +19,21 @@ export fn Landscape.set_island(edit self, island: Int, survey: Survey, side: Sid
 
 export fn Landscape.pixels(self, shot: Shot) -> List<u32> {
   var pixels = List.filled(shot.columns * shot.rows, u32(0))
-  cast(edit pixels, shot, @terrains, @texture)
+  cast(
+    edit pixels,
+    Shot { ..shot, lens: clear_of_ground(shot.lens, @terrains) },
+    @terrains,
+    @texture,
+  )
   pixels
 }
 
 // What's growing in view, with the furthest first.
 export fn Landscape.growths(self, shot: Shot) -> List<Sighting> {
   visibility = if shot.is_underwater { 2300.0 } else { 24_000.0 }
+  lens = clear_of_ground(shot.lens, @terrains)
   var seen = List<Sighting>()
-  for island, terrain in @terrains {
-    seen.append(sightings(terrain, island, shot.lens, visibility))
-  }
+  for island, terrain in @terrains { seen.append(sightings(terrain, island, lens, visibility)) }
 
   seen.sort_with((a, b) => a.clarity < b.clarity)
   seen

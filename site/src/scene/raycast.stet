@@ -13,6 +13,9 @@ const shade_blue = unpack(rgba(rgb(0.0, 34.0, 62.0), 1.0))
 // Under water, distance makes ground transparent, so it fades into whatever blue is behind it.
 const clear_blue = unpack(rgba(rgb(6.0, 84.0, 128.0), 0.0))
 
+// A lens is kept this high above the ground, or all that it saw would be a blur.
+const headroom = 20.0
+
 // A band of the screen to paint. Its pixels are stored a column at a time, as the rays fill them.
 pub data Shot {
   lens: Lens,
@@ -61,17 +64,27 @@ pub fn cast(edit pixels: [u32], shot: Shot, terrains: [Terrain], texture: Grain)
   }
 }
 
-// The height of the ground as it's drawn at a point's place, or none out in the deep.
-pub fn ground_at(point: Point, terrains: [Terrain]) -> F64? {
-  island = (point.y / island_spacing).round().to_int_clamped()
+// The traveler steers by the simulated ground. The scenery adds bumps and islets to that, so her
+// lens rides over any that she meets.
+pub fn clear_of_ground(lens: Lens, terrains: [Terrain]) -> Lens {
+  claim not is_buried(result.eye, terrains)
+
+  ground = ground_at(lens.eye.x, lens.eye.y, terrains) else return lens
+  if lens.eye.height >= ground + headroom { return lens }
+  Lens { ..lens, eye: Point { ..lens.eye, height: ground + headroom } }
+}
+
+// The height of the ground as it's drawn at a place in the chain, or none out in the deep.
+fn ground_at(x: F64, y: F64, terrains: [Terrain]) -> F64? {
+  island = (y / island_spacing).round().to_int_clamped()
   terrain = try terrains.get(island)
-  north = point.y - F64(island) * island_spacing
-  if point.x * point.x + north * north > reach * reach { return none }
-  terrain.height_at(terrain.place(point.x, north))
+  north = y - F64(island) * island_spacing
+  if x * x + north * north > reach * reach { return none }
+  terrain.height_at(terrain.place(x, north))
 }
 
 spec fn is_buried(eye: Point, terrains: [Terrain]) -> Bool {
-  ground_at(eye, terrains) is some(ground) and eye.height < ground
+  ground_at(eye.x, eye.y, terrains) is some(ground) and eye.height < ground
 }
 
 // The distances between which a ray is over an island's ground.
