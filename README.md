@@ -24,7 +24,7 @@ It's written in Stet, whose pages are experimental. It has only been tried in Ch
 
 **An island is called an atoll only when living reef surrounds a lagoon, with no volcano above water.** An island is simulated along 12 spokes. Proved, for any moment of its life: it's named an atoll just when its eruptions are over, it isn't a stranded reef, none of its rock is above the sea, and on every spoke open water runs from the middle out to coral that grew in that very step and stands at least 10 m above the deepest ground that this water crosses. So a shoal in the middle doesn't undo a lagoon. Looking up how high the rock stood at a step is only tested.
 
-**No island is called bare while old reef stands dry on it.** A side is stranded when old coral or lagoon sand stands above the sea there, with no living coral seaward of it. Once its eruptions are over, an island is a "Stranded reef" when six or more sides are stranded, or when any side is and no coral lives anywhere. That goes with or without a peak, and comes before every other name, "Atoll" included. The only other island that would get the name is one that has dry land but no peak, and isn't an atoll. All of that is proved, and so is that no layer stands above the sea on a "Bare volcano".
+**No island is called bare while old reef stands dry on it.** A side is stranded when old coral or lagoon sand stands above the sea there, with no living coral seaward of it. Once its eruptions are over, an island is a "Stranded reef" when six or more sides are stranded, or when any side is and no coral lives anywhere. That goes with or without a peak, and comes before every other name, "Atoll" included. The only other island that would get the name is one that has dry land but no peak, and isn't an atoll. That rule is proved for any survey of an island, and so is that no simulated layer stands above the sea on a "Bare volcano". Otherwise, reading a survey's heights and its old coral and sand from the layers is only tested.
 
 **No island is said to be out of the light while any of it is in the light.** A "Drowned island" may still be sunlit, so its sentence blames the cold and doesn't speak of darkness. That's only tested, at every moment of all seven islands.
 
