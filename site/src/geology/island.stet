@@ -1,5 +1,6 @@
 // An island is a wheel of transects, and a survey is how it looked at one moment of its life.
 import math { tau }
+import ./sea_level { sea_level }
 import ./strata { Column }
 import ./transect { Transect, simulate }
 import ./volcano { Volcano }
@@ -14,6 +15,19 @@ pub type Island { pub readonly volcano: Volcano, pub readonly spokes: List<Trans
 pub fn Island.new(volcano: Volcano) -> Island {
   spokes = List.filled_by(spoke_count, spoke => simulate(volcano, steepness(volcano, spoke)))
   Island { volcano, spokes }
+}
+
+// The brief's rule, said of the sinking and the ice ages, and not of the waterline that a layer
+// recorded. No coral grew in the air, or more than 50 m down.
+pub proof fn coral_grew_in_the_light(island: Island) {
+  claim every spoke in island.spokes {
+    every column in spoke.columns {
+      every layer in column.layers {
+        sea = island.volcano.sunk(layer.step) + sea_level(island.volcano.age - layer.step)
+        layer.material != :coral or sea - 5000 <= layer.base < layer.top <= sea
+      }
+    }
+  }
 }
 
 // No volcano is round, so each has lobes and bays of its own.

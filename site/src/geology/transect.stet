@@ -20,12 +20,12 @@ const tallest_cliff = 45 * meter
 const surf_reach = 9
 
 pub type Transect { pub readonly volcano: Volcano, pub readonly columns: List<Column> }
-  // Each layer was judged against where the sea really stood, at a step in the island's life.
+  // Each layer was judged against where the sea really stood, at a step since the eruptions ended.
   claim every column in @columns { is_true_to(column, @volcano) }
 
 spec fn is_true_to(column: Column, volcano: Volcano) -> Bool {
   every layer in column.layers {
-    layer.step <= volcano.age and layer.waterline == volcano.waterline(layer.step)
+    last_eruption < layer.step <= volcano.age and layer.waterline == volcano.waterline(layer.step)
   }
 }
 
@@ -52,7 +52,7 @@ fn Transect.erupt(edit self, step: Int) {
 
 // This works from the open sea inward, as the waves do.
 fn Transect.weather_and_grow(edit self, step: Int) {
-  require step <= @volcano.age
+  require last_eruption < step <= @volcano.age
 
   waterline = @volcano.waterline(step)
   var shallows_crossed = 0, seaward_top = waterline

@@ -26,14 +26,56 @@ pub data Volcano {
 
 // How far the volcano has sunk by the end of a step.
 pub fn Volcano.sunk(self, step: Int) -> Int {
+  // It sinks only once its eruptions are over. Beyond what its pace accounts for, it has settled by
+  // half after 50 steps, by two thirds after 100, and so on.
+  spec quiet = step - 30
+  claim if quiet <= 0 {
+    result == 0
+  } else {
+    result - @pace * quiet == @settling * 100 * quiet / (quiet + 50)
+  }
+
   quiet_steps = max(0, step - last_eruption)
 
   // A meter in a million years is a centimeter in a step.
   @settling * meter * quiet_steps / (quiet_steps + settling_steps) + @pace * quiet_steps
 }
 
+// No volcano ever rises again, or sinks more slowly than its own pace.
+pub proof fn keeps_sinking(volcano: Volcano, earlier: Steps, later: Steps) {
+  require earlier <= later
+  claim 0 <= volcano.sunk(earlier) <= volcano.sunk(later)
+  claim if earlier >= last_eruption {
+    volcano.sunk(later) - volcano.sunk(earlier) >= volcano.pace * (later - earlier)
+  }
+
+  if earlier >= last_eruption {
+    settles_further(volcano.settling * 100, earlier - last_eruption, later - last_eruption)
+  }
+}
+
+proof fn settles_further(whole: Int, earlier: Int, later: Int) {
+  require whole >= 0 and 0 <= earlier <= later
+  claim whole * earlier / (earlier + 50) <= whole * later / (later + 50)
+
+  settled = whole * earlier / (earlier + 50)
+  prove settled * (earlier + 50) <= whole * earlier
+  prove settled <= whole
+  prove settled * (later - earlier) <= whole * (later - earlier)
+  prove settled * (later + 50) <= whole * later
+}
+
 // How high on the island the sea stands during a step.
-pub fn Volcano.waterline(self, step: Int) -> Int { @sunk(step) + sea_level(@age - step) }
+pub fn Volcano.waterline(self, step: Int) -> Int {
+  // Every island has the same sea at the same time, however old it is.
+  claim result - @sunk(step) == sea_level(@age - step)
+
+  // An ice age only ever lowers the sea, and there's none today.
+  claim @sunk(step) - 120 * meter <= result <= @sunk(step)
+  claim if step == @age { result == @sunk(step) }
+
+  @sunk(step) + sea_level(@age - step)
+}
 
 // The height of the finished cone, this many meters from its summit.
 pub fn Volcano.cone_height(self, distance: Int) -> Int {
