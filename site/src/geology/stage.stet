@@ -107,6 +107,17 @@ pub proof fn no_false_atoll(island: Island, step: Int) {
   }
 }
 
+// That holds of today's rock as the simulation left it, with no looking up of its past.
+pub proof fn no_false_atoll_today(island: Island) {
+  claim if stage_of(island.today()) == :atoll {
+    every spoke in island.spokes {
+      every column in spoke.columns {
+        (column.layers.first()?.base else column.top) <= island.volcano.sunk(island.volcano.age)
+      }
+    }
+  }
+}
+
 // Nor is she told "bare" while any layer that had been laid by then stands above the sea.
 pub proof fn no_false_bare(island: Island, step: Int) {
   claim if stage_of(island.survey(step)) == :bare {

@@ -37,16 +37,38 @@ pub type Column {
   // There are no gaps, and the youngest layer is the column's surface.
   claim every i in 1..@layers.size { @layers[i - 1].top == @layers[i].base }
   claim if @layers.last() is some(youngest) { youngest.top == @top }
+  // The rock's changes are in order. The last came before any layer, and left it as it is now.
+  claim every later in 0..@changes.size {
+    every earlier in 0..later { @changes[earlier].step < @changes[later].step }
+  }
+  claim if @layers.first() is some(oldest) {
+    every change in @changes { change.step < oldest.step }
+  }
+  claim (@changes.last()?.height else @first_height) == (@layers.first()?.base else @top)
+
+// The rock last changed before this step.
+pub spec fn Column.was_shaped_before(self, step: Int) -> Bool {
+  every change in @changes { change.step < step }
+}
 
 pub fn Column.new(height: Int) -> Column {
   claim result.layers.is_empty() and result.top == height
+  claim every step: Int { result.rock_at(step) == height }
 
   Column { layers: [], top: height, first_height: height, changes: [] }
 }
 
 // Lava raises bare rock, and rain wears it down. Rock that's buried stays as it is.
 pub fn Column.reshape(edit self, step: Int, height: Int) {
+  proved require @was_shaped_before(step)
   claim @layers == old @layers
+  claim @top == if @layers.is_empty() { height } else { old @top }
+
+  // The new height is remembered from this step on, and the past isn't rewritten.
+  claim every moment: Int {
+    @rock_at(moment)
+      == if moment >= step and @layers.is_empty() { height } else { (old self).rock_at(moment) }
+  }
 
   if not @layers.is_empty() or height == @top { return }
   @changes.push(Bedrock { step, height })
@@ -55,6 +77,7 @@ pub fn Column.reshape(edit self, step: Int, height: Int) {
 
 // Lays a new layer on top, unless it would break one of the column's rules.
 pub fn Column.deposit(edit self, step: Int, material: Material, thickness: Int, waterline: Int) {
+  proved require @was_shaped_before(step)
   spec depth = waterline - old @top
   spec is_allowed = 0 < thickness <= depth
     and (material == :sand or depth <= 5000)
@@ -66,6 +89,8 @@ pub fn Column.deposit(edit self, step: Int, material: Material, thickness: Int, 
     identical(self, old self)
   }
 
+  claim every moment: Int { @rock_at(moment) == (old self).rock_at(moment) }
+
   if thickness <= 0 or @top + thickness > waterline { return }
   if material == :coral and waterline - @top > sunlit_depth { return }
   if @layers.last() is some(youngest) and youngest.step >= step { return }
@@ -75,6 +100,13 @@ pub fn Column.deposit(edit self, step: Int, material: Material, thickness: Int, 
 
 // The height of the volcano's own rock at the end of a step.
 pub fn Column.rock_at(self, step: Int) -> Int {
+  // It's the height that the latest change up to then left, or else the first.
+  claim result == (@changes.last_where(change => change.step <= step)?.height else @first_height)
+
+  // Once it's buried, it's just where the layers begin. Bare rock ends up as the column's surface.
+  claim if @layers.first() is some(oldest) and oldest.step <= step { result == oldest.base }
+  claim if @layers.is_empty() and @was_shaped_before(step + 1) { result == @top }
+
   count = @changes.partition_point(change => change.step <= step)
   if count == 0 { @first_height } else { @changes[count - 1].height }
 }

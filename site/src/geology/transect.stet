@@ -22,11 +22,16 @@ const surf_reach = 9
 pub type Transect { pub readonly volcano: Volcano, pub readonly columns: List<Column> }
   // Each layer was judged against where the sea really stood, at a step since the eruptions ended.
   claim every column in @columns { is_true_to(column, @volcano) }
+  claim @columns.size == column_count and was_shaped_before(@columns, @volcano.age + 1)
 
 spec fn is_true_to(column: Column, volcano: Volcano) -> Bool {
   every layer in column.layers {
     last_eruption < layer.step <= volcano.age and layer.waterline == volcano.waterline(layer.step)
   }
+}
+
+spec fn was_shaped_before(columns: [Column], step: Int) -> Bool {
+  every column in columns { column.was_shaped_before(step) }
 }
 
 // Runs a volcano's whole life on one side. That side is `steepness` percent as steep as the usual.
@@ -39,7 +44,9 @@ pub fn simulate(volcano: Volcano, steepness: Int) -> Transect {
   })
 
   var transect = Transect { volcano, columns }
-  for step in 1..=volcano.age {
+  for step in 1..volcano.age + 1 {
+    invariant was_shaped_before(transect.columns, step)
+
     if step <= last_eruption { transect.erupt(step) } else { transect.weather_and_grow(step) }
   }
 
@@ -47,12 +54,17 @@ pub fn simulate(volcano: Volcano, steepness: Int) -> Transect {
 }
 
 fn Transect.erupt(edit self, step: Int) {
+  proved require step <= @volcano.age and was_shaped_before(@columns, step)
+  claim was_shaped_before(@columns, step + 1)
+
   for edit column in @columns { column.reshape(step, column.top + lava_per_step) }
 }
 
 // This works from the open sea inward, as the waves do.
 fn Transect.weather_and_grow(edit self, step: Int) {
   require last_eruption < step <= @volcano.age
+  proved require was_shaped_before(@columns, step)
+  claim was_shaped_before(@columns, step + 1)
 
   waterline = @volcano.waterline(step)
   var shallows_crossed = 0, seaward_top = waterline

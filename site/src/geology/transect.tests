@@ -40,3 +40,13 @@ test "a reef drowns if its volcano sinks too fast, or its water turns cold" {
   waterline = volcano.waterline(volcano.age)
   expect simulate(volcano, 100).columns.all(column => column.top < waterline - sunlit_depth)
 }
+
+test "the rock at any step is as a run that stopped there left it" {
+  // These ages differ by whole rounds of seven ice ages, so each run has the same seas.
+  columns = simulate(aged(450), 100).columns
+  age = each(30, 100, 240)
+  for i, then in simulate(aged(age), 100).columns {
+    expect columns[i].rock_at(age) == (then.layers.first()?.base else then.top)
+    expect columns[i].surface_at(age) == then.layers.last()
+  }
+}
