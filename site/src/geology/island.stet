@@ -46,6 +46,20 @@ pub data Sounding { ground: Int, rock: Int, cover: Cover }
 pub data Survey { step: Int, spokes: List<List<Sounding>> }
 
 pub fn Island.survey(self, step: Int) -> Survey {
+  claim result.step == step and result.spokes.size == spoke_count
+  claim every side, spoke in @spokes {
+    result.spokes[side].size == spoke.columns.size and every i, column in spoke.columns {
+      is_sounding_of(result.spokes[side][i], column, step, @volcano.waterline(step))
+    }
+  }
+
+  // The ground is never under its own rock, and living coral is never dry or in the dark.
+  claim every spoke in result.spokes {
+    every it in spoke {
+      it.rock <= it.ground and (it.cover != :living_coral or -5000 < it.ground <= 0)
+    }
+  }
+
   waterline = @volcano.waterline(step)
   spokes = @spokes.map(spoke => spoke.columns.map(column => sound(column, step, waterline)))
   Survey { step, spokes }
@@ -53,11 +67,29 @@ pub fn Island.survey(self, step: Int) -> Survey {
 
 pub fn Island.today(self) -> Survey { @survey(@volcano.age) }
 
+// The ground is the top of the youngest layer that had been laid by then, and is covered by what
+// that's made of. Before any was laid, it's the bare rock.
+spec fn is_sounding_of(sounding: Sounding, column: Column, step: Int, waterline: Int) -> Bool {
+  is_bare = every layer in column.layers { layer.step > step }
+  sounding.rock == column.rock_at(step) - waterline
+    and (sounding.cover == :basalt) == is_bare
+    and (not is_bare or sounding.ground == sounding.rock)
+    and every layer in column.layers {
+      is_youngest = layer.step <= step
+        and every other in column.layers { not layer.step < other.step <= step }
+      if is_youngest {
+        sounding.ground == layer.top - waterline
+          and (sounding.cover == :sand) == (layer.material == :sand)
+          and (sounding.cover == :dead_coral) == (layer.material == :coral and layer.step < step)
+      }
+    }
+}
+
 fn sound(column: Column, step: Int, waterline: Int) -> Sounding {
   // Coral counts as living just when it grew in this very step.
   claim (result.cover == :living_coral)
     == any layer in column.layers { layer.step == step and layer.material == :coral }
-  claim result.rock == column.rock_at(step) - waterline
+  claim is_sounding_of(result, column, step, waterline)
 
   rock = column.rock_at(step) - waterline
   surface = column.surface_at(step) else return Sounding { ground: rock, rock, cover: :basalt }
@@ -72,5 +104,15 @@ fn sound(column: Column, step: Int, waterline: Int) -> Sounding {
 
 // The height of the volcano's own summit, which may be drowned or buried.
 pub fn Survey.summit(self) -> Int {
+  claim every spoke in @spokes {
+    every it in spoke { it.rock <= result }
+  }
+
+  claim if @spokes.any(spoke => not spoke.is_empty()) {
+    any spoke in @spokes {
+      any it in spoke { it.rock == result }
+    }
+  }
+
   @spokes.filter_map(spoke => spoke.map(sounding => sounding.rock).max()).max() else 0
 }
