@@ -58,3 +58,26 @@ test "at no moment is an island said to be dark while it's sunlit, or cold while
     if stage == :drowned { expect warmth(step) == 0 }
   }
 }
+
+// These are counted from the simulation as it is. A change to them renames part of an island's
+// past.
+test "each island spends as many steps under each name as it always has" {
+  set_time_limit(120s)
+
+  // The columns are erupting, bare, fringing, barrier, last peak, atoll, stranded, bank and
+  // drowned.
+  expected = [
+    [31, 0, 0, 0, 0, 0, 0, 0, 0],
+    [31, 0, 49, 0, 0, 0, 11, 0, 0],
+    [31, 0, 30, 32, 0, 0, 148, 0, 0],
+    [31, 0, 34, 57, 4, 0, 305, 0, 0],
+    [31, 0, 28, 46, 25, 14, 507, 0, 0],
+    [31, 0, 27, 52, 24, 38, 749, 0, 0],
+    [31, 0, 21, 43, 28, 53, 948, 0, 217],
+  ]
+  number = each(0..7)
+  island = Island(volcanoes[number])
+  var counts = [0; 9]
+  for step in 0..=island.volcano.age { counts[Int(stage_of(island.survey(step)))] += 1 }
+  expect counts == expected[number]
+}

@@ -26,6 +26,25 @@ pub fn stage_of(survey: Survey) -> Stage {
   claim (result == :atoll) == (is_quiet and is_atoll(survey) and not is_stranded(survey))
   claim (result == :raised_reef)
     == (is_quiet and (is_stranded(survey) or (is_dry_limestone(survey) and not is_atoll(survey))))
+  claim (result == :erupting) == not is_quiet
+
+  // An island that still has a peak is named by its lagoons, and then by its height.
+  spec is_high = is_quiet and has_peak(survey) and not is_stranded(survey)
+  spec has_reef = is_high and not is_lifeless(survey)
+  spec lagoons = survey.spokes.count(spoke => is_lagoon_side(spoke))
+  spec is_low = every spoke in survey.spokes {
+    every it in spoke { it.rock < 350 * 100 }
+  }
+
+  claim (result == :bare) == (is_high and is_lifeless(survey))
+  claim (result == :fringing_reef) == (has_reef and lagoons < 6)
+  claim (result == :barrier_reef) == (has_reef and lagoons >= 6 and not is_low)
+  claim (result == :almost_atoll) == (has_reef and lagoons >= 6 and is_low)
+
+  // One with no land at all is named by whether any coral lives.
+  spec is_sunken = is_quiet and not has_peak(survey) and not has_land(survey)
+  claim (result == :bank) == (is_sunken and not is_lifeless(survey) and not is_atoll(survey))
+  claim (result == :drowned) == (is_sunken and is_lifeless(survey))
 
   if survey.step <= last_eruption { return :erupting }
   has_living_reef = survey.spokes.any(spoke => spoke.any(it => it.cover == :living_coral))
@@ -68,11 +87,13 @@ spec fn is_ringed(spoke: [Sounding]) -> Bool {
 // Half of its sides are stranded, or one is and no coral lives anywhere.
 spec fn is_stranded(survey: Survey) -> Bool {
   sides = survey.spokes.count(spoke => is_stranded_side(spoke))
-  is_lifeless = every spoke in survey.spokes {
+  sides >= 6 or (sides >= 1 and is_lifeless(survey))
+}
+
+spec fn is_lifeless(survey: Survey) -> Bool {
+  every spoke in survey.spokes {
     every it in spoke { it.cover != :living_coral }
   }
-
-  sides >= 6 or (sides >= 1 and is_lifeless)
 }
 
 // Old coral or lagoon sand stands above the sea, with no living coral seaward of it.
@@ -85,13 +106,35 @@ spec fn is_stranded_side(spoke: [Sounding]) -> Bool {
 }
 
 // There's land, and none of it is volcano.
-spec fn is_dry_limestone(survey: Survey) -> Bool {
-  (any spoke in survey.spokes {
+spec fn is_dry_limestone(survey: Survey) -> Bool { has_land(survey) and not has_peak(survey) }
+
+spec fn has_land(survey: Survey) -> Bool {
+  any spoke in survey.spokes {
     any it in spoke { it.ground > 0 }
-  })
-    and every spoke in survey.spokes {
-      every it in spoke { it.rock <= 0 }
+  }
+}
+
+spec fn has_peak(survey: Survey) -> Bool {
+  any spoke in survey.spokes {
+    any it in spoke { it.rock > 0 }
+  }
+}
+
+// The highest living coral stands 10 m or more above some ground that's nearer the middle.
+spec fn is_lagoon_side(spoke: [Sounding]) -> Bool {
+  any crest in 0..spoke.size {
+    is_crest(spoke, crest)
+      and any floor in 0..crest { spoke[crest].ground >= spoke[floor].ground + 1000 }
+  }
+}
+
+// No living coral is higher than this, and none nearer the middle is as high.
+spec fn is_crest(spoke: [Sounding], crest: Int) -> Bool {
+  0 <= crest < spoke.size and spoke[crest].cover == :living_coral and every i, other in spoke {
+    if other.cover == :living_coral {
+      other.ground < spoke[crest].ground or (other.ground == spoke[crest].ground and i >= crest)
     }
+  }
 }
 
 // What would mislead the traveler, said of the simulated columns and not of their survey. At no
@@ -131,6 +174,34 @@ pub proof fn no_false_bare(island: Island, step: Int) {
   }
 }
 
+// Nor is she told "drowned" while any coral is growing, or anything stands above the sea.
+pub proof fn no_false_drowning(island: Island, step: Int) {
+  claim if stage_of(island.survey(step)) == :drowned {
+    every spoke in island.spokes {
+      every column in spoke.columns {
+        column.rock_at(step) <= island.volcano.waterline(step) and every layer in column.layers {
+          (layer.step > step or layer.top <= island.volcano.waterline(step))
+            and not (layer.step == step and layer.material == :coral)
+        }
+      }
+    }
+  }
+}
+
+// A name that promises a volcano with a reef is given only when she can find both.
+pub proof fn no_false_reef(island: Island, step: Int) {
+  claim if stage_of(island.survey(step)) is :fringing_reef | :barrier_reef | :almost_atoll {
+    (any spoke in island.spokes {
+      any column in spoke.columns { column.rock_at(step) > island.volcano.waterline(step) }
+    })
+      and any spoke in island.spokes {
+        any column in spoke.columns {
+          any layer in column.layers { layer.step == step and layer.material == :coral }
+        }
+      }
+  }
+}
+
 fn rings_the_middle(spoke: [Sounding]) -> Bool {
   claim result == is_ringed(spoke)
 
@@ -159,13 +230,21 @@ fn ends_in_dry_reef(spoke: [Sounding]) -> Bool {
   false
 }
 
-// The column of a spoke where living coral stands highest.
+// The column of a spoke where living coral stands highest, or the innermost of several.
 pub fn living_crest(spoke: [Sounding]) -> Int? {
+  claim if result is some(crest) {
+    is_crest(spoke, crest)
+  } else {
+    every it in spoke { it.cover != :living_coral }
+  }
+
   highest = try spoke.filter(it => it.cover == :living_coral).max_by(it => it.ground)
-  spoke.find_last_where(it => it == highest)
+  spoke.find_where(it => it.cover == :living_coral and it.ground == highest.ground)
 }
 
 fn has_lagoon(spoke: [Sounding]) -> Bool {
+  claim result == is_lagoon_side(spoke)
+
   crest = living_crest(spoke) else return false
   spoke[..crest].any(it => spoke[crest].ground - it.ground >= least_lagoon)
 }

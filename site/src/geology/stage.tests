@@ -68,6 +68,21 @@ test "with no living coral, one stranded side is enough, and dry lava is none" {
   expect stage_of(survey) == :raised_reef
 }
 
+test "six lagoons make a barrier reef, and under 350 m its volcano is a last peak" {
+  (rock, name) = each((35_000, Stage.barrier_reef), (34_999, Stage.almost_atoll))
+  var survey = ring()
+  survey.spokes[0][0] = Sounding { ground: rock, rock, cover: :basalt }
+  for edit spoke in survey.spokes[6..] { spoke[..2].fill(at(-10, :sand)) }
+  expect stage_of(survey) == name
+  survey.spokes[0][1].ground = -1099
+  expect stage_of(survey) == :fringing_reef
+}
+
+test "of two living corals that are as high, the inner one is the crest" {
+  spoke = [at(-5, :living_coral), at(-1, :living_coral), at(-30, :sand), at(-1, :living_coral)]
+  expect living_crest(spoke) == 1 and not has_lagoon(spoke)
+}
+
 test "a ring with no living coral has drowned" {
   var survey = ring()
   for edit spoke in survey.spokes { spoke[2].cover = :dead_coral }
