@@ -1,5 +1,5 @@
 // A cutaway is a grid of cells, each of which says what the simulation put at that spot.
-import ../geology/island { Island, spoke_count }
+import ../geology/island { Island, Sounding, is_sounding_of, spoke_count }
 import ../geology/sea_level { steps_per_ice_age }
 import ../geology/strata { Column, Layer, meter }
 import ../geology/transect { column_count }
@@ -16,6 +16,13 @@ pub data Frame { spoke: Int, first_place: Int, place_count: Size, top: Int, row_
 pub fn Frame.height_of(self, row: Int) -> Int { @top - row * @row_height }
 
 pub fn Frame.column(self, island: Island, across: Int) -> read Column {
+  // The two halves meet at the summit, and the left one is the spoke that's straight across.
+  claim if @first_place + across >= 0 {
+    result == island.spokes[@spoke].columns[@first_place + across]
+  } else {
+    result == island.spokes[(@spoke + 6) % 12].columns[-(@first_place + across) - 1]
+  }
+
   place = @first_place + across
   if place >= 0 { return island.spokes[@spoke].columns[place] }
   island.spokes[(@spoke + spoke_count / 2) % spoke_count].columns[-1 - place]
@@ -26,7 +33,10 @@ pub fn cut(island: Island, frame: Frame, step: Int) -> List<List<Fill>> {
   claim result.size == frame.place_count
   claim every across in 0..result.size {
     result[across].size == row_count and every row in 0..row_count {
-      shows_exactly(result[across][row], frame.column(island, across), frame.height_of(row), step)
+      (fill, height) = (result[across][row], frame.top - row * frame.row_height)
+      column = frame.column(island, across)
+      shows_exactly(fill, column, height, step)
+        and is_filled_in(fill, height, column.rock_at(step), island.volcano.waterline(step))
     }
   }
 
@@ -46,8 +56,52 @@ spec fn shows_exactly(fill: Fill, column: Column, height: Int, step: Int) -> Boo
     }
 }
 
+// Where there's no layer, the rock and the sea each reach just as high as they stood at that step.
+spec fn is_filled_in(fill: Fill, height: Int, rock: Int, waterline: Int) -> Bool {
+  match fill {
+    :rock => height < rock
+    :water => rock <= height < waterline
+    :air => rock <= height and waterline <= height
+    :layer(_) => true
+  }
+}
+
+// A cell never contradicts the sounding that its caption is named from. Between the rock and the
+// ground there are layers and no holes, and the sea lies just on top of the ground.
+pub proof fn agrees_with_survey(
+  fill: Fill,
+  sounding: Sounding,
+  column: Column,
+  height: Int,
+  step: Int,
+  waterline: Int,
+) {
+  require is_sounding_of(sounding, column, step, waterline)
+  require shows_exactly(fill, column, height, step)
+  require is_filled_in(fill, height, sounding.rock + waterline, waterline)
+  claim (fill == :rock) == (height - waterline < sounding.rock)
+  claim (fill is :layer(_)) == (sounding.rock <= height - waterline < sounding.ground)
+  claim (fill == :water) == (sounding.ground <= height - waterline < 0)
+
+  if column.layers.find_last_where(layer => layer.step <= step) is some(youngest) {
+    prove sounding.ground == column.layers[youngest].top - waterline
+    prove sounding.rock == column.layers[0].base - waterline
+    has_no_holes(column, youngest, height)
+  }
+}
+
+proof fn has_no_holes(column: Column, youngest: Int, height: Int) {
+  require 0 <= youngest < column.layers.size
+  claim if column.layers[0].base <= height < column.layers[youngest].top {
+    any i in 0..=youngest { column.layers[i].base <= height < column.layers[i].top }
+  }
+
+  if youngest > 0 { has_no_holes(column, youngest - 1, height) }
+}
+
 fn fill_at(column: Column, height: Int, step: Int, rock: Int, waterline: Int) -> Fill {
   claim shows_exactly(result, column, height, step)
+    and is_filled_in(result, height, rock, waterline)
 
   below = column.layers.partition_point(layer => layer.top <= height)
   if column.layers.get(below) is some(layer) and layer.base <= height and layer.step <= step {

@@ -25,3 +25,14 @@ test "a replay runs from birth to today, and slows down for the terrace's last c
   steps = replay_steps(sites_of(1, island.today())[2], island)
   expect steps[..4] == [0, 10, 13, 14] and steps[steps.size - 6..] == [52, 53, 60, 70, 80, 90]
 }
+
+test "20,000 years ago, Two Shores' reef stands dry over a sea that's 120 m lower" {
+  island = Island(volcanoes[2])
+  site = sites_of(2, island.today())[0]
+  cells = cut(island, frame_for(site, island, :whole, 238), 238)
+
+  // The frame starts 1,700 m over today's sea, so the sea begins in the first row past 1,820 / 9.
+  expect cells[0].find(:water) == 203
+  expect cells.any(column => column[..203].any(cell => cell is :layer(_)))
+  expect cells.all(column => not column[..203].has(:water) and not column[203..].has(:air))
+}

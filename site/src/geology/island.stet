@@ -69,7 +69,7 @@ pub fn Island.today(self) -> Survey { @survey(@volcano.age) }
 
 // The ground is the top of the youngest layer that had been laid by then, and is covered by what
 // that's made of. Before any was laid, it's the bare rock.
-spec fn is_sounding_of(sounding: Sounding, column: Column, step: Int, waterline: Int) -> Bool {
+pub spec fn is_sounding_of(sounding: Sounding, column: Column, step: Int, waterline: Int) -> Bool {
   is_bare = every layer in column.layers { layer.step > step }
   sounding.rock == column.rock_at(step) - waterline
     and (sounding.cover == :basalt) == is_bare
