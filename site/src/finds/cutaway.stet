@@ -2,7 +2,8 @@
 import ../geology/island { Island, Sounding, is_sounding_of, spoke_count }
 import ../geology/sea_level { steps_per_ice_age }
 import ../geology/strata { Column, Layer, meter }
-import ../geology/transect { column_count }
+import ../geology/transect { Transect, column_count, was_laid_below_todays_sea }
+import ../geology/volcano { keeps_sinking }
 import ./sites { Site }
 
 pub const row_count = 340
@@ -119,20 +120,65 @@ pub table Zoom | label: Str {
 // The wide frame is pinned to today's sea level, so the island sinks through it. The close one is
 // pinned to the island, so the sea climbs and falls across the site.
 pub fn frame_for(site: Site, island: Island, zoom: Zoom, step: Int) -> Frame {
-  if zoom == :whole {
-    top = island.volcano.sunk(step) + (island.volcano.peak + 100) * meter
-    return Frame {
-      spoke: site.spoke,
-      first_place: -column_count,
-      place_count: 2 * column_count,
-      top,
-      row_height: 9 * meter,
-    }
+  claim result.spoke == site.spoke
+
+  // "Whole island" takes in every column of both spokes, and cuts off none of their layers.
+  claim if zoom == :whole and 0 <= step <= island.volcano.age {
+    result.first_place == -column_count
+      and result.place_count == 2 * column_count
+      and holds_every_layer(result, island.spokes[site.spoke], step)
+      and holds_every_layer(result, island.spokes[(site.spoke + 6) % 12], step)
   }
+
+  // "Close up" has rows of a meter, and the find is in it.
+  claim if zoom == :close {
+    result.row_height == meter
+      and result.first_place
+        <= site.column
+        < result.first_place + result.place_count
+        <= column_count
+      and result.height_of(130) == island.spokes[site.spoke].columns[site.column].top
+  }
+
+  if zoom == :whole { return whole_frame(island, site.spoke, step) }
 
   top = island.spokes[site.spoke].columns[site.column].top + 130 * meter
   first_place = min(site.column - 16, column_count - 32)
   Frame { spoke: site.spoke, first_place, place_count: 32, top, row_height: meter }
+}
+
+spec fn holds_every_layer(frame: Frame, spoke: Transect, step: Int) -> Bool {
+  bottom = frame.top - (row_count - 1) * frame.row_height
+  every column in spoke.columns {
+    every layer in column.layers {
+      layer.step > step or (bottom <= layer.base and layer.top <= frame.top)
+    }
+  }
+}
+
+// Its rows are 9 m high, or as much more as it takes to reach the deepest layer. That goes by
+// today, when the island has sunk furthest, so the scale holds still through a replay.
+fn whole_frame(island: Island, spoke: Int, step: Int) -> Frame {
+  claim if 0 <= step <= island.volcano.age {
+    holds_every_layer(result, island.spokes[spoke], step)
+      and holds_every_layer(result, island.spokes[(spoke + 6) % 12], step)
+  } by {
+    keeps_sinking(island.volcano, step, island.volcano.age)
+    was_laid_below_todays_sea(island.spokes[spoke], step)
+    was_laid_below_todays_sea(island.spokes[(spoke + 6) % 12], step)
+  }
+
+  headroom = (island.volcano.peak + 100) * meter
+  opposite = (spoke + spoke_count / 2) % spoke_count
+  floor = min(island.spokes[spoke].deepest_base(), island.spokes[opposite].deepest_base())
+  span = island.volcano.sunk(island.volcano.age) + headroom - floor
+  Frame {
+    spoke,
+    first_place: -column_count,
+    place_count: 2 * column_count,
+    top: island.volcano.sunk(step) + headroom,
+    row_height: max(9 * meter, span.ceil_div(row_count - 1)),
+  }
 }
 
 // The steps that a replay shows. It skips from one warm age to the next, so that the sea doesn't

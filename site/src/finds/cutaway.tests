@@ -1,4 +1,6 @@
 import ../geology/chain { volcanoes }
+import ../geology/volcano { Volcano }
+import ../voyage/voyage { IslandNumber }
 import ./sites { sites_of }
 
 test "a cut through an atoll's lagoon meets air, water, ever older layers and then rock" {
@@ -35,4 +37,28 @@ test "20,000 years ago, Two Shores' reef stands dry over a sea that's 120 m lowe
   expect cells[0].find(:water) == 203
   expect cells.any(column => column[..203].any(cell => cell is :layer(_)))
   expect cells.all(column => not column[..203].has(:water) and not column[203..].has(:air))
+}
+
+test "at every moment, each find's whole island fits in rows of 9 m, summit and all" {
+  set_time_limit(120s)
+  number = IslandNumber.of(each(0..7)) else panic("there are seven islands")
+  island = Island(volcanoes[number])
+  for site in sites_of(number, island.today()) {
+    for step in 0..=island.volcano.age {
+      frame = frame_for(site, island, :whole, step)
+      expect frame.row_height == 900
+      expect island.spokes[site.spoke].columns[0].rock_at(step) < frame.top
+      expect frame.height_of(row_count - 1) < island.volcano.waterline(step) < frame.top
+    }
+  }
+}
+
+test "an island that has sunk further than any in the chain gets taller rows, and keeps its oldest reef" {
+  island = Island(Volcano { ..volcanoes[6], age: 900, pace: 250 })
+  site = Site { id: "", feature: :reef, island: 6, spoke: 0, column: 0, depth: 0 }
+  frame = frame_for(site, island, :whole, 900)
+  bases = island.spokes[0].columns.filter_map(column => column.layers.first()?.base)
+  expect frame.row_height > 900 and not bases.is_empty()
+  expect bases.all(base => frame.height_of(row_count - 1) <= base)
+  expect frame_for(site, island, :whole, 100).row_height == frame.row_height
 }

@@ -1,6 +1,6 @@
 // The simulation. It runs along a line of columns, from a volcano's summit out to deep water.
 import ./strata { Column, meter, sunlit_depth }
-import ./volcano { Volcano, last_eruption, warmth }
+import ./volcano { Steps, Volcano, keeps_sinking, last_eruption, warmth }
 
 pub const column_count = 128
 pub const column_meters = 50
@@ -34,6 +34,21 @@ spec fn was_shaped_before(columns: [Column], step: Int) -> Bool {
   every column in columns { column.was_shaped_before(step) }
 }
 
+// A layer is never above where today's sea level lay on the island, at any step since it was laid.
+pub proof fn was_laid_below_todays_sea(transect: Transect, step: Steps) {
+  claim every column in transect.columns {
+    every layer in column.layers {
+      layer.step > step or layer.top <= transect.volcano.sunk(step)
+    }
+  }
+
+  prove every earlier in 0..=step {
+    transect.volcano.sunk(earlier) <= transect.volcano.sunk(step)
+  } by {
+    keeps_sinking(transect.volcano, earlier, step)
+  }
+}
+
 // Runs a volcano's whole life on one side. That side is `steepness` percent as steep as the usual.
 pub fn simulate(volcano: Volcano, steepness: Int) -> Transect {
   claim result.volcano == volcano
@@ -51,6 +66,20 @@ pub fn simulate(volcano: Volcano, steepness: Int) -> Transect {
   }
 
   transect
+}
+
+// How low on the island its layers begin. If that's above its first shore, this is 0.
+pub fn Transect.deepest_base(self) -> Int {
+  claim every column in @columns {
+    every layer in column.layers { result <= layer.base }
+  }
+
+  var deepest = 0
+  for column in @columns {
+    if column.layers.first() is some(oldest) { deepest = min(deepest, oldest.base) }
+  }
+
+  deepest
 }
 
 fn Transect.erupt(edit self, step: Int) {
