@@ -26,6 +26,16 @@ const umber = rgb(84.0, 30.0, 50.0)
 pub const steps_per_stripe = 50
 
 pub fn draw_cells(pen: Pen, cells: [List<Fill>], frame: Frame, step: Int) {
+  pixels = pixels_of(cells, frame, step)
+  grid = OffscreenCanvas(cells.size, row_count)
+  image = ImageData(Uint8ClampedArray(Uint32Array(pixels).buffer), cells.size)
+  (grid.get_context("2d") else panic("a new canvas has a 2D context")).put_image_data(image, 0, 0)
+  pen.image_smoothing_enabled = false
+  pen.draw_image(grid, 0, 0, section_width, row_count)
+}
+
+// A pixel for each cell, a row at a time.
+fn pixels_of(cells: [List<Fill>], frame: Frame, step: Int) -> List<u32> {
   var pixels = List.filled(cells.size * row_count, u32(0))
   for across, column in cells {
     for row, fill in column {
@@ -35,11 +45,7 @@ pub fn draw_cells(pen: Pen, cells: [List<Fill>], frame: Frame, step: Int) {
     }
   }
 
-  grid = OffscreenCanvas(cells.size, row_count)
-  image = ImageData(Uint8ClampedArray(Uint32Array(pixels).buffer), cells.size)
-  (grid.get_context("2d") else panic("a new canvas has a 2D context")).put_image_data(image, 0, 0)
-  pen.image_smoothing_enabled = false
-  pen.draw_image(grid, 0, 0, section_width, row_count)
+  pixels
 }
 
 fn color_of(fill: Fill, step: Int, has_edge: Bool) -> Color {
@@ -55,6 +61,11 @@ fn color_of(fill: Fill, step: Int, has_edge: Bool) -> Color {
 }
 
 pub fn ink_of(layer: Layer, step: Int) -> Ink {
+  // Coral is shown as living just when it grew in the very step that's shown, as in a survey.
+  claim (result == :living) == (layer.material == :coral and layer.step == step)
+  claim (result == :coral) == (layer.material == :coral and layer.step != step)
+  claim (result == :sand) == (layer.material == :sand)
+
   if layer.material == :sand { :sand } else if layer.step == step { :living } else { :coral }
 }
 

@@ -23,3 +23,17 @@ test "a lagoon's story gives the limestone between its floor and the rock" {
   expect story(site, island)
     .contains("under {meters(sounding.ground - sounding.rock)} of limestone")
 }
+
+test "a find is said to be alive, or too dark for coral, only if it is" {
+  number = IslandNumber.of(each(0..7)) else panic("there are seven islands")
+  island = Island(volcanoes[number])
+  survey = island.today()
+  for site in sites_of(number, survey) {
+    sounding = survey.spokes[site.spoke][site.column]
+    told = story(site, island)
+    expect told.contains("is alive") == (sounding.cover == :living_coral)
+    expect told.contains("sand settles") == (sounding.cover == :sand)
+    expect told.contains("too dark") == (sounding.cover == :dead_coral)
+    if told.contains("too dark") { expect sounding.ground < -5000 }
+  }
+}

@@ -118,6 +118,31 @@ test "a volcano whose reef stands dry is captioned as a stranded reef" {
   expect read(tab, ".moment") == "Today · Barrier reef"
   tab.type("Time in the cutaway", "238")
   expect read(tab, ".moment") == "20,000 years ago · Stranded reef · sea 120 m lower"
+
+  // Today's sea would begin in row 189, and this one is 120 / 9 rows further down.
+  expect [195, 201, 205].map(y => seen_at(tab, 630, y)) == ["air", "air", "water"]
   tab.type("Time in the cutaway", "230")
   expect read(tab, ".moment") == "100,000 years ago · Barrier reef"
+}
+
+test "the top of The Sleeper's drowned rim is old coral, and was living only as it grew" {
+  set_time_limit(120s)
+  tab = with_finds(["6-summit"])
+  tab.press("l")
+  tab.click("Close up")
+  (x, y) = on_canvas(tab, 330, 131)
+  tab.point_at(css("#cutaway"), x, y)
+
+  // That layer began 1,362.45 m up the island in step 1090, when the waterline was at 1,388.98 m.
+  laid = "laid 2.5 million years ago under 27 m of water"
+  expect read(tab, ".reading") == "Old coral, {laid}" and seen_at(tab, 330, 131) == "coral"
+  for (step, reading) in [
+    (1091, "Old coral, {laid}"),
+    (1090, "Living coral, {laid}"),
+    (1089, "Air"),
+  ] {
+    tab.type("Time in the cutaway", "{step}")
+    tab.point_at(css("#cutaway"), x, y)
+    expect read(tab, ".reading") == reading
+  }
 }
