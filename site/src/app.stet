@@ -6,13 +6,14 @@ import widgets/shortcuts { Command }
 import widgets/tooltips
 import ./views/past { Past }
 
-import ./helm { Order }
+import ./helm
 import ./logbook
 import ./views/chart { Chart }
 import ./views/instruments { Heading, Helm }
 import ./views/log
 import ./views/lookout { Hint, Marker }
 import ./views/sea { Sea }
+import ./voyage/passage { Order }
 
 const config = site.Config { wasm: ["site/src/scene/landscape"] }
 

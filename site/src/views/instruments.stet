@@ -3,7 +3,8 @@ import icons { Icon }
 
 import ../geology/chain { volcanoes }
 import ../geology/stage { stage_of }
-import ../helm { Order }
+import ../helm
+import ../voyage/passage { Order }
 import ../words { meters, side_name, years }
 
 pub view Heading() {

@@ -1,0 +1,112 @@
+// The orders that the traveler can give, and what they do to her voyage and to the moment that's
+// shown. The helm keeps one of these, and a test can sail another with no page.
+import ../geology/chain { island_count, volcanoes }
+import ../geology/island { Island, Survey }
+import ../geology/relief { Relief }
+import ../geology/sea_level { steps_per_ice_age }
+import ../geology/volcano { last_eruption }
+import ./voyage { Course, IslandNumber, Voyage, deepest_dive }
+
+const longest_move = 0.05
+
+pub table Order | label: Str     | keys: Str {
+  left          | "Circle left"  | "left"
+  right         | "Circle right" | "right"
+  dive          | "Dive"         | "down"
+  rise          | "Rise"         | "up"
+  surface       | "Surface"      | "s"
+  sail_on       | "Sail on"      | "n"
+  sail_back     | "Sail back"    | "b"
+}
+
+pub type Passage {
+  pub readonly voyage: Voyage,
+
+  // How far she has wound back the island that she's at. It's always 0 while she sails.
+  pub readonly steps_ago: Int = 0,
+}
+
+pub fn Passage.new() -> Passage { Passage { voyage: Voyage(0) } }
+
+// How an island is shown when it's wound back this far.
+pub fn wound_back(island: Island, steps_ago: Int) -> Survey {
+  island.survey(island.volcano.age - steps_ago)
+}
+
+pub fn Passage.can_obey(self, order: Order) -> Bool {
+  course = @voyage.course
+  match order {
+    :left | :right => not @voyage.is_sailing()
+    :dive => not @voyage.is_sailing() and course.depth < deepest_dive
+    :rise | :surface => course.depth > 0.0
+    :sail_on => course.island < island_count - 1
+    :sail_back => course.island > 0
+  }
+}
+
+pub fn Passage.obey(edit self, order: Order) {
+  if not @can_obey(order) { return }
+  match order {
+    :left => @voyage.circle(30.0)
+    :right => @voyage.circle(-30.0)
+    :dive => @voyage.dive()
+    :rise => @voyage.rise()
+    :surface => @voyage.dive_to(0.0)
+    :sail_on => @steer(Course { island: @voyage.course.island + 1 })
+    :sail_back => @steer(Course { island: @voyage.course.island - 1 })
+  }
+}
+
+pub fn Passage.steer(edit self, course: Course) {
+  @steps_ago = 0
+  @voyage.set_course(course)
+}
+
+// The world follows the pointer, so a drag upward takes her down. It goes further in deep water.
+pub fn Passage.drag(edit self, right: F64, down: F64) {
+  if @voyage.is_sailing() { return }
+  if right.abs() >= down.abs() {
+    @voyage.circle(right * 0.2)
+  } else {
+    @voyage.dive_to((@voyage.course.depth + 12.0) * (-down / 170.0).exp() - 12.0)
+  }
+}
+
+// `relief` is that of the nearest island as it's shown, which the caller keeps between frames.
+pub fn Passage.advance(edit self, seconds: F64, relief: Relief, islands: [Island]) {
+  moves = (seconds / longest_move).ceil().to_int_clamped(1, 1000)
+  var reached: Relief? = none
+  for _ in 0..moves {
+    before = @voyage.nearest_island()
+    @voyage.advance(seconds / F64(moves), reached else relief)
+
+    // One long frame can reach another island, and from there she has to steer by its relief.
+    nearest = @voyage.nearest_island()
+    if nearest != before { reached = Relief(wound_back(islands[nearest], @steps_ago)) }
+  }
+}
+
+fn Passage.age(self) -> Int { volcanoes[@voyage.nearest_island()].age }
+
+// An old island's past is shown a whole ice age at a time, or its lagoon would flicker wet and dry.
+pub fn Passage.time_stride(self) -> Int {
+  if @age() > last_eruption { steps_per_ice_age } else { 1 }
+}
+
+// She watches from the surface, since the ground is about to move.
+pub fn Passage.look_back(edit self, steps: Int) {
+  if @voyage.is_sailing() { return }
+  @voyage.dive_to(0.0)
+  @steps_ago = steps
+}
+
+// A replay goes on from the moment that's shown, or from the island's birth if that's today.
+pub fn Passage.begin_replay(edit self) {
+  @look_back(if @steps_ago == 0 { @age() } else { @steps_ago })
+}
+
+// The eruptions are over so soon that they're shown a step at a time.
+pub fn Passage.continue_replay(edit self) {
+  is_erupting = @age() - @steps_ago < last_eruption
+  @steps_ago = max(0, @steps_ago - if is_erupting { 1 } else { @time_stride() })
+}
