@@ -1,3 +1,10 @@
+import random
+
+import ../finds/search { directions, viewpoint }
+import ../finds/sites { Site, sites_of }
+import ../geology/relief { reach }
+import ../scene/camera { island_spacing, point_at }
+
 fn chain() -> List<Island> { volcanoes.map(volcano => Island(volcano)) }
 
 test "a replay shows each step of the eruptions, and then each ice age up to today" {
@@ -14,4 +21,141 @@ test "a replay shows each step of the eruptions, and then each ice age up to tod
   }
 
   expect shown == List.filled_by(31, step => Int(step)) + [40, 50, 60, 70, 80]
+}
+
+// A passage with the ground that the page would show: today's, but for the island that she's at.
+type Trial { passage: Passage, islands: List<Island>, sites: List<Site>, shown: List<Relief> }
+
+fn Trial.new() -> Trial {
+  islands = chain()
+  var sites = List<Site>()
+  for number in 0..island_count { sites.append(sites_of(number, islands[number].today())) }
+  Trial { passage: Passage(), islands, sites, shown: islands.map(it => Relief(it.today())) }
+}
+
+fn Trial.show(edit self) {
+  for number, island in @islands {
+    is_here = number == @passage.voyage.nearest_island()
+    step = island.volcano.age - if is_here { @passage.steps_ago } else { 0 }
+    if @shown[number].step != step { @shown[number] = Relief(island.survey(step)) }
+  }
+}
+
+// After each frame, this measures her against every island from where the camera puts her.
+fn Trial.run(edit self, frames: Int, seconds: F64) {
+  for _ in 0..frames {
+    @show()
+    @passage.advance(seconds, @shown[@passage.voyage.nearest_island()], @islands)
+    @show()
+    pose = @passage.voyage.pose
+    here = point_at(pose.along, pose.bearing, pose.range, -pose.depth)
+    for number, relief in @shown {
+      north = here.y - F64(number) * island_spacing
+      distance = here.x.hypot(north)
+      if distance <= reach {
+        expect relief.at(here.x.atan2(north), distance).height < here.height
+      }
+    }
+
+    expect @passage.steps_ago == 0 or not @passage.voyage.is_sailing()
+  }
+}
+
+test "whatever she does, all down the chain, every frame has her in open water" (seed: u64) {
+  set_time_limit(120s)
+  var trial = Trial(), dice = random.new(seed)
+  for _ in 0..400 {
+    age = volcanoes[trial.passage.voyage.nearest_island()].age
+    match dice.below(12) {
+      0 | 1 | 2 => trial.passage.obey(Order.all[dice.below(Order.all.size)])
+      3 | 4 => trial.passage.drag(F64(dice.below(1200) - 600), F64(dice.below(1200) - 600))
+      5 => trial.passage.drag(0.0, F64(dice.below(120) - 60))
+      6 => trial.passage.steer(Course { island: dice.below(island_count) })
+      7 | 8 => trial.passage.steer(viewpoint(trial.sites[dice.below(trial.sites.size)]))
+      9 => trial.passage.look_back(dice.below(age + 1))
+      10 => trial.passage.begin_replay()
+      else => for _ in 0..dice.below(8) {
+        trial.passage.continue_replay()
+        trial.run(3, 0.047)
+      }
+    }
+
+    // A frame is as short as a fast screen's, as long as a stalled one's, or a jump with less
+    // motion.
+    (frames, seconds) = [
+      (0, 0.0), (1, 0.008), (60, 0.016), (20, 0.05), (100, 0.05), (12, 0.5), (1, 20.0),
+    ][dice.below(7)]
+    trial.run(dice.below(frames + 1), seconds)
+  }
+}
+
+// Takes her to a find, as "Go there" does with less motion.
+fn Trial.go_to(edit self, site: Site) {
+  @passage.steer(viewpoint(site))
+  @run(2, 20.0)
+  expect directions(site, @passage.voyage.pose) == []
+}
+
+test "she sails from every find to every other through open water, and gets there" {
+  set_time_limit(120s)
+  var trial = Trial()
+  start = copy trial.sites[each(0..14)]
+  for goal in copy trial.sites {
+    trial.go_to(start)
+    trial.passage.steer(viewpoint(goal))
+    trial.run(600, 0.05)
+    expect trial.passage.voyage.pose.along == F64(goal.island)
+    expect directions(goal, trial.passage.voyage.pose) == []
+  }
+}
+
+test "from deep on any side of an island that's wound back, she leaves by today's open water" {
+  set_time_limit(120s)
+  var trial = Trial()
+  island = IslandNumber.of(each(0..7)) else panic("there are seven islands")
+  age = volcanoes[island].age
+  for step in [0, 20, age / 2, age - 2] {
+    for side in 0..6 {
+      trial.passage.steer(Course { island, bearing: F64(side) * 60.0 })
+      trial.run(2, 20.0)
+      trial.passage.look_back(age - step)
+      for _ in 0..=side { trial.passage.obey(:dive) }
+      trial.run(1, 20.0)
+      expect trial.shown[island].step == step and trial.passage.voyage.pose.depth > 0.0
+      is_onward = island == 0 or (island < 6 and side % 2 == 0)
+      trial.passage.obey(if is_onward { :sail_on } else { :sail_back })
+      trial.run(400, 0.05)
+      expect trial.shown[island].step == age
+      expect trial.passage.voyage.pose.along == F64(island + if is_onward { 1 } else { -1 })
+    }
+  }
+}
+
+test "she can go right round each lagoon, as deep as it lets her, and dive on out of it" {
+  set_time_limit(120s)
+  var trial = Trial()
+  lagoon = copy trial.sites.filter(site => site.feature == :lagoon)[each(0..4)]
+  trial.go_to(lagoon)
+
+  // She's dragged down a pixel at a time, until one more would take her out of the lagoon.
+  loop {
+    var deeper = copy trial.passage
+    deeper.drag(0.0, -1.0)
+    if not deeper.voyage.course.is_in_lagoon { break }
+    trial.passage = deeper
+  }
+
+  for order in [Order.left, :right] {
+    for _ in 0..12 {
+      trial.passage.obey(order)
+      trial.run(30, 0.02)
+    }
+  }
+
+  pose = trial.passage.voyage.pose
+  expect pose.depth > 23.0
+    and pose.range < trial.shown[lagoon.island].rim(pose.bearing.to_radians())
+  trial.passage.obey(:dive)
+  trial.run(300, 0.05)
+  expect trial.passage.voyage.pose.depth == 30.0
 }
