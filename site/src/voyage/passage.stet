@@ -25,6 +25,8 @@ pub type Passage {
   // How far she has wound back the island that she's at. It's always 0 while she sails.
   pub readonly steps_ago: Int = 0,
 }
+  // She's never bound for a lagoon in the past, where there may be a mountain in its place.
+  claim @steps_ago == 0 or not @voyage.course.is_in_lagoon
 
 pub fn Passage.new() -> Passage { Passage { voyage: Voyage(0) } }
 
@@ -45,6 +47,8 @@ pub fn Passage.can_obey(self, order: Order) -> Bool {
 }
 
 pub fn Passage.obey(edit self, order: Order) {
+  claim @voyage.course.island == old @voyage.course.island or @steps_ago == 0
+
   if not @can_obey(order) { return }
   match order {
     :left => @voyage.circle(30.0)
@@ -58,6 +62,8 @@ pub fn Passage.obey(edit self, order: Order) {
 }
 
 pub fn Passage.steer(edit self, course: Course) {
+  claim @steps_ago == 0 and identical(@voyage.course, course)
+
   @steps_ago = 0
   @voyage.set_course(course)
 }
@@ -74,6 +80,8 @@ pub fn Passage.drag(edit self, right: F64, down: F64) {
 
 // `relief` is that of the nearest island as it's shown, which the caller keeps between frames.
 pub fn Passage.advance(edit self, seconds: F64, relief: Relief, islands: [Island]) {
+  claim @steps_ago == old @steps_ago and identical(@voyage.course, old @voyage.course)
+
   moves = (seconds / longest_move).ceil().to_int_clamped(1, 1000)
   var reached: Relief? = none
   for _ in 0..moves {
@@ -95,6 +103,8 @@ pub fn Passage.time_stride(self) -> Int {
 
 // She watches from the surface, since the ground is about to move.
 pub fn Passage.look_back(edit self, steps: Int) {
+  claim @steps_ago == if (old @voyage).is_sailing() { old @steps_ago } else { steps }
+
   if @voyage.is_sailing() { return }
   @voyage.dive_to(0.0)
   @steps_ago = steps

@@ -64,6 +64,8 @@ pub fn turn_between(from: F64, to: F64) -> F64 { (to - from + 180.0).floor_mod(3
 
 // `relief` is that of the nearest island, at the moment that's shown.
 pub fn Voyage.advance(edit self, seconds: F64, relief: Relief) {
+  claim identical(@course, old @course)
+
   @escape_new_ground(relief)
   goal = @next_goal(relief)
   before = @pose
