@@ -2,6 +2,7 @@ import math { tau }
 import ./camera { stretched }
 import ../geology/chain { volcanoes }
 import ../geology/island { Island }
+import ../geology/stage { stage_of }
 
 test "along a spoke, the relief is just what was surveyed" {
   survey = Island(volcanoes[2]).today()
@@ -31,4 +32,18 @@ test "coral is planted on a living reef, and not on lava or a drowned one" {
   })
 
   expect has_coral == [false, true, false]
+}
+
+test "no atoll of the past is drawn with more than islets, and no drowned island with any land" {
+  set_time_limit(120s)
+  island = Island(volcanoes[each(4..7)])
+  grain = Grain()
+  for step in 0..=island.volcano.age by 10 {
+    survey = island.survey(step)
+    match stage_of(survey) {
+      :atoll => expect Terrain(survey, grain, 129, 0.0).peak <= 34.0
+      :drowned => expect Terrain(survey, grain, 129, 0.0).peak < 0.0
+      else => {}
+    }
+  }
 }
