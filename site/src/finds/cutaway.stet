@@ -85,8 +85,6 @@ pub proof fn agrees_with_survey(
   claim (fill == :water) == (sounding.ground <= height - waterline < 0)
 
   if column.layers.find_last_where(layer => layer.step <= step) is some(youngest) {
-    prove sounding.ground == column.layers[youngest].top - waterline
-    prove sounding.rock == column.layers[0].base - waterline
     has_no_holes(column, youngest, height)
   }
 }

@@ -60,6 +60,7 @@ pub fn simulate(volcano: Volcano, steepness: Int) -> Transect {
 
   var transect = Transect { volcano, columns }
   for step in 1..volcano.age + 1 {
+    // Each step changes the rock later than any before it did, which keeps its history in order.
     invariant was_shaped_before(transect.columns, step)
 
     if step <= last_eruption { transect.erupt(step) } else { transect.weather_and_grow(step) }

@@ -57,12 +57,6 @@ pub proof fn keeps_sinking(volcano: Volcano, earlier: Steps, later: Steps) {
 proof fn settles_further(whole: Int, earlier: Int, later: Int) {
   require whole >= 0 and 0 <= earlier <= later
   claim whole * earlier / (earlier + 50) <= whole * later / (later + 50)
-
-  settled = whole * earlier / (earlier + 50)
-  prove settled * (earlier + 50) <= whole * earlier
-  prove settled <= whole
-  prove settled * (later - earlier) <= whole * (later - earlier)
-  prove settled * (later + 50) <= whole * later
 }
 
 // How high on the island the sea stands during a step.
