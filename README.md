@@ -8,6 +8,10 @@ Sail down a chain of seven volcanic islands, with a view that's half above and h
 
 It's written in Stet, whose pages are experimental. It has only been tried in Chromium.
 
+## An open question
+
+Should any living reef count toward a "Barrier reef", as it does toward an "Atoll"? Today only a side's highest living coral does, so a patch by the shore can hide the lagoon behind a slightly deeper outer reef. Two Shores is a "Fringing reef" 1.2 million years ago, though on all 12 sides it has living coral 10 m or more above a lagoon's floor. Each older island has a few such moments. They keep their names until the owner decides.
+
 ## How to sail
 
 - **Sail** with "Sail on", or pick an island on the chart.
@@ -18,23 +22,45 @@ It's written in Stet, whose pages are experimental. It has only been tried in Ch
 
 ## The rules
 
-**Coral grows only in shallow, sunlit water.** Proved: every layer of coral was laid wholly under water, and no more than 50 m below that step's waterline. Working out the waterline, from the sinking and the ice ages, is only tested, and so is the fact that reefs do grow.
+**Coral grows only in shallow, sunlit water.** Proved: every layer of coral was laid after the eruptions, wholly under water, and no more than 50 m below that step's waterline. The waterline is proved to be how far the volcano has sunk, less the drop of the sea at that time. A volcano sinks by its own settling and pace, and never rises. The sea is never above today's or more than 120 m below it. The depth of each ice age within those limits is only tested, and so is the fact that reefs do grow.
 
-**Layers always lie in order of age.** Proved: of any two layers in a column, the younger is wholly above the older, and neighbors have no gap between them.
+**Layers always lie in order of age.** Proved: of any two layers in a column, the younger is wholly above the older, neighbors have no gap between them, and the oldest lies right on the rock.
 
-**An island is called an atoll only when living reef surrounds a lagoon, with no volcano above water.** An island is simulated along 12 spokes. Proved, for any moment of its life: it's named an atoll just when its eruptions are over, it isn't a stranded reef, none of its rock is above the sea, and on every spoke open water runs from the middle out to coral that grew in that very step and stands at least 10 m above the deepest ground that this water crosses. So a shoal in the middle doesn't undo a lagoon. Looking up how high the rock stood at a step is only tested.
+**An island is named by its survey,** which sounds every column along 12 spokes. Proved, for any moment of its life: a sounding's rock is as high as the simulation left it at that step. Its ground is the top of the youngest layer laid by then, or else that rock. It's covered by bare rock, sand or coral accordingly, and coral is living just when it grew in that very step. The cone's shape and how fast lava and rain change it are only tested.
 
-**No island is called bare while old reef stands dry on it.** A side is stranded when old coral or lagoon sand stands above the sea there, with no living coral seaward of it. Once its eruptions are over, an island is a "Stranded reef" when six or more sides are stranded, or when any side is and no coral lives anywhere. That goes with or without a peak, and comes before every other name, "Atoll" included. The only other island that would get the name is one that has dry land but no peak, and isn't an atoll. That rule is proved for any survey of an island, and so is that no simulated layer stands above the sea on a "Bare volcano". Otherwise, reading a survey's heights and its old coral and sand from the layers is only tested.
+**An island is called an atoll only when living reef surrounds a lagoon, with no volcano above water.** Proved: it's named an atoll just when its eruptions are over, it isn't a stranded reef, none of its rock is above the sea, and on every spoke open water runs from the middle out to living coral that stands at least 10 m above the deepest ground that this water crosses. So a shoal in the middle doesn't undo a lagoon.
 
-**No island is said to be out of the light while any of it is in the light.** A "Drowned island" may still be sunlit, so its sentence blames the cold and doesn't speak of darkness. That's only tested, at every moment of all seven islands.
+**No island is called bare while old reef stands dry on it.** A side is stranded when old coral or lagoon sand stands above the sea there, with no living coral seaward of it. Once its eruptions are over, an island is a "Stranded reef" when six or more sides are stranded, or when any side is and no coral lives anywhere. That goes with or without a peak, and comes before every other name, "Atoll" included. The only other island that would get the name is one that has dry land but no peak, and isn't an atoll. That rule is proved, and so is that no simulated layer stands above the sea on a "Bare volcano".
 
-**A cutaway shows exactly the layers that were simulated.** Proved: a cell of the cutaway holds a layer just when its column has that layer at that height, laid by the moment shown. Choosing the columns and heights, filling in rock, sea and air, and turning cells into pixels are only tested. A cell is 9 m high, or 1 m close up, so a thinner layer can fall between two rows.
+**Every other name has its rule too.** An island is an "Active volcano" for its first 300,000 years. After that, if it isn't stranded, it's proved to get each of these names just when the table says. A peak is any rock above the sea. A side has a lagoon when its highest living coral stands at least 10 m above some ground nearer the middle. If several are as high, the innermost counts.
 
-**The traveler is never shown inside the ground, today or in the past.** When an island is wound to another moment and she's in its lagoon, or too close to its new slope, she's moved out to open water at once. That she keeps out of the simulated ground is only tested, with random orders and windings at every island. The view adds bumps and islets to that ground, and her lens rides over them. Proved: the terrain is never drawn from a point below the drawn ground. Looking up that ground's height is only tested.
+| Name | Above the sea | Living coral | Also |
+|-|-|-|-|
+| Bare volcano | A peak | None | |
+| Fringing reef | A peak | Some | Fewer than six sides have a lagoon |
+| Barrier reef | A peak of 350 m or more | Some | Six or more sides have a lagoon |
+| Last peak | A peak under 350 m | Some | Six or more sides have a lagoon |
+| Coral bank | Nothing | Some | It isn't an atoll |
+| Drowned island | Nothing | None | |
+
+**No island is said to be out of the light while any of it is in the light.** A "Drowned island" may still be sunlit, so its sentence blames the cold and doesn't speak of darkness. That's only tested, at every moment of all seven islands, and in the story of each find.
+
+**A cutaway shows exactly the layers that were simulated.** These are proved:
+
+- A cell holds a layer just when its column has that layer at that height, laid by the moment shown.
+- Any other cell is rock up to where the rock stood then, sea up to that step's waterline, and air above. So it agrees with the survey that names the caption.
+- "Whole island" takes in every column of the find's spoke and the one opposite, and cuts off none of their layers. "Close up" has the find's column in it, at the height where its ground is today.
+- A layer gets the ink for "Living coral" just when it's coral that grew in the step shown.
+
+Turning inks into pixels is only tested, by reading every pixel back by the key, for each find at three moments. So is that the page shows the moment that you chose, that the summit is in the frame, and that a cell is 9 m high on all seven islands. It's 1 m close up. A thinner layer can fall between two rows.
+
+**The traveler is never shown inside the ground, today or in the past.** When an island is wound to another moment and she's in its lagoon, or too close to its new slope, she's moved out to open water at once. That she keeps out of the simulated ground is only tested. The tests run the helm's own rules, and measure her against all seven islands after each frame: with random orders, drags and windings, from every find to every other, round each lagoon, and away from islands that are wound back. Proved: setting a course brings back today, and she's never bound for a lagoon in the past. The view adds bumps and islets to the ground, and her lens rides over them. Proved: the terrain is never drawn from a point below the drawn ground. Looking up that ground's height is only tested.
 
 It's also proved that each island is older than the last, and that no two have the same pace of sinking.
 
-The rest is only tested: that the page shows the name that the rule gave, that the chain runs from peak to ring to drowned summit, the figures in the log, and that the hints lead to every find.
+The rest is only tested: that the page shows the name that the rule gave, that the chain runs from peak to ring to drowned summit, that the scenery raises no volcano on an atoll, the figures in the log, and that the hints lead to every find.
+
+A proof is about calls that return, so none rules out a panic. Indexes and sums that the compiler can't prove safe are checked at run time.
 
 ## What's scenery
 
@@ -50,7 +76,7 @@ All of it is in site/src.
 |-|-|
 | geology/ | The simulation, and the naming of islands |
 | finds/ | What there is to find, its story and its cutaway |
-| voyage/ | How the traveler moves |
+| voyage/ | What each order does, and how the traveler moves |
 | scene/ | The picture on the 2D canvas. Its terrain is ray cast, as Wasm |
 | helm.stet, logbook.stet | The page's state |
 | app.stet, views/ | The markup |
