@@ -4,6 +4,7 @@ import ../finds/search { directions, viewpoint }
 import ../finds/sites { Site, sites_of }
 import ../geology/relief { reach }
 import ../scene/camera { island_spacing, point_at }
+import ./pose { Pose }
 
 fn chain() -> List<Island> { volcanoes.map(volcano => Island(volcano)) }
 
@@ -61,31 +62,72 @@ fn Trial.run(edit self, frames: Int, seconds: F64) {
   }
 }
 
+// Does any one thing that a visitor can, and lets some frames go by.
+fn Trial.do_anything(edit self, edit dice: random.Rng) {
+  age = volcanoes[@passage.voyage.nearest_island()].age
+  match dice.below(12) {
+    0 | 1 | 2 => @passage.obey(Order.all[dice.below(Order.all.size)])
+    3 | 4 => @passage.drag(F64(dice.below(1200) - 600), F64(dice.below(1200) - 600))
+    5 => @passage.drag(0.0, F64(dice.below(120) - 60))
+    6 => @passage.steer(Course { island: dice.below(island_count) })
+    7 | 8 => @passage.steer(viewpoint(@sites[dice.below(@sites.size)]))
+    9 => @passage.look_back(dice.below(age + 1))
+    10 => @passage.begin_replay()
+    else => for _ in 0..dice.below(8) {
+      @passage.continue_replay()
+      @run(3, 0.047)
+    }
+  }
+
+  // A frame is as short as a fast screen's, as long as a stalled one's, or a jump with less motion.
+  (frames, seconds) = [
+    (0, 0.0), (1, 0.008), (60, 0.016), (20, 0.05), (100, 0.05), (12, 0.5), (1, 20.0),
+  ][dice.below(7)]
+  @run(dice.below(frames + 1), seconds)
+}
+
 test "whatever she does, all down the chain, every frame has her in open water" (seed: u64) {
   set_time_limit(120s)
   var trial = Trial(), dice = random.new(seed)
-  for _ in 0..400 {
-    age = volcanoes[trial.passage.voyage.nearest_island()].age
-    match dice.below(12) {
-      0 | 1 | 2 => trial.passage.obey(Order.all[dice.below(Order.all.size)])
-      3 | 4 => trial.passage.drag(F64(dice.below(1200) - 600), F64(dice.below(1200) - 600))
-      5 => trial.passage.drag(0.0, F64(dice.below(120) - 60))
-      6 => trial.passage.steer(Course { island: dice.below(island_count) })
-      7 | 8 => trial.passage.steer(viewpoint(trial.sites[dice.below(trial.sites.size)]))
-      9 => trial.passage.look_back(dice.below(age + 1))
-      10 => trial.passage.begin_replay()
-      else => for _ in 0..dice.below(8) {
-        trial.passage.continue_replay()
-        trial.run(3, 0.047)
-      }
+  for _ in 0..400 { trial.do_anything(edit dice) }
+}
+
+// Lets her get to where she's bound, and expects her to stay there.
+fn Trial.come_to_rest(edit self) -> Pose {
+  @run(2, 20.0)
+  pose = @passage.voyage.pose
+  @run(1, 0.05)
+  expect @passage.voyage.pose == pose
+  pose
+}
+
+test "whatever came before, an order or a drag moves her just as it says" (seed: u64) {
+  set_time_limit(120s)
+  var trial = Trial(), dice = random.new(seed)
+  for _ in 0..30 {
+    for _ in 0..3 { trial.do_anything(edit dice) }
+    from = trial.come_to_rest()
+    order = Order.all[dice.below(Order.all.size)]
+    trial.passage.obey(order)
+    to = trial.come_to_rest()
+
+    // Her bearing isn't wrapped at 360, so this also tells which way round she went.
+    turn = (to.bearing - from.bearing).round_to(3)
+    stays_here = to.along == from.along
+    expect match order {
+      :left => stays_here and turn == 30.0 and to.depth == from.depth
+      :right => stays_here and turn == -30.0 and to.depth == from.depth
+      :dive => stays_here and turn == 0.0 and (to.depth > from.depth or to.depth == 1000.0)
+      :rise => stays_here and turn == 0.0 and (to.depth < from.depth or to.depth == 0.0)
+      :surface => stays_here and turn == 0.0 and to.depth == 0.0
+      :sail_on => to.along == min(from.along + 1.0, 6.0)
+      :sail_back => to.along == max(from.along - 1.0, 0.0)
     }
 
-    // A frame is as short as a fast screen's, as long as a stalled one's, or a jump with less
-    // motion.
-    (frames, seconds) = [
-      (0, 0.0), (1, 0.008), (60, 0.016), (20, 0.05), (100, 0.05), (12, 0.5), (1, 20.0),
-    ][dice.below(7)]
-    trial.run(dice.below(frames + 1), seconds)
+    // Five pixels make a degree, and the world follows the pointer.
+    pixels = F64(dice.below(1000) - 500)
+    trial.passage.drag(pixels, 0.0)
+    expect (trial.come_to_rest().bearing - to.bearing).is_near(pixels / 5.0, 0.001)
   }
 }
 
