@@ -42,7 +42,8 @@ pub fn Voyage.set_course(edit self, course: Course) { @course = course }
 // A clockwise turn takes her to her left. A held key can't send her course far ahead of her.
 pub fn Voyage.circle(edit self, degrees: F64) {
   if @is_sailing() { return }
-  @course.bearing = (@course.bearing + degrees).clamp(@pose.bearing - 120.0, @pose.bearing + 120.0)
+  ahead = turn_between(@pose.bearing, @course.bearing) + degrees
+  @course.bearing = @pose.bearing + ahead.clamp(-120.0, 120.0)
 }
 
 // Surfacing takes her out of a lagoon, and so does a dive that's too deep for it.
@@ -59,7 +60,8 @@ pub fn Voyage.rise(edit self) {
   @dive_to(depth_stops.last_where(stop => stop < @course.depth) else 0.0)
 }
 
-// The shorter way round from one bearing to another, in degrees clockwise.
+// The shorter way round from one bearing to another, in degrees clockwise. Bearings aren't wrapped
+// at 360, so two can only be compared by this.
 pub fn turn_between(from: F64, to: F64) -> F64 { (to - from + 180.0).floor_mod(360.0) - 180.0 }
 
 // `relief` is that of the nearest island, at the moment that's shown.
