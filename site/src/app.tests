@@ -76,7 +76,7 @@ test "the volcano stands dark against the sky, until a dive fills the view with 
 
 test "on a phone, the instruments are all on the screen and clear of each other" {
   set_time_limit(120s)
-  (width, height) = each((360, 700), (780, 370))
+  (width, height) = each((360, 700), (780, 370), (568, 320))
   tab = set_out(width: width, height: height)
   boxes = tab.bounding_boxes(css(".instruments > *"))
   for i, box in boxes {
