@@ -1,4 +1,4 @@
-import test_tabs { css, wait }
+import test_tabs { BrowserTab, css, wait }
 
 import ./browsing { read, set_out, with_finds }
 import ./geology/chain { volcanoes }
@@ -74,15 +74,50 @@ test "the volcano stands dark against the sky, until a dive fills the view with 
   expect tab.color_at(css(".sea"), 100.0, 20.0).b < 130
 }
 
+// Whether these are all inside the window, and clear of each other.
+fn all_fit(tab: BrowserTab, selector: Str, width: Int, height: Int) -> Bool {
+  boxes = tab.bounding_boxes(css(selector))
+  for i, box in boxes {
+    if box.x < 0.0 or box.x + box.width > F64(width) { return false }
+    if box.y < 0.0 or box.y + box.height > F64(height) { return false }
+    if boxes[..i].any(other => other.overlaps(box)) { return false }
+  }
+
+  true
+}
+
 test "on a phone, the instruments are all on the screen and clear of each other" {
   set_time_limit(120s)
   (width, height) = each((360, 700), (780, 370), (568, 320))
-  tab = set_out(width: width, height: height)
-  boxes = tab.bounding_boxes(css(".instruments > *"))
-  for i, box in boxes {
-    expect box.x + box.width <= F64(width) and box.y + box.height <= F64(height)
-    expect not boxes[..i].any(other => other.overlaps(box))
+  expect all_fit(set_out(width: width, height: height), ".instruments > *", width, height)
+}
+
+test "in any window from 320 by 400 or 480 by 280 up, every control is in reach" {
+  set_time_limit(240s)
+  tab = set_out()
+  tab.set_reduced_motion(true)
+
+  // Two Shores has the longest hint and the longest sentence, and a dive there brings up a marker.
+  tab.click("Sail to Two Shores")
+  wait(1s)
+  has_marker = each(false, true)
+  if has_marker {
+    for key in ["right", "right", "right", "right", "right", "down"] { tab.press(key) }
+    wait(1s)
   }
+
+  expect tab.count(css(".marker")) == if has_marker { 1 } else { 0 }
+  selector = if has_marker { ".instruments :is(button, input)" } else { ".instruments > *" }
+  var misfits = List<Text>()
+  for height in [280, 320, 400, 530, 900] {
+    for width in [320, 420, 480, 568, 630, 700, 780, 870] {
+      if width < 480 and height < 400 { continue }
+      tab.resize(width, height)
+      if not all_fit(tab, selector, width, height) { misfits.push("{width} by {height}") }
+    }
+  }
+
+  expect misfits == []
 }
 
 test "nothing breaks under random use" {
