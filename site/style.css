@@ -57,3 +57,17 @@ body { margin: 0; background: #06304f; }
     padding: 0.75rem;
   }
 }
+
+/* A narrow window on its side has no room for the hint between the past and the helm. */
+@media (max-width: 699px) and (orientation: landscape) {
+  .instruments {
+    grid-template:
+      "heading tools" auto
+      ".       ." 1fr
+      "hint    helm" auto
+      "past    helm" auto
+      "chart   helm" auto / minmax(0, 1fr) auto;
+    gap: 0.25rem;
+    padding: 0.5rem;
+  }
+}
