@@ -92,6 +92,17 @@ test "pointing at a terrace dates it as its story does" {
   expect read(tab, ".reading") == "Old coral, laid 470,000 years ago under 15 m of water"
 }
 
+test "with only a keyboard, she can date the terrace too" {
+  set_time_limit(120s)
+  tab = with_finds(["1-lower_terrace"])
+  tab.press("l")
+  tab.press_in("Whole island", "right")
+  for key in ["tab", "down"] { tab.press(key) }
+  expect read(tab, ".reading") == "Old coral, laid 470,000 years ago under 15 m of water"
+  tab.press("up")
+  expect read(tab, ".reading") == "Sea"
+}
+
 test "a replay ends at today, and is stopped by the slider or by turning the page" {
   set_time_limit(120s)
   tab = with_finds(["0-lava", "6-summit"])
