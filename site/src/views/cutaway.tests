@@ -103,6 +103,46 @@ test "with only a keyboard, she can date the terrace too" {
   expect read(tab, ".reading") == "Sea"
 }
 
+test "the keys go all over a cutaway, and read each cell just as the pointer does" {
+  set_time_limit(240s)
+  tab = with_finds(["4-lagoon"])
+  tab.press("l")
+
+  // The first press is at the lagoon's floor, which is 46 m down in column 58.
+  (zoom, columns, find) = each(("Whole island", 256, (186, 150)), ("Close up", 32, (16, 131)))
+  tab.click(zoom)
+  for key in ["tab", "left"] { tab.press(key) }
+  var across = find.0, row = find.1
+  var walked: List<(Int, Int, Text)> = [(across, row, read(tab, ".reading"))]
+
+  // The long runs go past all four edges.
+  for (key, times, right, down) in [
+    ("down", 3, 0, 1), ("shift+down", 1, 0, 10), ("right", 2, 1, 0), ("right", 2, 1, 0),
+    ("up", 5, 0, -1), ("left", 1, -1, 0), ("shift+down", 20, 0, 10), ("shift+right", 8, 10, 0),
+    ("shift+left", 1, -10, 0), ("shift+up", 15, 0, -10), ("shift+left", 26, -10, 0),
+    ("shift+up", 20, 0, -10), ("shift+right", 1, 10, 0), ("shift+down", 18, 0, 10),
+  ] {
+    for _ in 0..times { tab.press(key) }
+    across = (across + right * times).clamp(0, columns - 1)
+    row = (row + down * times).clamp(0, 339)
+    walked.push((across, row, read(tab, ".reading")))
+
+    // A ring shows her which cell that is.
+    (picture, ring) = (tab.bounding_box(css("#cutaway")), tab.bounding_box(css(".probe")))
+    expect ((ring.x + ring.width / 2.0 - picture.x) / picture.width * F64(columns)).floor()
+      == F64(across)
+    expect ((ring.y + ring.height / 2.0 - picture.y) / picture.height * 340.0).floor() == F64(row)
+  }
+
+  for (place, line, reading) in walked {
+    (x, y) = on_canvas(tab, (2 * place + 1) * 320 / columns, line)
+    tab.point_at(css("#cutaway"), x, y)
+    expect read(tab, ".reading") == reading
+  }
+
+  expect Set.of(walked.map(it => it.2)).size >= 8
+}
+
 test "a replay ends at today, and is stopped by the slider or by turning the page" {
   set_time_limit(120s)
   tab = with_finds(["0-lava", "6-summit"])
