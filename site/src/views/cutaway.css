@@ -1,7 +1,18 @@
 .views { display: flex; flex-wrap: wrap; align-items: center; justify-content: space-between; gap: 0.25rem 1rem; }
 .moment { margin: 0; font-size: 0.85rem; font-weight: 600; font-variant-numeric: tabular-nums; }
-.panel { margin: 0.5rem 0; padding: 0; }
+.panel { position: relative; margin: 0.5rem 0; padding: 0; }
 canvas { display: block; width: 100%; height: auto; outline: 1px solid #b9a77f; cursor: crosshair; }
+
+.probe {
+  position: absolute;
+  width: 0.8rem;
+  height: 0.8rem;
+  border: 2px solid #123a5e;
+  border-radius: 50%;
+  box-shadow: 0 0 0 1px white;
+  translate: -50% -50%;
+  pointer-events: none;
+}
 
 .key { display: flex; flex-wrap: wrap; gap: 0 0.8rem; margin: 0; padding: 0; font-size: 0.8rem; list-style: none; }
 .key li { margin: 0; }

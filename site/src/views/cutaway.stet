@@ -4,6 +4,7 @@ import icons { Icon }
 import widgets/tabs
 
 import ../finds/cutaway { Fill, Zoom, cut, frame_for, replay_steps, row_count }
+import ../finds/probe { Probe }
 import ../finds/section {
   Ink, draw_cells, draw_pin, draw_scale, ink_of, section_width, steps_per_stripe,
 }
@@ -17,12 +18,13 @@ import ../words { ago, meters, moment, years }
 pub view Cutaway(site: Site) {
   var step = Int(volcanoes[site.island].age)
   var zoom = Zoom.whole
-  var probed: (Int, Int)? = none
+  var probed: Probe? = none
 
   live volcano = volcanoes[site.island]
   live frame = frame_for(site, helm.islands[site.island], @zoom, @step)
   live cells = cut(helm.islands[site.island], @frame, @step)
   live survey = helm.islands[site.island].survey(@step)
+  live ground = @survey.spokes[site.spoke][site.column].ground + @volcano.waterline(@step)
 
   action replay() {
     restart if running
@@ -41,14 +43,31 @@ pub view Cutaway(site: Site) {
     pen.set_transform(2, 0, 0, 2, 0, 0)
     draw_cells(pen, @cells, @frame, @step)
     draw_scale(pen, @frame, @volcano.sunk(@step))
-    ground = @survey.spokes[site.spoke][site.column].ground + @volcano.waterline(@step)
-    draw_pin(pen, @frame, site.column, ground)
+    draw_pin(pen, @frame, site.column, @ground)
   }
 
-  // This keeps a point of the picture, and not a cell, since the frame may change under it.
-  fn probe(event: PointerEvent) {
-    x = (event.x / event.width * section_width).to_int_clamped(0, section_width - 1)
-    @probed = (x, (event.y / event.height * F64(row_count)).to_int_clamped(0, row_count - 1))
+  fn point(event: PointerEvent) {
+    @probed = Probe.at_shares(event.x / event.width, event.y / event.height)
+  }
+
+  // The first press reads the find itself.
+  fn press(event: KeyEvent) {
+    if event.alt or event.ctrl or event.meta { return }
+    stride = if event.shift { 10 } else { 1 }
+    (right, down) = match event.key {
+      "ArrowLeft" => (-stride, 0)
+      "ArrowRight" => (stride, 0)
+      "ArrowUp" => (0, -stride)
+      "ArrowDown" => (0, stride)
+      else => return
+    }
+
+    event.prevent_default()
+    @probed = if @probed is some(probe) {
+      probe.moved(@frame, right, down)
+    } else {
+      Probe.under(@frame, site.column, @ground)
+    }
   }
 
   <div class="views">
@@ -63,24 +82,32 @@ pub view Cutaway(site: Site) {
     </tabs.Tabs>
     <p class="moment">{caption(@volcano.age - @step, stage_of(@survey).label)}</p>
   </div>
-  <tabs.Panel id="zoom" class="panel">
+  <tabs.Panel id="zoom" class="panel" on.keydown={press(event)}>
     <canvas
       id="cutaway"
       width="1280"
       height="680"
       role="img"
       aria-label="A cutaway of {@volcano.name}"
-      on.pointerdown={probe(event)}
-      on.pointermove={probe(event)}
+      on.pointerdown={point(event)}
+      on.pointermove={point(event)}
       on.pointerleave={if not event.touch { @probed = none }}
     ></canvas>
+    if @probed is some(probe) {
+      <div
+        class="probe"
+        style.left="{(F64(probe.x) + 0.5) * 100.0 / section_width}%"
+        style.top="{(F64(probe.row) + 0.5) * 100.0 / F64(row_count)}%"
+      ></div>
+    }
   </tabs.Panel>
   <Key/>
-  <p class="reading">
-    if @probed is some((x, row)) {
-      {describe(@cells[x * @cells.size / section_width][row], @step, @volcano.age)}
+  <p class="reading" role="status">
+    if @probed is some(probe) {
+      {describe(@cells[probe.across(@frame)][probe.row], @step, @volcano.age)}
     } else {
-      "Point at a layer to date it. Each stripe is {years(steps_per_stripe)}."
+      "Point at a layer to date it, or use the arrow keys on the picture. "
+      "Each stripe is {years(steps_per_stripe)}."
     }
   </p>
   <div class="replay">
