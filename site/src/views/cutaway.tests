@@ -66,6 +66,16 @@ test "the close-up's pixels are the simulated layers" {
   expect kinds.size == 4
 }
 
+test "the close-up, which has a line for each layer, doesn't say that each stripe is 500,000 years" {
+  set_time_limit(120s)
+  tab = with_finds(["4-lagoon"])
+  tab.press("l")
+  expect tab.has_text(css("article"), "Each stripe is 500,000 years.")
+  tab.click("Close up")
+  expect not tab.has_text(css("article"), "Each stripe is 500,000 years.")
+  expect tab.has_text(css("article"), "A thin line tops each layer.")
+}
+
 test "the scale counts from today's sea, and the pin stands over the find" {
   set_time_limit(120s)
   tab = with_finds(["4-lagoon"])
