@@ -6,6 +6,7 @@ import ../geology/strata { Layer, meter }
 import ../geology/transect { column_meters }
 import ../scene/pen { Pen, fill_shape, stroke_shape }
 import ../scene/pixel { rgba }
+import ../words { years }
 import ./cutaway { Fill, Frame, row_count }
 
 // The pen's units are such that the picture is this wide, and a row is one high.
@@ -23,7 +24,10 @@ const water = rgb(170.0, 214.0, 226.0)
 const umber = rgb(84.0, 30.0, 50.0)
 
 // Where layers are thinner than rows, a stripe stands for this many steps.
-pub const steps_per_stripe = 50
+const steps_per_stripe = 50
+
+// How to read the shading of a frame's layers.
+pub fn shading_note(_frame: Frame) -> Text { "Each stripe is {years(steps_per_stripe)}." }
 
 pub fn draw_cells(pen: Pen, cells: [List<Fill>], frame: Frame, step: Int) {
   pixels = pixels_of(cells, frame, step)

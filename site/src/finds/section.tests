@@ -56,3 +56,31 @@ test "every pixel of each find's cutaway reads back, by the key, as what was sim
     }
   }
 }
+
+test "a layer's shade changes just where the note under its cutaway says" {
+  set_time_limit(120s)
+  number = IslandNumber.of(each(0..7)) else panic("there are seven islands")
+  island = Island(volcanoes[number])
+  age = Int(island.volcano.age)
+  for site in sites_of(number, island.today()) {
+    for zoom in Zoom.all {
+      frame = frame_for(site, island, zoom, age)
+      cells = cut(island, frame, age)
+      pixels = pixels_of(cells, frame, age)
+      note = shading_note(frame)
+      expect note.contains("500,000 years")
+      for across, column in cells {
+        for row in 2..row_count {
+          (:layer(upper), :layer(lower)) = (column[row - 1], column[row]) else continue
+          if ink_of(upper, age) != ink_of(lower, age) { continue }
+          is_alike = pixels[row * cells.size + across] == pixels[(row - 1) * cells.size + across]
+          if not note.contains("line tops each layer") {
+            expect is_alike == (upper.step / 50 % 2 == lower.step / 50 % 2)
+          } else if column[row - 2] == column[row - 1] {
+            expect is_alike == (upper == lower)
+          }
+        }
+      }
+    }
+  }
+}

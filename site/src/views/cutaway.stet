@@ -6,14 +6,14 @@ import widgets/tabs
 import ../finds/cutaway { Fill, Zoom, cut, frame_for, replay_steps, row_count }
 import ../finds/probe { Probe }
 import ../finds/section {
-  Ink, draw_cells, draw_pin, draw_scale, ink_of, section_width, steps_per_stripe,
+  Ink, draw_cells, draw_pin, draw_scale, ink_of, section_width, shading_note,
 }
 import ../finds/sites { Site }
 import ../geology/chain { volcanoes }
 import ../geology/sea_level { sea_level }
 import ../geology/stage { stage_of }
 import ../helm
-import ../words { ago, meters, moment, years }
+import ../words { ago, meters, moment }
 
 pub view Cutaway(site: Site) {
   var step = Int(volcanoes[site.island].age)
@@ -101,13 +101,12 @@ pub view Cutaway(site: Site) {
       ></div>
     }
   </tabs.Panel>
-  <Key/>
+  <Key note={shading_note(@frame)}/>
   <p class="reading" role="status">
     if @probed is some(probe) {
       {describe(@cells[probe.across(@frame)][probe.row], @step, @volcano.age)}
     } else {
-      "Point at a layer to date it, or use the arrow keys on the picture. "
-      "Each stripe is {years(steps_per_stripe)}."
+      "Point at a layer to date it, or use the arrow keys on the picture."
     }
   </p>
   <div class="replay">
@@ -133,7 +132,7 @@ pub view Cutaway(site: Site) {
   </div>
 }
 
-view Key() {
+view Key(note: Str) {
   <ul class="key">
     for ink in Ink.all {
       <li>
@@ -141,6 +140,7 @@ view Key() {
         {ink.label}
       </li>
     }
+    <li>{note}</li>
   </ul>
 }
 
