@@ -26,8 +26,15 @@ const umber = rgb(84.0, 30.0, 50.0)
 // Where layers are thinner than rows, a stripe stands for this many steps.
 const steps_per_stripe = 50
 
+// Rows this fine have room for a line on each layer as well.
+fn is_lined(frame: Frame) -> Bool { frame.row_height <= meter }
+
 // How to read the shading of a frame's layers.
-pub fn shading_note(_frame: Frame) -> Text { "Each stripe is {years(steps_per_stripe)}." }
+pub fn shading_note(frame: Frame) -> Text {
+  span = years(steps_per_stripe)
+  if not is_lined(frame) { return "Each stripe is {span}." }
+  "A thin line tops each layer. Each broad band is {span}."
+}
 
 pub fn draw_cells(pen: Pen, cells: [List<Fill>], frame: Frame, step: Int) {
   pixels = pixels_of(cells, frame, step)
@@ -45,7 +52,7 @@ fn pixels_of(cells: [List<Fill>], frame: Frame, step: Int) -> List<u32> {
     for row, fill in column {
       is_top = row > 0 and fill != column[row - 1]
       pixels[row * cells.size + across] =
-        rgba(color_of(fill, step, is_top and frame.row_height <= meter), 1.0)
+        rgba(color_of(fill, step, is_top and is_lined(frame)), 1.0)
     }
   }
 
