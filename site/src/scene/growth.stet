@@ -49,6 +49,11 @@ pub fn sightings(terrain: Terrain, island: Int, lens: Lens, visibility: F64) -> 
 }
 
 fn sight(growth: Growth, terrain: Terrain, lens: Lens, visibility: F64) -> Sighting? {
+  // No coral is drawn on ground that's shown more than 50 m down.
+  claim if result is some(seen) and seen.species == :coral {
+    terrain.height_at(terrain.place(growth.x, growth.y)) >= stretched(-50.0)
+  }
+
   if (growth.species == :palm) != (lens.eye.height > 0.0) { return none }
   if (growth.x - lens.eye.x).abs() > visibility or (growth.y - lens.eye.y).abs() > visibility {
     return none
