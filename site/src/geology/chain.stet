@@ -1,4 +1,5 @@
 // The volcanoes of the chain. Nothing here says what each one becomes, since that's simulated.
+import ./sea_level { steps_per_ice_age }
 import ./volcano { Volcano }
 
 pub const volcanoes: List<Volcano> = [
@@ -20,3 +21,6 @@ claim every later in 0..volcanoes.size {
       and volcanoes[earlier].pace != volcanoes[later].pace
   }
 }
+
+// "Its past" moves a whole ice age at a time from an island's birth, and has to land on today.
+claim every volcano in volcanoes { volcano.age % steps_per_ice_age == 0 }
