@@ -41,9 +41,7 @@ pub fn steer(course: Course) {
   @passage.steer(course)
 }
 
-pub fn sail_to(island: Int) {
-  steer(Course { island: IslandNumber.of(island) else return })
-}
+pub fn sail_to(island: IslandNumber) { steer(Course { island }) }
 
 pub fn drag(right: F64, down: F64) { @passage.drag(right, down) }
 
