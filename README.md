@@ -8,23 +8,27 @@ Sail down a chain of seven volcanic islands, with a view that's half above and h
 
 It's written in Stet, whose pages are experimental. It has only been tried in Chromium.
 
-## An open question
+## Open questions
 
-Should any living reef count toward a "Barrier reef", as it does toward an "Atoll"? Today only a side's highest living coral does, so a patch by the shore can hide the lagoon behind a slightly deeper outer reef. Two Shores is a "Fringing reef" 1.2 million years ago, though on all 12 sides it has living coral 10 m or more above a lagoon's floor. Each older island has a few such moments. They keep their names until the owner decides.
+**Should any living reef count toward a "Barrier reef", as it does toward an "Atoll"?** Today only a side's highest living coral does, so a patch by the shore can hide the lagoon behind a slightly deeper outer reef. Two Shores is a "Fringing reef" 1.2 million years ago, though its picture shows a ring round a lagoon. Counting any reef would rename 35 of the chain's 3,707 moments, and none of today's. It isn't a clear gain. In "Its past", Last Tooth and Little Halo now go back from "Barrier reef" to "Fringing reef" once. With the change, Last Tooth wouldn't, but the other four islands that get a barrier reef would. The names stay until the owner decides.
+
+**Is a cutaway exact enough?** A layer that's thinner than a row can fall between two rows, which the owner has accepted. But that's most of them on an old island. The Sleeper's "Whole island" shows 28% of the layers in its columns, and its "Close up" 78%. The alternative is a close-up with finer rows, which can be scrolled.
+
+**Whose age should show while she sails?** It's the chain's age where she is, which runs from one island's to the next. For those seconds it stands under the nearest island's name, so Kindling can read "Active volcano · 500,000 years old". The alternative is that island's own age, which would jump halfway.
 
 ## How to sail
 
 - **Sail** with "Sail on", or pick an island on the chart.
 - **Circle and dive** by dragging the sea, or with the arrow keys or the buttons. `?` lists the keys.
 - **Follow the hints** to 14 finds, such as terraces and lagoons, and "Look closer" to log each one. The log is kept in your browser.
-- **Each entry has a cutaway.** "Watch it form" replays it, and pointing at a layer dates it.
+- **Each entry has a cutaway.** "Watch it form" replays it, and pointing at a layer dates it. So do the arrow keys, once Tab has reached the picture. They start at the find, and go ten cells at a time with Shift.
 - **"Its past"** winds back the island in front of you, until an atoll is a mountain again.
 
 ## The rules
 
-**Coral grows only in shallow, sunlit water.** Proved: every layer of coral was laid after the eruptions, wholly under water, and no more than 50 m below that step's waterline. The waterline is proved to be how far the volcano has sunk, less the drop of the sea at that time. A volcano sinks by its own settling and pace, and never rises. The sea is never above today's or more than 120 m below it. The depth of each ice age within those limits is only tested, and so is the fact that reefs do grow.
+**Coral grows only in shallow, sunlit water.** Proved: every layer of coral was laid after the eruptions, wholly under water, and no more than 50 m below that step's waterline. That's because each layer is checked as it's laid, and one that would break the rule is left out. It's also proved that the scenery stands no coral on ground that it draws more than 50 m down. The waterline is proved to be how far the volcano has sunk, less the drop of the sea at that time. A volcano sinks by its own settling and pace, and never rises. The sea is never above today's or more than 120 m below it. The depth of each ice age within those limits is only tested, and so is the fact that reefs do grow.
 
-**Layers always lie in order of age.** Proved: of any two layers in a column, the younger is wholly above the older, neighbors have no gap between them, and the oldest lies right on the rock.
+**Layers always lie in order of age.** Proved: of any two layers in a column, the younger is wholly above the older, neighbors have no gap between them, and the oldest lies right on the rock. The order too is checked as each layer is laid.
 
 **An island is named by its survey,** which sounds every column along 12 spokes. Proved, for any moment of its life: a sounding's rock is as high as the simulation left it at that step. Its ground is the top of the youngest layer laid by then, or else that rock. It's covered by bare rock, sand or coral accordingly, and coral is living just when it grew in that very step. The cone's shape and how fast lava and rain change it are only tested.
 
@@ -52,13 +56,13 @@ Should any living reef count toward a "Barrier reef", as it does toward an "Atol
 - "Whole island" takes in every column of the find's spoke and the one opposite, and cuts off none of their layers. "Close up" has the find's column in it, at the height where its ground is today.
 - A layer gets the ink for "Living coral" just when it's coral that grew in the step shown.
 
-Turning inks into pixels is only tested, by reading every pixel back by the key, for each find at three moments. So is that the page shows the moment that you chose, that the summit is in the frame, and that a cell is 9 m high on all seven islands. It's 1 m close up. A thinner layer can fall between two rows.
+Turning inks into pixels is only tested, by reading every pixel back by the key, for each find at three moments. So is that the page shows the moment that you chose, that the summit is in the frame, that the shading is as its note says, that the keys read what the pointer does, and that a cell is 9 m high on all seven islands. It's 1 m close up. A thinner layer can fall between two rows.
 
 **The traveler is never shown inside the ground, today or in the past.** When an island is wound to another moment and she's in its lagoon, or too close to its new slope, she's moved out to open water at once. That she keeps out of the simulated ground is only tested. The tests run the helm's own rules, and measure her against all seven islands after each frame: with random orders, drags and windings, from every find to every other, round each lagoon, and away from islands that are wound back. Proved: setting a course brings back today, and she's never bound for a lagoon in the past. The view adds bumps and islets to the ground, and her lens rides over them. Proved: the terrain is never drawn from a point below the drawn ground. Looking up that ground's height is only tested.
 
-It's also proved that each island is older than the last, and that no two have the same pace of sinking.
+It's also proved that each island is older than the last, that each age is a whole number of ice ages, and that no two have the same pace of sinking.
 
-The rest is only tested: that the page shows the name that the rule gave, that the chain runs from peak to ring to drowned summit, that the scenery raises no volcano on an atoll, the figures in the log, and that the hints lead to every find.
+The rest is only tested: that the page shows the name that the rule gave, that the chain runs from peak to ring to drowned summit, that the scenery raises no volcano on an atoll, the figures in the log, that each order and sideways drag moves her as it says, that the hints lead to every find, and that the controls fit a window from 320 by 400 or 480 by 280 pixels up.
 
 A proof is about calls that return, so none rules out a panic. Indexes and sums that the compiler can't prove safe are checked at run time.
 
@@ -75,7 +79,7 @@ All of it is in site/src.
 | Where | What |
 |-|-|
 | geology/ | The simulation, and the naming of islands |
-| finds/ | What there is to find, its story and its cutaway |
+| finds/ | What there is to find, its story, and its cutaway and how that's read |
 | voyage/ | What each order does, and how the traveler moves |
 | scene/ | The picture on the 2D canvas. Its terrain is ray cast, as Wasm |
 | helm.stet, logbook.stet | The page's state |
