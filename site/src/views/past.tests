@@ -65,6 +65,17 @@ test "Garland's last peak gives way to an atoll" {
   expect read(tab, ".stage strong, .past strong") == "Atoll | 1.3 million years ago"
 }
 
+test "Two Shores' ring round a lagoon is a barrier reef, though its highest coral is by the shore" {
+  set_time_limit(120s)
+  tab = set_out()
+  tab.set_reduced_motion(true)
+  tab.click("Sail to Two Shores")
+  wait(1s)
+  tab.type("This island's past", "120")
+  expect read(tab, ".stage strong, .past strong") == "Barrier reef | 1.2 million years ago"
+  expect read(tab, ".heading .story").ends_with("a lagoon opens between them.")
+}
+
 test "a drowned ring that's still in the light is put down to the cold" {
   set_time_limit(120s)
   tab = set_out()
