@@ -1,6 +1,7 @@
 // What an island is called. That depends only on what a survey finds, and never on its age alone.
-import ./island { Island, Sounding, Survey, spoke_count }
-import ./strata { meter }
+import ./island { Island, Sounding, Survey, is_sounding_of, spoke_count }
+import ./strata { Column, meter }
+import ./transect { Transect }
 import ./volcano { last_eruption }
 
 pub table Stage | label: Str       | description: Str {
@@ -120,11 +121,11 @@ spec fn has_peak(survey: Survey) -> Bool {
   }
 }
 
-// The highest living coral stands 10 m or more above some ground that's nearer the middle.
+// Any of its living coral stands 10 m or more above some ground that's nearer the middle.
 spec fn is_lagoon_side(spoke: [Sounding]) -> Bool {
-  any crest in 0..spoke.size {
-    is_crest(spoke, crest)
-      and any floor in 0..crest { spoke[crest].ground >= spoke[floor].ground + 1000 }
+  any reef in 0..spoke.size {
+    spoke[reef].cover == :living_coral
+      and any floor in 0..reef { spoke[reef].ground >= spoke[floor].ground + 1000 }
   }
 }
 
@@ -200,6 +201,53 @@ pub proof fn no_false_reef(island: Island, step: Int) {
         }
       }
   }
+}
+
+// Nor is she told "fringing" while six sides have coral growing with a lagoon behind it.
+pub proof fn no_false_fringe(island: Island, step: Int) {
+  claim if stage_of(island.survey(step)) == :fringing_reef {
+    island.spokes.count(spoke => shelters_a_lagoon(spoke.columns, step)) < 6
+  }
+
+  survey = island.survey(step)
+  waterline = island.volcano.waterline(step)
+  prove every side in 0..spoke_count {
+    not shelters_a_lagoon(island.spokes[side].columns, step) or is_lagoon_side(survey.spokes[side])
+  } by {
+    survey_finds_lagoon(island.spokes[side].columns, survey.spokes[side], step, waterline)
+  }
+
+  counts_each_lagoon(island.spokes, survey.spokes, step)
+}
+
+// Coral grew in this step, and tops all that a column nearer the middle then held by 10 m or more.
+spec fn shelters_a_lagoon(columns: [Column], step: Int) -> Bool {
+  any reef in 0..columns.size {
+    any coral in columns[reef].layers {
+      coral.step == step and coral.material == :coral and any floor in columns[..reef] {
+        floor.rock_at(step) + 1000 <= coral.top
+          and every layer in floor.layers { layer.step > step or layer.top + 1000 <= coral.top }
+      }
+    }
+  }
+}
+
+proof fn survey_finds_lagoon(columns: [Column], spoke: [Sounding], step: Int, waterline: Int) {
+  require spoke.size == columns.size
+  require every i, column in columns { is_sounding_of(spoke[i], column, step, waterline) }
+  claim if shelters_a_lagoon(columns, step) { is_lagoon_side(spoke) }
+}
+
+proof fn counts_each_lagoon(spokes: [Transect], sounded: [List<Sounding>], step: Int) {
+  require spokes.size == sounded.size
+  require every side, spoke in spokes {
+    not shelters_a_lagoon(spoke.columns, step) or is_lagoon_side(sounded[side])
+  }
+
+  claim spokes.count(spoke => shelters_a_lagoon(spoke.columns, step))
+    <= sounded.count(spoke => is_lagoon_side(spoke))
+
+  if spokes.size > 0 { counts_each_lagoon(spokes[1..], sounded[1..], step) }
 }
 
 fn rings_the_middle(spoke: [Sounding]) -> Bool {
