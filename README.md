@@ -10,8 +10,6 @@ It's written in Stet, whose pages are experimental. It has only been tried in Ch
 
 ## Open questions
 
-**Should any living reef count toward a "Barrier reef", as it does toward an "Atoll"?** Today only a side's highest living coral does, so a patch by the shore can hide the lagoon behind a slightly deeper outer reef. Two Shores is a "Fringing reef" 1.2 million years ago, though its picture shows a ring round a lagoon. Counting any reef would rename 35 of the chain's 3,707 moments, and none of today's. It isn't a clear gain. In "Its past", Last Tooth and Little Halo now go back from "Barrier reef" to "Fringing reef" once. With the change, Last Tooth wouldn't, but the other four islands that get a barrier reef would. The names stay until the owner decides.
-
 **Is a cutaway exact enough?** A layer that's thinner than a row can fall between two rows, which the owner has accepted. But that's most of them on an old island. The Sleeper's "Whole island" shows 28% of the layers in its columns, and its "Close up" 78%. The alternative is a close-up with finer rows, which can be scrolled.
 
 **Whose age should show while she sails?** It's the chain's age where she is, which runs from one island's to the next. For those seconds it stands under the nearest island's name, so Kindling can read "Active volcano · 500,000 years old". The alternative is that island's own age, which would jump halfway.
@@ -36,7 +34,7 @@ It's written in Stet, whose pages are experimental. It has only been tried in Ch
 
 **No island is called bare while old reef stands dry on it.** A side is stranded when old coral or lagoon sand stands above the sea there, with no living coral seaward of it. Once its eruptions are over, an island is a "Stranded reef" when six or more sides are stranded, or when any side is and no coral lives anywhere. That goes with or without a peak, and comes before every other name, "Atoll" included. The only other island that would get the name is one that has dry land but no peak, and isn't an atoll. That rule is proved, and so is that no simulated layer stands above the sea on a "Bare volcano".
 
-**Every other name has its rule too.** An island is an "Active volcano" for its first 300,000 years. After that, if it isn't stranded, it's proved to get each of these names just when the table says. A peak is any rock above the sea. A side has a lagoon when its highest living coral stands at least 10 m above some ground nearer the middle. If several are as high, the innermost counts.
+**Every other name has its rule too.** An island is an "Active volcano" for its first 300,000 years. After that, if it isn't stranded, it's proved to get each of these names just when the table says. A peak is any rock above the sea. A side has a lagoon when any of its living coral stands at least 10 m above some ground nearer the middle. It needn't be the side's highest.
 
 | Name | Above the sea | Living coral | Also |
 |-|-|-|-|
@@ -46,6 +44,10 @@ It's written in Stet, whose pages are experimental. It has only been tried in Ch
 | Last peak | A peak under 350 m | Some | Six or more sides have a lagoon |
 | Coral bank | Nothing | Some | It isn't an atoll |
 | Drowned island | Nothing | None | |
+
+A name goes by its own moment alone, so an island can go back from "Barrier reef" to "Fringing reef". Two Shores is a barrier reef 1.6 million years ago. By 1.5 million years ago its outer reef lies too deep to grow, and coral lives only by the shore, so it's a fringing reef again for a time.
+
+**No island is called a fringing reef while living reef has a lagoon behind it on six or more sides.** That's proved of the simulated layers, for any moment of its life.
 
 **No island is said to be out of the light while any of it is in the light.** A "Drowned island" may still be sunlit, so its sentence blames the cold and doesn't speak of darkness. That's only tested, at every moment of all seven islands, and in the story of each find.
 

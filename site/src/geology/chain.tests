@@ -30,6 +30,24 @@ test "a ring is an atoll as soon as its volcano has gone under, though that leav
   expect stages(6, [760]) == [:atoll]
 }
 
+// The names at each stop of "Its past", from this many steps ago to today.
+fn stops_since(island: Int, steps_ago: Int) -> List<Stage> {
+  stages(island, List.filled_by(steps_ago / 10 + 1, stop => steps_ago - 10 * stop))
+}
+
+test "Two Shores goes back to a fringing reef while its outer reef lies too deep to grow" {
+  (fringing, barrier) = (Stage.fringing_reef, Stage.barrier_reef)
+  expect stops_since(2, 170)
+    == [fringing, barrier] + List.filled(3, fringing) + List.filled(13, barrier)
+}
+
+test "Last Tooth is a barrier reef at every stop from 3.3 million to 400,000 years ago" {
+  expect stops_since(3, 390)
+    == List.filled(6, Stage.fringing_reef)
+      + List.filled(30, Stage.barrier_reef)
+      + List.filled(4, Stage.almost_atoll)
+}
+
 test "a barrier reef is stranded all through the last ice age" {
   expect stages(2, [9, 8, 7, 6, 5, 4, 3, 2, 1]) == List.filled(9, Stage.raised_reef)
   expect stages(2, [10, 0]) == [:barrier_reef, :barrier_reef]
@@ -61,7 +79,7 @@ test "at no moment is an island said to be dark while it's sunlit, or cold while
 
 // These are counted from the simulation as it is. A change to them renames part of an island's
 // past.
-test "each island spends as many steps under each name as it always has" {
+test "each island spends as many steps under each name as it should" {
   set_time_limit(120s)
 
   // The columns are erupting, bare, fringing, barrier, last peak, atoll, stranded, bank and
@@ -69,11 +87,11 @@ test "each island spends as many steps under each name as it always has" {
   expected = [
     [31, 0, 0, 0, 0, 0, 0, 0, 0],
     [31, 0, 49, 0, 0, 0, 11, 0, 0],
-    [31, 0, 30, 32, 0, 0, 148, 0, 0],
-    [31, 0, 34, 57, 4, 0, 305, 0, 0],
-    [31, 0, 28, 46, 25, 14, 507, 0, 0],
-    [31, 0, 27, 52, 24, 38, 749, 0, 0],
-    [31, 0, 21, 43, 28, 53, 948, 0, 217],
+    [31, 0, 26, 36, 0, 0, 148, 0, 0],
+    [31, 0, 23, 68, 4, 0, 305, 0, 0],
+    [31, 0, 23, 51, 25, 14, 507, 0, 0],
+    [31, 0, 15, 64, 24, 38, 749, 0, 0],
+    [31, 0, 18, 46, 28, 53, 948, 0, 217],
   ]
   number = each(0..7)
   island = Island(volcanoes[number])

@@ -293,6 +293,13 @@ pub fn living_crest(spoke: [Sounding]) -> Int? {
 fn has_lagoon(spoke: [Sounding]) -> Bool {
   claim result == is_lagoon_side(spoke)
 
-  crest = living_crest(spoke) else return false
-  spoke[..crest].any(it => spoke[crest].ground - it.ground >= least_lagoon)
+  var floor = (spoke.first() else return false).ground
+  for at, sounding in spoke {
+    invariant every inside in 0..at { floor <= spoke[inside].ground }
+
+    floor = min(floor, sounding.ground)
+    if sounding.cover == :living_coral and sounding.ground - floor >= least_lagoon { return true }
+  }
+
+  false
 }

@@ -80,7 +80,19 @@ test "six lagoons make a barrier reef, and under 350 m its volcano is a last pea
 
 test "of two living corals that are as high, the inner one is the crest" {
   spoke = [at(-5, :living_coral), at(-1, :living_coral), at(-30, :sand), at(-1, :living_coral)]
-  expect living_crest(spoke) == 1 and not has_lagoon(spoke)
+  expect living_crest(spoke) == 1
+}
+
+test "a reef has a lagoon 10 m below it, whether coral by the shore is lower, as high or higher" {
+  var spoke = [at(each(-12, -8, -1), :living_coral), at(-18, :sand), at(-8, :living_coral)]
+  expect has_lagoon(spoke)
+  spoke[1].ground += 1
+  expect not has_lagoon(spoke)
+}
+
+test "there's no lagoon behind a dead reef, or seaward of a living one" {
+  expect not has_lagoon([at(-1, :living_coral), at(-30, :sand), at(-8, :dead_coral)])
+  expect not has_lagoon([])
 }
 
 test "a ring with no living coral has drowned" {

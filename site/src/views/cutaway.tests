@@ -186,6 +186,17 @@ test "a volcano whose reef stands dry is captioned as a stranded reef" {
   expect read(tab, ".moment") == "100,000 years ago · Barrier reef"
 }
 
+test "six sides with a lagoon are captioned as a barrier reef, and five as a fringing reef" {
+  set_time_limit(120s)
+  tab = with_finds(["3-lagoon", "5-lagoon"])
+  tab.press("l")
+  tab.type("Time in the cutaway", "67")
+  expect read(tab, ".moment").starts_with("8.53 million years ago · Barrier reef")
+  tab.click("Lagoon at Last Tooth")
+  tab.type("Time in the cutaway", "56")
+  expect read(tab, ".moment").starts_with("3.74 million years ago · Fringing reef")
+}
+
 test "the top of The Sleeper's drowned rim is old coral, and was living only as it grew" {
   set_time_limit(120s)
   tab = with_finds(["6-summit"])
