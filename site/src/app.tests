@@ -22,6 +22,24 @@ test "sailing on leads to an older island, and the years pass on the way" {
   expect read(tab, ".figures").ends_with("sunk 569 m")
 }
 
+test "from Kindling to High Fern, each has its own age in every frame" {
+  set_time_limit(120s)
+  tab = set_out()
+  own = [
+    "Kindling | Active volcano · 300,000 years old",
+    "High Fern | Fringing reef · 900,000 years old",
+  ]
+  always(
+    () => own.has(read(tab, "h2, .stage")),
+    () => {
+      tab.click("Sail on")
+      wait(9s)
+    },
+  )
+
+  expect read(tab, "h2, .stage") == own[1]
+}
+
 test "the buttons and the keys circle and dive" {
   set_time_limit(120s)
   tab = set_out()
