@@ -1,0 +1,58 @@
+import random
+import test_tabs { BrowserTab, css, wait }
+
+import ../browsing { read, with_finds }
+import ../geology/island { Island }
+import ../words { moment }
+
+with test_tabs
+
+// What was simulated for the island that the heading names, at the moment that "Its past" gives.
+fn true_heading(tab: BrowserTab, islands: [Island]) -> Text {
+  (name, when) = (read(tab, ".heading h2"), read(tab, ".past strong"))
+  island = islands.first_where(it => it.volcano.name == name) else return "no such island"
+  for step in 0..=island.volcano.age {
+    if moment(island.volcano.age - step) != when { continue }
+    survey = island.survey(step)
+    (stage, summit) = (stage_of(survey), survey.summit())
+    return "{name} | {stage.label} · {years(step)} old | {stage.description} | "
+      + "Volcano's peak {meters(summit)} {if summit > 0 { "above" } else { "below" }} the sea"
+      + " · sunk {meters(island.volcano.sunk(step))}"
+  }
+
+  "no such moment"
+}
+
+// Does any one thing that can change the island or the moment, and lets some frames go by.
+fn do_anything(tab: BrowserTab, edit dice: random.Rng) {
+  is_anchored = tab.is_enabled("This island's past")
+  match dice.below(8) {
+    0 | 1 => tab.press(["n", "b"][dice.below(2)])
+    2 => tab.click("Sail to {volcanoes[dice.below(7)].name}")
+    3 => {
+      tab.press("l")
+      tab.click("Go there")
+    }
+    4 | 5 if is_anchored => tab.type("This island's past", "{dice.below(4) * 10}")
+    6 if is_anchored => tab.click(css(".past button"))
+    else => tab.set_reduced_motion(dice.below(2) == 0)
+  }
+
+  wait(500ms * dice.below(6))
+}
+
+test "whatever she does, every frame's heading is of one island at one moment" {
+  set_time_limit(240s)
+  islands = volcanoes.map(volcano => Island(volcano))
+  tab = with_finds(["4-lagoon"])
+
+  // A small window is quick to paint, and this one still shows the stage's sentence.
+  tab.resize(320, 530)
+  var dice = random.new(each(1, 2))
+  for _ in 0..30 {
+    always(
+      () => read(tab, ".heading :is(h2, p)") == true_heading(tab, islands),
+      () => do_anything(tab, edit dice),
+    )
+  }
+}
