@@ -12,11 +12,9 @@ It's written in Stet, whose pages are experimental. It has only been tried in Ch
 
 **Is a cutaway exact enough?** A layer that's thinner than a row can fall between two rows, which the owner has accepted. But that's most of them on an old island. The Sleeper's "Whole island" shows 28% of the layers in its columns, and its "Close up" 78%. The alternative is a close-up with finer rows, which can be scrolled.
 
-**Whose age should show while she sails?** It's the chain's age where she is, which runs from one island's to the next. For those seconds it stands under the nearest island's name, so Kindling can read "Active volcano · 500,000 years old". The alternative is that island's own age, which would jump halfway.
-
 ## How to sail
 
-- **Sail** with "Sail on", or pick an island on the chart.
+- **Sail** with "Sail on", or pick an island on the chart. The chain's age runs by on the way.
 - **Circle and dive** by dragging the sea, or with the arrow keys or the buttons. `?` lists the keys.
 - **Follow the hints** to 14 finds, such as terraces and lagoons, and "Look closer" to log each one. The log is kept in your browser.
 - **Each entry has a cutaway.** "Watch it form" replays it, and pointing at a layer dates it. So do the arrow keys, once Tab has reached the picture. They start at the find, and go ten cells at a time with Shift.
@@ -49,6 +47,8 @@ A name goes by its own moment alone, so an island can go back from "Barrier reef
 
 **No island is called a fringing reef while living reef has a lagoon behind it on six or more sides.** That's proved of the simulated layers, for any moment of its life.
 
+**The name, stage, age and figures in the heading always belong to one island at one moment.** Under sail that's the nearest island today, so they all change together. The running age stands apart, under "Sailing for…", as "The chain here is 600,000 years old". It shows only while she sails, and is kept out of the line that a screen reader announces. All of this is only tested, the heading by comparing it with the simulation in each frame of random voyages and windings.
+
 **No island is said to be out of the light while any of it is in the light.** A "Drowned island" may still be sunlit, so its sentence blames the cold and doesn't speak of darkness. That's only tested, at every moment of all seven islands, and in the story of each find.
 
 **A cutaway shows exactly the layers that were simulated.** These are proved:
@@ -64,7 +64,7 @@ Turning inks into pixels is only tested, by reading every pixel back by the key,
 
 It's also proved that each island is older than the last, that each age is a whole number of ice ages, and that no two have the same pace of sinking.
 
-The rest is only tested: that the page shows the name that the rule gave, that the chain runs from peak to ring to drowned summit, that the scenery raises no volcano on an atoll, the figures in the log, that each order and sideways drag moves her as it says, that the hints lead to every find, and that the controls fit a window from 320 by 400 or 480 by 280 pixels up.
+The rest is only tested: that the page shows the name that the rule gave, that the chain runs from peak to ring to drowned summit, that the scenery raises no volcano on an atoll, the figures in the log, that each order and sideways drag moves her as it says, that the hints lead to every find, and that the controls and the chain's age fit a window from 320 by 400 or 480 by 280 pixels up.
 
 A proof is about calls that return, so none rules out a panic. Indexes and sums that the compiler can't prove safe are checked at run time.
 

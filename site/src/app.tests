@@ -5,17 +5,35 @@ import ./geology/chain { volcanoes }
 
 with test_tabs
 
+// The chain's age as the page gives it, or none if it doesn't.
+fn chain_years(tab: BrowserTab) -> Int? {
+  line = try tab.texts(css(".chain-age")).first()
+  (figure, unit) = match line.words().list() {
+    ["The", "chain", "here", "is", figure, "years", "old"] => (figure, 1.0)
+    ["The", "chain", "here", "is", figure, "million", "years", "old"] => (figure, 1e6)
+    else => panic("that isn't how the chain's age is worded")
+  }
+
+  number = figure.replace(",", "").to_float() else panic("the chain's age is a number")
+  (number * unit).round().to_int_clamped()
+}
+
 test "sailing on leads to an older island, and the years pass on the way" {
   set_time_limit(120s)
   tab = set_out()
   expect read(tab, "h2, .stage") == "Kindling | Active volcano · 300,000 years old"
   expect read(tab, ".figures") == "Volcano's peak 1,300 m above the sea · sunk 0 m"
-  expect tab.is_disabled("Sail back")
+  expect tab.is_disabled("Sail back") and chain_years(tab) is none
   tab.click("Sail on")
   wait(2s)
   expect tab.is_disabled("Dive")
-  expect not ["300,000", "900,000"].any(age => read(tab, ".stage").contains(age))
+  expect chain_years(tab) is some(years) and 300_000 < years < 900_000
+
+  // A screen reader announces where she's bound, and not the years.
+  expect read(tab, ".instruments :is([role=status], [role=alert], [aria-live])")
+    == "Sailing for High Fern…"
   wait(7s)
+  expect chain_years(tab) is none
   expect read(tab, "h2, .stage") == "High Fern | Fringing reef · 900,000 years old"
 
   // That's 900 m × 60 / 110 of settling, and 130 m a million years for 600,000 years.
@@ -38,6 +56,39 @@ test "from Kindling to High Fern, each has its own age in every frame" {
   )
 
   expect read(tab, "h2, .stage") == own[1]
+}
+
+test "the chain's age runs one way from island to island, while each that she passes keeps its own" {
+  set_time_limit(240s)
+  ages = [
+    "Kindling | Active volcano · 300,000 years old",
+    "High Fern | Fringing reef · 900,000 years old",
+    "Two Shores | Barrier reef · 2.4 million years old",
+    "Last Tooth | Last peak · 4.3 million years old",
+    "Garland | Atoll · 6.5 million years old",
+    "Little Halo | Atoll · 9.2 million years old",
+    "The Sleeper | Drowned island · 13.4 million years old",
+  ]
+  (from, to) = each((0, 1), (6, 0))
+  tab = set_out()
+  tab.set_reduced_motion(true)
+  tab.click("Sail to {volcanoes[from].name}")
+  wait(1s)
+  tab.set_reduced_motion(false)
+  tab.click("Sail to {volcanoes[to].name}")
+  var headings = Set<Text>(), running = List<Int>()
+  for _ in 0..30 {
+    headings.add(read(tab, "h2, .stage"))
+    if chain_years(tab) is some(years) { running.push(years) }
+    wait(500ms)
+  }
+
+  passed = ages[min(from, to)..=max(from, to)]
+  expect headings.size == passed.size and passed.all(heading => headings.has(heading))
+  expect chain_years(tab) is none and running[0] == volcanoes[from].age * 10_000
+  if from > to { running.reverse() }
+  expect running == running.sorted() and Set.of(running).size >= 6
+  expect running[0] >= 300_000 and running.all(it => it <= volcanoes[max(from, to)].age * 10_000)
 }
 
 test "the buttons and the keys circle and dive" {
@@ -104,6 +155,20 @@ fn all_fit(tab: BrowserTab, selector: Str, width: Int, height: Int) -> Bool {
   true
 }
 
+// The windows in which they aren't.
+fn misfits(tab: BrowserTab, selector: Str) -> List<Text> {
+  var windows = List<Text>()
+  for height in [280, 320, 400, 530, 900] {
+    for width in [320, 420, 480, 568, 630, 700, 780, 870] {
+      if width < 480 and height < 400 { continue }
+      tab.resize(width, height)
+      if not all_fit(tab, selector, width, height) { windows.push("{width} by {height}") }
+    }
+  }
+
+  windows
+}
+
 test "on a phone, the instruments are all on the screen and clear of each other" {
   set_time_limit(120s)
   (width, height) = each((360, 700), (780, 370), (568, 320))
@@ -126,16 +191,24 @@ test "in any window from 320 by 400 or 480 by 280 up, every control is in reach"
 
   expect tab.count(css(".marker")) == if has_marker { 1 } else { 0 }
   selector = if has_marker { ".instruments :is(button, input)" } else { ".instruments > *" }
-  var misfits = List<Text>()
-  for height in [280, 320, 400, 530, 900] {
-    for width in [320, 420, 480, 568, 630, 700, 780, 870] {
-      if width < 480 and height < 400 { continue }
-      tab.resize(width, height)
-      if not all_fit(tab, selector, width, height) { misfits.push("{width} by {height}") }
-    }
-  }
+  expect misfits(tab, selector) == []
+}
 
-  expect misfits == []
+test "in any of those windows, the chain's age is in full view, and clear of all text and controls" {
+  set_time_limit(240s)
+  tab = set_out()
+
+  // Two Shores has the longest sentence, and the way to The Sleeper has the longest ages.
+  tab.set_reduced_motion(true)
+  tab.click("Sail to {each("Two Shores", "Garland", "Little Halo")}")
+  wait(1s)
+  tab.set_reduced_motion(false)
+  tab.click("Sail on")
+  wait(1500ms)
+  expect misfits(tab, ".instruments > *") == []
+  expect misfits(tab, ".instruments :is(h1, h2, p, button, input)") == []
+  tab.resize(320, 400)
+  expect chain_years(tab) is not none and not tab.overflows_horizontally(css(".chain-age"))
 }
 
 test "nothing breaks under random use" {

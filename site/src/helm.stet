@@ -18,8 +18,9 @@ pub live is_sailing = @voyage.is_sailing()
 pub live survey = wound_back(@islands[@nearest], @steps_ago)
 live relief = Relief(@survey)
 
-// The age of the chain where she is, which runs smoothly from one island's to the next.
-pub live age = if @is_sailing { age_along(@voyage.pose.along) } else { @survey.step }
+// The age of the chain where she is, which runs smoothly from one island's to the next. An island's
+// own age is its survey's step.
+pub live chain_age = age_along(@voyage.pose.along)
 
 fn age_along(along: F64) -> Int {
   behind = along.to_int_clamped(0, island_count - 2)

@@ -15,7 +15,7 @@ pub view Heading() {
   <header class="heading">
     <h1>"Sailing toward older islands"</h1>
     <h2>{@volcano.name}</h2>
-    <p class="stage"><strong>{@stage.label}</strong>" · {years(helm.age)} old"</p>
+    <p class="stage"><strong>{@stage.label}</strong>" · {years(helm.survey.step)} old"</p>
     <p class="story">{@stage.description}</p>
     <p class="figures">
       "Volcano's peak {meters(@summit)} {if @summit > 0 { "above" } else { "below" }} the sea"

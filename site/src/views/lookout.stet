@@ -9,12 +9,20 @@ import ../geology/transect { column_meters }
 import ../helm
 import ../logbook
 import ../scene/camera { Camera, point_at, stretched }
+import ../words { years }
 import ./sea
 
 pub view Hint() {
   live words = advice()
 
-  <p class="hint glass" role="status">{@words}</p>
+  <div class="hint glass" class.under-sail={helm.is_sailing}>
+    <p role="status">{@words}</p>
+
+    // This is outside the status, or a screen reader would announce each change of it.
+    if helm.is_sailing {
+      <p class="chain-age">"The chain here is " <span>"{years(helm.chain_age)} old"</span></p>
+    }
+  </div>
 }
 
 fn advice() -> Text {

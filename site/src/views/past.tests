@@ -76,6 +76,24 @@ test "Two Shores' ring round a lagoon is a barrier reef, though its highest cora
   expect read(tab, ".heading .story").ends_with("a lagoon opens between them.")
 }
 
+test "Garland has the age that she winds it to, and its age today as soon as she sails" {
+  set_time_limit(120s)
+  tab = set_out()
+  tab.set_reduced_motion(true)
+  tab.click("Sail to Garland")
+  wait(1s)
+  tab.type("This island's past", "520")
+  expect read(tab, ".stage, .chain-age") == "Atoll · 5.2 million years old"
+  tab.set_reduced_motion(false)
+  tab.click("Sail on")
+  expect read(tab, "h2, .chain-age") == "Garland | The chain here is 6.5 million years old"
+  always(
+    () => read(tab, "h2") != "Garland" or read(tab, ".stage") == "Atoll · 6.5 million years old",
+    () => wait(4s),
+  )
+  expect read(tab, "h2") == "Little Halo"
+}
+
 test "a drowned ring that's still in the light is put down to the cold" {
   set_time_limit(120s)
   tab = set_out()
