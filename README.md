@@ -8,10 +8,6 @@ Sail down a chain of seven volcanic islands, with a view that's half above and h
 
 It's written in Stet, whose pages are experimental. It has only been tried in Chromium.
 
-## Open questions
-
-**Is a cutaway exact enough?** A layer that's thinner than a row can fall between two rows, which the owner has accepted. But that's most of them on an old island. The Sleeper's "Whole island" shows 28% of the layers in its columns, and its "Close up" 78%. The alternative is a close-up with finer rows, which can be scrolled.
-
 ## How to sail
 
 - **Sail** with "Sail on", or pick an island on the chart. The chain's age runs by on the way.
@@ -58,7 +54,9 @@ A name goes by its own moment alone, so an island can go back from "Barrier reef
 - "Whole island" takes in every column of the find's spoke and the one opposite, and cuts off none of their layers. "Close up" has the find's column in it, at the height where its ground is today.
 - A layer gets the ink for "Living coral" just when it's coral that grew in the step shown.
 
-Turning inks into pixels is only tested, by reading every pixel back by the key, for each find at three moments. So is that the page shows the moment that you chose, that the summit is in the frame, that the shading is as its note says, that the keys read what the pointer does, and that a cell is 9 m high on all seven islands. It's 1 m close up. A thinner layer can fall between two rows.
+Turning inks into pixels is only tested, by reading every pixel back by the key, for each find at three moments. So is that the page shows the moment that you chose, that the summit is in the frame, that the shading is as its note says, that the keys read what the pointer does, and that a cell is 9 m high on all seven islands. It's 1 m close up.
+
+That's a limit on what a cutaway shows: a layer that's thinner than a row can fall between two rows, and on an old island many do. The Sleeper's "Whole island" shows 28% of the layers in its columns, and its "Close up" 78%.
 
 **The traveler is never shown inside the ground, today or in the past.** When an island is wound to another moment and she's in its lagoon, or too close to its new slope, she's moved out to open water at once. That she keeps out of the simulated ground is only tested. The tests run the helm's own rules, and measure her against all seven islands after each frame: with random orders, drags and windings, from every find to every other, round each lagoon, and away from islands that are wound back. Proved: setting a course brings back today, and she's never bound for a lagoon in the past. The view adds bumps and islets to the ground, and her lens rides over them. Proved: the terrain is never drawn from a point below the drawn ground. Looking up that ground's height is only tested.
 
