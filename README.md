@@ -15,6 +15,8 @@ It's written in Stet, whose pages are experimental. It has only been tried in Ch
 - **Follow the hints** to 14 finds, such as terraces and lagoons, and "Look closer" to log each one. The log is kept in your browser.
 - **Each entry has a cutaway.** "Watch it form" replays it, and pointing at a layer dates it. So do the arrow keys, once Tab has reached the picture. They start at the find, and go ten cells at a time with Shift.
 - **"Its past"** winds back the island in front of you, until an atoll is a mountain again.
+- **"Drill a core"**, or `D`, drills on any of an island's 12 sides, up to 6,350 m from its middle. It can't be used under sail or in the past. "Drill here" in the log drills at a find, from anywhere.
+- **Read a core** an entry or a moment at a time, beside a curve of the water over it. The log keeps 12, and any two can be compared.
 
 ## The rules
 
@@ -57,6 +59,14 @@ A name goes by its own moment alone, so an island can go back from "Barrier reef
 Turning inks into pixels is only tested, by reading every pixel back by the key, for each find at three moments. So is that the page shows the moment that you chose, that the summit is in the frame, that the shading is as its note says, that the keys read what the pointer does, and that a cell is 9 m high on all seven islands. It's 1 m close up.
 
 That's a limit on what a cutaway shows: a layer that's thinner than a row can fall between two rows, and on an old island many do. The Sleeper's "Whole island" shows 28% of the layers in its columns, and its "Close up" 78%.
+
+**A core has exactly the layers simulated at its spot, however thin, in order of age.**
+
+**A core accounts for every moment since the eruptions exactly once, and no gap's reason is false for any moment in it.** A gap is "Dry" if the ground was above that moment's sea, "Too deep" if more than 50 m below it, and otherwise "Sunlit, but nothing grew". A new gap starts just when that reason changes.
+
+**The log keeps up to 12 cores, in the order drilled.** Drilling a kept spot opens it, and a 13th is refused. Cores aren't finds. A damaged core is dropped, and takes no find or other core with it.
+
+**Two cores are compared at the same number of years ago,** on one scale of depth below today's sea.
 
 **The traveler is never shown inside the ground, today or in the past.** When an island is wound to another moment and she's in its lagoon, or too close to its new slope, she's moved out to open water at once. That she keeps out of the simulated ground is only tested. The tests run the helm's own rules, and measure her against all seven islands after each frame: with random orders, drags and windings, from every find to every other, round each lagoon, and away from islands that are wound back. Proved: setting a course brings back today, and she's never bound for a lagoon in the past. The view adds bumps and islets to the ground, and her lens rides over them. Proved: the terrain is never drawn from a point below the drawn ground. Looking up that ground's height is only tested.
 
