@@ -45,6 +45,22 @@ body { margin: 0; background: #06304f; }
 .instruments button.sunny { border-radius: 2rem; background: var(--sun); color: #33250a; font-weight: 650; }
 .instruments button.sunny:hover:enabled { background: #ffe9b8; }
 
+/* A loose leaf of the log, which scrolls under its header where the window is small. */
+dialog.leaf {
+  display: block;
+  width: min(52rem, 100vw);
+  max-width: 100vw;
+  max-height: 100dvh;
+  padding: 0 clamp(0.6rem, 3vw, 1.5rem) clamp(0.6rem, 3vh, 1.5rem);
+  overflow-y: auto;
+  scroll-padding-top: 3rem;
+  background: #f8f1e1;
+  color: #33291f;
+}
+
+.leaf > header { position: sticky; top: 0; z-index: 1; display: flex; align-items: center; gap: 0.5rem; margin: 0; padding: clamp(0.25rem, 1.5vh, 0.75rem) 0; background: inherit; }
+.leaf > header h2 { flex: 1; margin: 0; color: #75603f; font: 600 0.7rem var(--font-sans); letter-spacing: 0.16em; text-transform: uppercase; white-space: nowrap; }
+
 @media (max-width: 860px) and (orientation: portrait) {
   .instruments {
     grid-template:

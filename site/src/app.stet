@@ -3,12 +3,15 @@ import icons { Icon }
 import site
 import widgets/dialog
 import widgets/shortcuts { Command }
+import widgets/toasts
 import widgets/tooltips
 import ./views/past { Past }
 
+import ./drilling
 import ./helm
 import ./logbook
 import ./views/chart { Chart }
+import ./views/core { CoreDialog }
 import ./views/instruments { Heading, Helm }
 import ./views/log
 import ./views/lookout { Hint, Marker }
@@ -59,8 +62,10 @@ view Page() {
       <Helm/>
     </div>
     if logbook.is_open { <log.Log/> }
+    if drilling.opened is some(spot) { <CoreDialog spot={spot}/> }
     if @shows_help { <Help/> }
     <dialog.ConfirmDialog/>
+    <toasts.ToastList/>
     <tooltips.Tooltips/>
   </main>
 }

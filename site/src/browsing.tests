@@ -19,3 +19,12 @@ pub fn with_finds(ids: List<Text>) -> BrowserTab {
   tab.store(:local, "log", "\{\"found\":{json.encode(ids)}}")
   tab
 }
+
+// Each core is an island's number, a bearing and a distance.
+pub fn store_cores(tab: BrowserTab, cores: [(Int, Int, Int)]) {
+  spots = cores.map(((island, bearing, distance)) => {
+    json.fill(`{"island":?,"spoke":?,"column":?}`, island, bearing / 30, distance / 50)
+  })
+
+  tab.store(:local, "cores", "\{\"spots\":[{spots.join(",")}]}")
+}

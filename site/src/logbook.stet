@@ -2,6 +2,7 @@
 import json { Json }
 import storage
 
+import ./drilling
 import ./finds/search { directions, viewpoint }
 import ./finds/sites { Site, sites_of }
 import ./geology/chain { island_count }
@@ -59,6 +60,7 @@ pub fn return_to(site: Site) {
 
 pub fn start_over() {
   @saved.set(Saved {})
+  drilling.discard_all()
   helm.sail_to(0)
   close()
 }

@@ -1,4 +1,5 @@
 // The places that are worth finding. They're picked out of each survey, and not placed by hand.
+import ../cores/spot { Spot }
 import ../geology/island { Sounding, Survey, spoke_count }
 import ../geology/stage { Stage, living_crest, stage_of }
 import ../geology/strata { meter, sunlit_depth }
@@ -27,6 +28,8 @@ pub data Site {
 }
 
 pub fn Site.bearing(self) -> F64 { 360.0 * F64(@spoke) / F64(spoke_count) }
+
+pub fn Site.spot(self) -> Spot { Spot { island: @island, spoke: @spoke, column: @column } }
 
 pub fn sites_of(island: IslandNumber, survey: Survey) -> List<Site> {
   stage = stage_of(survey)

@@ -1,8 +1,11 @@
-// The traveler's log, which has an entry for each find.
+// The traveler's log, which has an entry for each find, and keeps her cores.
 import icons { Icon }
 import widgets/dialog
 import ./cutaway { Cutaway }
 
+import ../cores/rack { most_cores }
+import ../cores/wording { name_of }
+import ../drilling
 import ../finds/sites { Site }
 import ../finds/story { story }
 import ../geology/chain { volcanoes }
@@ -27,11 +30,13 @@ pub view Log() {
       <Entry site={site} key={site.id}/>
     } else {
       <p class="story">
-        "The pages are blank. Circle an island and dive, and look closer at what you find."
+        if drilling.kept.is_empty() { "The pages are blank." } else { "You have no finds yet." }
+        " Circle an island and dive, and look closer at what you find."
       </p>
     }
     <Contents/>
-    if not logbook.found.is_empty() {
+    <Cores/>
+    if not logbook.found.is_empty() or not drilling.kept.is_empty() {
       <button class="ghost small" on.click={await ask_to_start_over()}>"Start a new log"</button>
     }
   </dialog.Sheet>
@@ -39,7 +44,7 @@ pub view Log() {
 
 fn ask_to_start_over() {
   if await dialog.confirm(
-    "Erase every find, and start again?",
+    "Erase every find and every core, and start again?",
     accept: "Erase",
     is_destructive: true,
   ) {
@@ -55,6 +60,7 @@ view Entry(site: Site) {
         "{volcanoes[site.island].name}, {side_name(site.bearing())} side, {meters(site.depth)} down"
       </span>
       <button class="link" on.click={logbook.return_to(site)}>"Go there"</button>
+      <button class="link" on.click={drilling.drill_at(site.spot())}>"Drill here"</button>
     </p>
     <p class="story">{story(site, helm.islands[site.island])}</p>
     <Cutaway site={site}/>
@@ -86,4 +92,25 @@ view Contents() {
       </li>
     }
   </ol>
+}
+
+view Cores() {
+  <section class="cores" aria-label="Cores" tabindex="-1">
+    <h2>"Cores {drilling.kept.size}/{most_cores}"</h2>
+    if drilling.kept.is_empty() { <p>"The cores that you drill are kept here."</p> }
+    <ol>
+      for spot in drilling.kept key name_of(spot) {
+        <li>
+          <button class="link" on.click={drilling.open(spot)}>{name_of(spot)}</button>
+          <button
+            class="ghost small"
+            aria-label="Discard {name_of(spot)}"
+            on.click={drilling.discard(spot)}
+          >
+            "Discard"
+          </button>
+        </li>
+      }
+    </ol>
+  </section>
 }

@@ -1,0 +1,58 @@
+// A core, to be read an entry at a time.
+import icons { Icon }
+import widgets/dialog
+import ./stepper { Stepper }
+
+import ../cores/core { Core, drill }
+import ../cores/spot { Spot }
+import ../cores/wording { details_of, kind_of, name_of, summary }
+import ../drilling
+import ../helm
+
+pub view CoreDialog(spot: Spot) {
+  var steps_ago = 0
+
+  live core = drill(helm.islands, spot)
+
+  <dialog.Dialog class="core leaf" aria-label="A core" on.close={drilling.close()}>
+    <header>
+      <h2>"A core"</h2>
+      <button class="icon ghost" aria-label="Close the core" on.click={drilling.close()}>
+        <Icon name={icons.x}/>
+      </button>
+    </header>
+    <Reader core={@core} steps_ago={@steps_ago} on.choose={@steps_ago = value}/>
+  </dialog.Dialog>
+}
+
+view Reader(core: Core, steps_ago: Int, on.choose: Int) {
+  live record = core.record_at(steps_ago)
+  live position = if @record is :entry(at) { at } else { core.entries.size }
+
+  <section class="reader" aria-label={name_of(core.spot)}>
+    <h3>{name_of(core.spot)}</h3>
+    <p class="summary">{summary(core)}</p>
+    if not core.entries.is_empty() {
+      <Stepper
+        label="Entry"
+        less="Younger entry"
+        more="Older entry"
+        chosen={@position}
+        last={core.entries.size - 1}
+        words="{min(@position + 1, core.entries.size)} of {core.entries.size}"
+        on.choose={on.choose(core.entries[value].youngest)}
+      />
+    }
+    <p class="entry" role="status">
+      match @record {
+        :entry(at) => {
+          <strong>{kind_of(core.entries[at], core)}</strong>
+          <small>"Entry {at + 1} of {core.entries.size}"</small>
+          <span>{details_of(core.entries[at])}</span>
+        }
+        :erupting => <strong>"Still erupting"</strong>
+        :unformed => <strong>"Not yet formed"</strong>
+      }
+    </p>
+  </section>
+}
