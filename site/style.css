@@ -45,12 +45,15 @@ body { margin: 0; background: #06304f; }
 .instruments button.sunny { border-radius: 2rem; background: var(--sun); color: #33250a; font-weight: 650; }
 .instruments button.sunny:hover:enabled { background: #ffe9b8; }
 
-/* A loose leaf of the log, which scrolls under its header where the window is small. */
+/* A loose leaf of the log, which scrolls under its header where the window is small.
+   It hangs from the top, so that a longer reading doesn't move its controls. */
 dialog.leaf {
+  --drop: max(0px, (100dvh - 42rem) / 2);
   display: block;
   width: min(52rem, 100vw);
   max-width: 100vw;
-  max-height: 100dvh;
+  max-height: calc(100dvh - var(--drop));
+  margin: var(--drop) auto auto;
   padding: 0 clamp(0.6rem, 3vw, 1.5rem) clamp(0.6rem, 3vh, 1.5rem);
   overflow-y: auto;
   scroll-padding-top: 3rem;

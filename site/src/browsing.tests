@@ -28,3 +28,12 @@ pub fn store_cores(tab: BrowserTab, cores: [(Int, Int, Int)]) {
 
   tab.store(:local, "cores", "\{\"spots\":[{spots.join(",")}]}")
 }
+
+// Keeps these cores, and opens the first. A small window is quick to paint.
+pub fn with_cores(cores: [(Int, Int, Int)]) -> BrowserTab {
+  tab = set_out(width: 400, height: 700)
+  store_cores(tab, cores)
+  tab.press("l")
+  tab.click(css(".cores li:first-child .link"))
+  tab
+}

@@ -16,6 +16,13 @@ pub fn summary(core: Core) -> Text {
   if core.ground == core.rock { "Bare volcano rock. {figures}" } else { figures }
 }
 
+// Layers are never above today's sea, but bare rock may be.
+pub fn extent(core: Core) -> Text {
+  (top, base) = (exact_meters(core.sea - core.ground), exact_meters(core.sea - core.rock))
+  if core.ground != core.rock { return "From {top} to {base} below today's sea." }
+  "The ground is {top} {if core.ground > core.sea { "above" } else { "below" }} today's sea."
+}
+
 pub fn kind_of(entry: Entry, core: Core) -> Str {
   match entry.content {
     :layer(layer) => ink_of(layer, core.age).label

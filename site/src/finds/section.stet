@@ -31,10 +31,11 @@ fn is_lined(frame: Frame) -> Bool { frame.row_height <= meter }
 
 // How to read the shading of a frame's layers.
 pub fn shading_note(frame: Frame) -> Text {
-  span = years(steps_per_stripe)
-  if not is_lined(frame) { return "Each stripe is {span}." }
-  "A thin line tops each layer. Each broad band is {span}."
+  if not is_lined(frame) { return "Each stripe is {years(steps_per_stripe)}." }
+  "A thin line tops each layer. {band_note()}"
 }
+
+pub fn band_note() -> Text { "Each broad band is {years(steps_per_stripe)}." }
 
 pub fn draw_cells(pen: Pen, cells: [List<Fill>], frame: Frame, step: Int) {
   pixels = pixels_of(cells, frame, step)
@@ -59,7 +60,7 @@ fn pixels_of(cells: [List<Fill>], frame: Frame, step: Int) -> List<u32> {
   pixels
 }
 
-fn color_of(fill: Fill, step: Int, has_edge: Bool) -> Color {
+pub fn color_of(fill: Fill, step: Int, has_edge: Bool) -> Color {
   match fill {
     :air => air
     :water => water

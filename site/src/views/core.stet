@@ -1,12 +1,15 @@
 // A core, to be read an entry at a time.
 import icons { Icon }
 import widgets/dialog
+import ./cutaway { Key }
+import ./shafts { Shafts }
 import ./stepper { Stepper }
 
 import ../cores/core { Core, drill }
 import ../cores/spot { Spot }
-import ../cores/wording { details_of, kind_of, name_of, summary }
+import ../cores/wording { details_of, extent, kind_of, name_of, summary }
 import ../drilling
+import ../finds/section { band_note }
 import ../helm
 
 pub view CoreDialog(spot: Spot) {
@@ -21,7 +24,11 @@ pub view CoreDialog(spot: Spot) {
         <Icon name={icons.x}/>
       </button>
     </header>
-    <Reader core={@core} steps_ago={@steps_ago} on.choose={@steps_ago = value}/>
+    <div class="bench">
+      <Shafts cores={[@core]} steps_ago={@steps_ago} on.choose={@steps_ago = value}/>
+      <Reader core={@core} steps_ago={@steps_ago} on.choose={@steps_ago = value}/>
+    </div>
+    <Key note={band_note()}/>
   </dialog.Dialog>
 }
 
@@ -32,6 +39,7 @@ view Reader(core: Core, steps_ago: Int, on.choose: Int) {
   <section class="reader" aria-label={name_of(core.spot)}>
     <h3>{name_of(core.spot)}</h3>
     <p class="summary">{summary(core)}</p>
+    <p class="extent">{extent(core)}</p>
     if not core.entries.is_empty() {
       <Stepper
         label="Entry"

@@ -1,19 +1,10 @@
 import test_tabs { BrowserTab, css }
 
-import ../browsing { read, set_out, store_cores, with_finds }
+import ../browsing { read, with_cores, with_finds }
 import ../geology/chain { volcanoes }
 import ../geology/island { Island }
 
 with test_tabs
-
-// Keeps these cores, and opens the first. A small window is quick to paint.
-fn with_cores(cores: [(Int, Int, Int)]) -> BrowserTab {
-  tab = set_out(width: 400, height: 700)
-  store_cores(tab, cores)
-  tab.press("l")
-  tab.click(css(".cores li:first-child .link"))
-  tab
-}
 
 fn entry(tab: BrowserTab) -> Text { read(tab, ".entry > *") }
 
@@ -65,4 +56,5 @@ test "bare rock has its one gap, and Kindling says that it's still erupting" {
   )
   tab = with_cores([spot])
   expect read(tab, ".summary").starts_with("Bare volcano rock.") and entry(tab) == expected
+  expect read(tab, ".extent").contains("above") == (spot.2 == 0)
 }

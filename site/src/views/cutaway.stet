@@ -132,7 +132,7 @@ pub view Cutaway(site: Site) {
   </div>
 }
 
-view Key(note: Str) {
+pub view Key(note: Str) {
   <ul class="key">
     for ink in Ink.all {
       <li>

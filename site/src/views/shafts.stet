@@ -1,0 +1,87 @@
+// Cores drawn upright and to scale, with a mark on the entry that's being read.
+import ../cores/core { Core, layers_in }
+import ../cores/depth_scale { DepthScale, extent_of, moment_at, scale_for }
+import ../cores/wording { name_of }
+import ../finds/cutaway { Fill }
+import ../finds/section { color_of }
+import ../words { meters }
+
+// A layer gets a line along its top if it's this many percent of the scale, or more.
+const thinnest_lined = 1.2
+
+pub view Shafts(cores: List<Core>, steps_ago: Int, on.choose: Int) {
+  live scale = scale_for(cores)
+
+  <div class="shafts">
+    <p>"Depth below today's sea"</p>
+    <div class="well">
+      <div class="axis" aria-hidden="true">
+        for depth in @scale.ticks() {
+          <span style.top="{@scale.percent(depth)}%">
+            "{if depth < 0 { "−" } else { "" }}{meters(depth)}"
+          </span>
+        }
+      </div>
+      for i, core in cores key i {
+        <Shaft core={core} scale={@scale} steps_ago={steps_ago} on.choose={on.choose(value)}/>
+      }
+    </div>
+  </div>
+}
+
+view Shaft(core: Core, scale: DepthScale, steps_ago: Int, on.choose: Int) {
+  fn point(event: PointerEvent) {
+    on.choose(moment_at(core, scale.depth_at(event.y / event.height)))
+  }
+
+  // A finger's drag is left to scroll the page, and the keys have a slider of their own.
+  <div
+    class="shaft"
+    role="presentation"
+    on.click={point(event)}
+    on.pointermove={if event.pressure > 0.0 and not event.touch { point(event) }}
+  >
+    <Strata core={core} scale={scale}/>
+    if core.record_at(steps_ago) is :entry(at) {
+      (top, base) = extent_of(core, at)
+      <div
+        class="mark"
+        style.top="{scale.percent(top)}%"
+        style.height="{scale.percent(base) - scale.percent(top)}%"
+      ></div>
+    }
+  </div>
+}
+
+// Its units are centimeters of depth.
+view Strata(core: Core, scale: DepthScale) {
+  <svg
+    viewBox="0 {scale.top} 1 {scale.bottom - scale.top}"
+    preserveAspectRatio="none"
+    role="img"
+    aria-label="The core from {name_of(core.spot)}"
+  >
+    <Band fill={:air} top={scale.top} base={scale.bottom} today={core.age}/>
+    <Band fill={:water} top={0} base={max(0, scale.bottom)} today={core.age}/>
+    <Band fill={:rock} top={core.sea - core.rock} base={scale.bottom} today={core.age}/>
+    for layer in layers_in(core.entries) key layer.step {
+      (top, base) = (core.sea - layer.top, core.sea - layer.base)
+      <Band fill={:layer(layer)} top={top} base={base} today={core.age}/>
+      if scale.percent(base) - scale.percent(top) >= thinnest_lined {
+        <line x1="0" x2="1" y1={top} y2={top}/>
+      }
+    }
+  </svg>
+}
+
+view Band(fill: Fill, top: Int, base: Int, today: Int) {
+  color = color_of(fill, today, false)
+
+  <rect
+    class.layer={fill is :layer(_)}
+    y={top}
+    width="1"
+    height={base - top}
+    fill="rgb({color.red} {color.green} {color.blue})"
+  />
+}
