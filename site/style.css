@@ -56,7 +56,7 @@ dialog.leaf {
   margin: var(--drop) auto auto;
   padding: 0 clamp(0.6rem, 3vw, 1.5rem) clamp(0.6rem, 3vh, 1.5rem);
   overflow-y: auto;
-  scroll-padding-top: 3rem;
+  scroll-padding: 3rem 0 6rem;
   background: #f8f1e1;
   color: #33291f;
 }

@@ -27,7 +27,7 @@ pub fn DepthScale.depth_at(self, share: F64) -> Int {
 // A few round depths to label.
 pub fn DepthScale.ticks(self) -> List<Int> {
   spacings = [1, 2, 5, 10, 20, 50, 100, 200, 500].map(meters => meters * meter)
-  spacing = spacings.first_where(it => @bottom - @top <= 6 * it) else (1000 * meter)
+  spacing = spacings.first_where(it => @bottom - @top <= 7 * it) else (1000 * meter)
   first = @top.ceil_div(spacing)
   List.filled_by(@bottom.floor_div(spacing) - first + 1, i => (first + i) * spacing)
 }

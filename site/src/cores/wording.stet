@@ -1,7 +1,8 @@
 // How a core is put to the traveler.
 import ../finds/section { ink_of }
 import ../geology/chain { volcanoes }
-import ../words { exact_meters, span }
+import ../geology/strata { meter, sunlit_depth }
+import ../words { exact_meters, meters, span }
 import ./core { Core, Entry }
 import ./spot { Spot }
 
@@ -36,3 +37,19 @@ pub fn details_of(entry: Entry) -> Text {
   "{dates} · {exact_meters(layer.top - layer.base)} thick, "
     + "begun in {exact_meters(layer.waterline - layer.base)} of water"
 }
+
+// This is to the meter, unless rounding would put the ground on the surface or on the sunlit 50 m.
+pub fn water_words(depth: Int) -> Text {
+  if depth == 0 { return "The ground is level with the sea." }
+  is_close = depth.abs() < meter or 0 < (depth - sunlit_depth).abs() < meter
+  figure = if is_close { exact_meters(depth) } else { meters(depth) }
+  if depth < 0 { "The ground stands {figure} above the sea." } else { "The water is {figure} deep." }
+}
+
+expect [-11_103, -30, 0, 5000, 5001].map(water_words) == [
+  "The ground stands 111 m above the sea.",
+  "The ground stands 0.30 m above the sea.",
+  "The ground is level with the sea.",
+  "The water is 50 m deep.",
+  "The water is 50.01 m deep.",
+]

@@ -3,7 +3,33 @@
 h3 { margin: 0; font: 500 1.5rem/1.15 var(--font-heading); }
 .summary, .extent { margin: 0; color: #75603f; font-size: 0.85rem; }
 
-.entry { display: flex; flex-wrap: wrap; align-content: start; align-items: baseline; gap: 0 0.6rem; margin: 0.2rem 0 0; font-size: 0.9rem; }
-.entry strong { font: 600 1.1rem/1.3 var(--font-heading); }
-.entry small { color: #75603f; }
-.entry span { width: 100%; }
+.blank { margin: 0.7rem 0; font: italic 1rem/1.3 var(--font-heading); }
+
+/* Each reading has room for its longest words, so the controls hold still as she steps. */
+.reader { container-type: inline-size; }
+.water, .entry { margin: 0.15rem 0 0.4rem; font-size: 0.9rem; line-height: 1.3rem; }
+.water { min-height: 1.3rem; }
+.entry { min-height: 2.7rem; }
+.entry strong { font: 600 1.1rem/1.3rem var(--font-heading); }
+.entry small { margin-left: 0.3rem; color: #75603f; white-space: nowrap; }
+.entry span { display: block; }
+
+@container (max-width: 32rem) {
+  .water span { display: block; }
+  .water { min-height: 2.6rem; }
+  .entry { min-height: 4rem; }
+}
+
+@container (max-width: 18rem) {
+  h3 { font-size: 1.1rem; }
+  .summary, .extent { font-size: 0.75rem; line-height: 1rem; }
+  .water, .entry { font-size: 0.8rem; line-height: 1rem; }
+  .water { min-height: 2rem; }
+  .entry strong { font-size: 0.95rem; line-height: 1rem; }
+  .entry small { display: block; margin: 0; }
+}
+
+@container (max-width: 15.5rem) {
+  .water { min-height: 3rem; }
+  .entry { min-height: 6rem; }
+}

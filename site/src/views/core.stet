@@ -1,16 +1,18 @@
-// A core, to be read an entry at a time.
+// A core, to be read an entry or a moment at a time.
 import icons { Icon }
 import widgets/dialog
+import ./curve { Curve }
 import ./cutaway { Key }
 import ./shafts { Shafts }
 import ./stepper { Stepper }
 
 import ../cores/core { Core, drill }
 import ../cores/spot { Spot }
-import ../cores/wording { details_of, extent, kind_of, name_of, summary }
+import ../cores/wording { details_of, extent, kind_of, name_of, summary, water_words }
 import ../drilling
 import ../finds/section { band_note }
 import ../helm
+import ../words { moment }
 
 pub view CoreDialog(spot: Spot) {
   var steps_ago = 0
@@ -28,18 +30,50 @@ pub view CoreDialog(spot: Spot) {
       <Shafts cores={[@core]} steps_ago={@steps_ago} on.choose={@steps_ago = value}/>
       <Reader core={@core} steps_ago={@steps_ago} on.choose={@steps_ago = value}/>
     </div>
-    <Key note={band_note()}/>
+    <Key note="{band_note()} The curve stretches the sunlit 50 m."/>
   </dialog.Dialog>
 }
 
 view Reader(core: Core, steps_ago: Int, on.choose: Int) {
+  <section class="reader" aria-label={name_of(core.spot)}>
+    <div>
+      <h3>{name_of(core.spot)}</h3>
+      <p class="summary">{summary(core)}</p>
+      <p class="extent">{extent(core)}</p>
+    </div>
+    <Moments core={core} steps_ago={steps_ago} on.choose={on.choose(value)}/>
+    <Entries core={core} steps_ago={steps_ago} on.choose={on.choose(value)}/>
+  </section>
+}
+
+view Moments(core: Core, steps_ago: Int, on.choose: Int) {
+  <div>
+    if core.water.is_empty() {
+      <p class="blank">"No entries yet. They begin when the eruptions end."</p>
+    } else {
+      <Curve core={core} steps_ago={steps_ago} on.choose={on.choose(value)}/>
+      <Stepper
+        label="Moment"
+        less="Later moment"
+        more="Earlier moment"
+        chosen={steps_ago}
+        last={core.water.size - 1}
+        words={moment(steps_ago)}
+        on.choose={on.choose(value)}
+      />
+    }
+    <p class="water" role="status">
+      <strong>{moment(steps_ago)}</strong>
+      if core.water.get(steps_ago) is some(depth) { " " <span>{water_words(depth)}</span> }
+    </p>
+  </div>
+}
+
+view Entries(core: Core, steps_ago: Int, on.choose: Int) {
   live record = core.record_at(steps_ago)
   live position = if @record is :entry(at) { at } else { core.entries.size }
 
-  <section class="reader" aria-label={name_of(core.spot)}>
-    <h3>{name_of(core.spot)}</h3>
-    <p class="summary">{summary(core)}</p>
-    <p class="extent">{extent(core)}</p>
+  <div>
     if not core.entries.is_empty() {
       <Stepper
         label="Entry"
@@ -54,13 +88,13 @@ view Reader(core: Core, steps_ago: Int, on.choose: Int) {
     <p class="entry" role="status">
       match @record {
         :entry(at) => {
-          <strong>{kind_of(core.entries[at], core)}</strong>
-          <small>"Entry {at + 1} of {core.entries.size}"</small>
+          <strong>{kind_of(core.entries[at], core)}</strong>" "
+          <small>"Entry {at + 1} of {core.entries.size}"</small>" "
           <span>{details_of(core.entries[at])}</span>
         }
         :erupting => <strong>"Still erupting"</strong>
         :unformed => <strong>"Not yet formed"</strong>
       }
     </p>
-  </section>
+  </div>
 }

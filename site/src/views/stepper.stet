@@ -23,16 +23,18 @@ pub view Stepper(
     >
       <Icon name={icons.chevron_left}/>
     </button>
-    <input
-      type="range"
-      aria-label={label}
-      min="0"
-      max={last}
-      step={stride}
-      value={min(chosen, last)}
-      aria-valuetext={words}
-      on.input={on.choose(value)}
-    />
+    <label>
+      {label}
+      <input
+        type="range"
+        min="0"
+        max={last}
+        step={stride}
+        value={min(chosen, last)}
+        aria-valuetext={words}
+        on.input={on.choose(value)}
+      />
+    </label>
     <button
       type="button"
       class="icon"
