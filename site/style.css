@@ -77,6 +77,20 @@ dialog.leaf {
   }
 }
 
+/* The tools share the helm's column, and mustn't widen it. So they run on to the left of it, or
+   shed some words and pictures where the island's name needs that room. */
+@media (min-width: 700px) {
+  .tools { contain: inline-size; }
+  .tools button { flex: none; }
+}
+
+@media (max-width: 699px) {
+  .tools { gap: 0.25rem; }
+  .drill { aspect-ratio: 1; padding: 0; }
+  .open-log { padding: 0 0.4rem; }
+  .drill span, .open-log svg { display: none; }
+}
+
 /* A narrow window on its side has no room for the hint between the past and the helm. */
 @media (max-width: 699px) and (orientation: landscape) {
   .instruments {

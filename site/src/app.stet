@@ -15,12 +15,13 @@ import ./views/core { CoreDialog }
 import ./views/instruments { Heading, Helm }
 import ./views/log
 import ./views/lookout { Hint, Marker }
+import ./views/rig { Rig }
 import ./views/sea { Sea }
 import ./voyage/passage { Order }
 
 const config = site.Config { wasm: ["site/src/scene/landscape"] }
 
-type Shortcut = order(Order) | look_closer | open_log | help
+type Shortcut = order(Order) | look_closer | drill | open_log | help
 
 const commands = Order.all.map(order => Command {
   id: Shortcut.order(order),
@@ -29,6 +30,7 @@ const commands = Order.all.map(order => Command {
 })
   + [
     Command { id: Shortcut.look_closer, label: "Look closer at a find", keys: "f" },
+    Command { id: Shortcut.drill, label: "Drill a core", keys: "d" },
     Command { id: Shortcut.open_log, label: "Open the log", keys: "l" },
     Command { id: Shortcut.help, label: "Help", keys: "?" },
   ]
@@ -39,6 +41,7 @@ fn run(shortcut: Shortcut) {
   match shortcut {
     :order(order) => helm.obey(order)
     :look_closer => logbook.look_closer()
+    :drill => drilling.begin_aiming()
     :open_log => logbook.open()
     :help => @shows_help = true
   }
@@ -62,6 +65,7 @@ view Page() {
       <Helm/>
     </div>
     if logbook.is_open { <log.Log/> }
+    if drilling.aim is some(aim) { <Rig aim={aim}/> }
     if drilling.opened is some(spot) { <CoreDialog spot={spot}/> }
     if @shows_help { <Help/> }
     <dialog.ConfirmDialog/>
@@ -72,6 +76,14 @@ view Page() {
 
 view Tools() {
   <div class="tools">
+    <button
+      class="glass drill"
+      aria-label="Drill a core"
+      disabled={not drilling.can_aim}
+      on.click={drilling.begin_aiming()}
+    >
+      <Icon name={icons.drill}/> <span>"Drill a core"</span>
+    </button>
     <button class="glass open-log" on.click={logbook.open()}>
       <Icon name={icons.book_open}/> "Log {logbook.found.size}/{logbook.sites.size}"
     </button>

@@ -18,3 +18,10 @@ pub fn Spot.bearing(self) -> Int { @spoke * degrees_per_side }
 
 // In meters from the island's middle.
 pub fn Spot.distance(self) -> Int { @column * column_meters }
+
+// The traveler's bearing isn't wrapped at 360, so it may be any number of turns either way.
+pub fn nearest_side(bearing: F64) -> SpokeNumber {
+  (bearing / F64(degrees_per_side)).round().to_int_clamped().floor_mod(spoke_count)
+}
+
+expect [146.0, 134.0, 346.0, -16.0, 800.0].map(nearest_side) == [5, 4, 0, 11, 3]

@@ -80,6 +80,6 @@ fn points_of(water: [Int], scale: WaterScale) -> Text {
 }
 
 // A finger that goes up or down is scrolling the page.
-fn is_dragging(event: PointerEvent) -> Bool {
+pub fn is_dragging(event: PointerEvent) -> Bool {
   if event.touch { event.dx.abs() > event.dy.abs() } else { event.pressure > 0.0 }
 }

@@ -1,5 +1,5 @@
 /* Its height doesn't go by the text beside it, so it holds still under the pointer. */
-.shafts { position: sticky; top: 2.8rem; display: flex; flex-direction: column; height: min(100dvh - 5.5rem, 31rem); }
+.shafts { position: sticky; top: 2.2rem; display: flex; flex-direction: column; height: min(100dvh - 5.5rem, 31rem); }
 p { margin: 0 0 0.5rem; color: #75603f; font-size: 0.7rem; line-height: 1.2; text-align: center; }
 .well { display: flex; flex: 1; gap: 0.5rem; margin-bottom: 0.3rem; padding-right: 0.3rem; }
 

@@ -1,0 +1,35 @@
+// The slice of an island on which she aims the drill. It's a cutaway of one side, as it is today.
+import ../finds/cutaway { Frame, row_count }
+import ../geology/island { Island }
+import ../geology/strata { meter }
+import ../geology/transect { column_count }
+import ./spot { SpokeNumber }
+
+// This much of the far side keeps the summit clear of the scale's labels.
+const columns_behind = 32
+
+pub fn slice_frame(island: Island, spoke: SpokeNumber) -> Frame {
+  claim result.spoke == spoke
+    and result.first_place <= 0
+    and result.first_place + result.place_count == column_count
+
+  // Wherever she aims, the ground and the rock under it are both in the picture.
+  claim every column in island.spokes[spoke].columns {
+    column.top < result.top and result.height_of(row_count - 1) < column.rock_at(island.volcano.age)
+  }
+
+  age = island.volcano.age
+  var highest = island.volcano.waterline(age), lowest = highest
+  for column in island.spokes[spoke].columns {
+    (highest, lowest) = (max(highest, column.top), min(lowest, column.rock_at(age)))
+  }
+
+  (top, bottom) = (highest + 300 * meter, lowest - 100 * meter)
+  Frame {
+    spoke,
+    first_place: -columns_behind,
+    place_count: columns_behind + column_count,
+    top,
+    row_height: (top - bottom).ceil_div(row_count - 1),
+  }
+}

@@ -1,0 +1,102 @@
+// Where she chooses a side and a distance to drill at.
+import browser
+import icons { Icon }
+import widgets/dialog
+import ./curve { is_dragging }
+import ./stepper { Stepper }
+
+import ../cores/slice { slice_frame }
+import ../cores/spot { Spot, degrees_per_side }
+import ../cores/wording { name_of, water_words }
+import ../drilling
+import ../finds/cutaway { cut, row_count }
+import ../finds/section { draw_cells, draw_scale }
+import ../geology/transect { column_count, column_meters }
+import ../helm
+import ../words { side_name }
+
+pub view Rig(aim: Spot) {
+  live bearing = "{aim.bearing()}° ({side_name(F64(aim.bearing()))})"
+  live ground = helm.surveys[aim.island].spokes[aim.spoke][aim.column].ground
+
+  <dialog.Dialog class="rig leaf" aria-label="Where to drill" on.close={drilling.stop_aiming()}>
+    <header>
+      <h2>"Where to drill"</h2>
+      <button class="icon ghost" aria-label="Don't drill" on.click={drilling.stop_aiming()}>
+        <Icon name={icons.x}/>
+      </button>
+    </header>
+    <form on.submit={drilling.drill_at(aim)}>
+      <Slice aim={aim}/>
+      <div class="aim">
+        <div>
+          <h3>{name_of(aim)}</h3>
+          <p>"{side_name(F64(aim.bearing()))} side. {water_words(-@ground)}"</p>
+        </div>
+        <Stepper
+          label="Bearing"
+          less="Side before"
+          more="Next side"
+          chosen={aim.bearing()}
+          last={360 - degrees_per_side}
+          stride={degrees_per_side}
+          words={@bearing}
+          on.choose={drilling.aim_at(Spot { ..aim, spoke: value / degrees_per_side })}
+        />
+        <Stepper
+          label="Distance from the middle"
+          less="Nearer the middle"
+          more="Further out"
+          chosen={aim.distance()}
+          last={(column_count - 1) * column_meters}
+          stride={column_meters}
+          words="{aim.distance().with_commas()} m"
+          on.choose={drilling.aim_at(Spot { ..aim, column: value / column_meters })}
+        />
+        <button class="primary"><Icon name={icons.drill}/> "Drill"</button>
+      </div>
+    </form>
+  </dialog.Dialog>
+}
+
+view Slice(aim: Spot) {
+  live age = Int(helm.islands[aim.island].volcano.age)
+  live frame = slice_frame(helm.islands[aim.island], aim.spoke)
+  live rock = helm.islands[aim.island].spokes[aim.spoke].columns[aim.column].rock_at(@age)
+
+  task paint {
+    restart on aim.island, aim.spoke
+
+    await next_draw()
+    pen = document.element("canvas#slice").get_context("2d") else return
+    pen.set_transform(2, 0, 0, 2, 0, 0)
+    draw_cells(pen, cut(helm.islands[aim.island], @frame, @age), @frame, @age)
+    draw_scale(pen, @frame, helm.islands[aim.island].volcano.sunk(@age))
+  }
+
+  fn point(event: PointerEvent) {
+    place = event.x / event.width * F64(@frame.place_count) + F64(@frame.first_place)
+    drilling.aim_at(Spot { ..aim, column: place.to_int_clamped(0, column_count - 1) })
+  }
+
+  // The keys have a slider of their own.
+  <div
+    class="slice"
+    role="presentation"
+    on.click={point(event)}
+    on.pointermove={if is_dragging(event) { point(event) }}
+  >
+    <canvas
+      id="slice"
+      width="1280"
+      height="680"
+      role="img"
+      aria-label="A slice of the island, with the drill over {name_of(aim)}"
+    ></canvas>
+    <div
+      class="bit"
+      style.left="{100.0 * (F64(aim.column - @frame.first_place) + 0.5) / F64(@frame.place_count)}%"
+      style.height="{100.0 * F64(@frame.top - @rock) / F64(row_count * @frame.row_height)}%"
+    ></div>
+  </div>
+}

@@ -1,0 +1,118 @@
+import test_tabs { BrowserTab, css, wait }
+
+import ../browsing { read, set_out, with_finds }
+
+with test_tabs
+
+fn sail_to(tab: BrowserTab, island: Str) {
+  tab.set_reduced_motion(true)
+  tab.click("Sail to {island}")
+  wait(1s)
+}
+
+test "by the keys alone, she aims from the nearest side, drills, and stays where she was" {
+  set_time_limit(120s)
+  tab = set_out()
+  tab.press("?")
+  expect read(tab, ".shortcuts").contains("Drill a core")
+  tab.press("escape")
+  sail_to(tab, "Two Shores")
+
+  // She has circled from 146° to 86°.
+  for key in ["right", "right", "down"] { tab.press(key) }
+  wait(1s)
+  tab.press("d")
+  expect read(tab, ".rig h3") == "Two Shores, 90°, 3,200 m"
+  for key in ["tab", "tab", "right", "tab", "tab", "tab", "end"] { tab.press(key) }
+  expect read(tab, ".rig h3") == "Two Shores, 120°, 6,350 m"
+  for _ in 0..34 { tab.press("left") }
+  expect read(tab, ".rig :is(h3, p)")
+    == "Two Shores, 120°, 4,650 m | SE side. The water is 638 m deep."
+  for key in ["tab", "tab", "enter"] { tab.press(key) }
+  expect read(tab, ".rig, .core h3, .summary")
+    == "Two Shores, 120°, 4,650 m | 36.35 m thick, with 3 layers of coral and 0 of sand."
+  tab.press("escape")
+  wait(1s)
+  expect read(tab, "dialog, .position") == "12 m E side"
+}
+
+test "the slice is of the chosen side, and the drill goes where she points, down to the rock" {
+  set_time_limit(120s)
+  tab = set_out()
+  sail_to(tab, "Garland")
+  tab.click("Drill a core")
+  tab.click("Next side")
+
+  // The reef is in column 63, and 32 of the picture's 160 columns are beyond the middle.
+  picture = tab.bounding_box(css("#slice"))
+  x = picture.width * 95.5 / 160.0
+  tab.point_at(css(".slice"), x, 50.0)
+  tab.pointer_down()
+  tab.pointer_up()
+  expect read(tab, ".rig h3") == "Garland, 180°, 3,150 m"
+  bit = tab.bounding_box(css(".bit"))
+  expect (bit.x + bit.width / 2.0 - picture.x - x).abs() < 0.1
+  for side in ["180", "270"] {
+    tab.type("Bearing", side)
+    tip = tab.bounding_box(css(".bit")).height
+    is_rock = [-3.0, 3.0].map(below => tab.color_at(css("#slice"), x, tip + below).r == 78)
+    expect is_rock == [false, true]
+  }
+
+  tab.click("Don't drill")
+  tab.press("l")
+  expect read(tab, ".cores h2") == "Cores 0/12"
+}
+
+test "she can't aim in the past or under sail, though a find still gives today's core" {
+  set_time_limit(120s)
+  tab = with_finds(["4-reef"])
+  sail_to(tab, "Garland")
+  expect tab.is_enabled("Drill a core")
+  tab.set_reduced_motion(false)
+  is_sailing = each(false, true)
+  if is_sailing { tab.click("Sail on") } else { tab.type("This island's past", "520") }
+  tab.press("d")
+  expect tab.is_disabled("Drill a core") and tab.count(css("dialog")) == 0
+  tab.press("l")
+  tab.type("Time in the cutaway", "100")
+  tab.click("Drill here")
+  expect read(tab, ".core h3, .summary")
+    == "Garland, 180°, 3,150 m | 823.61 m thick, with 25 layers of coral and 228 of sand."
+  expect read(tab, ".past strong") == if is_sailing { "Today" } else { "1.3 million years ago" }
+}
+
+fn drill_out_to(tab: BrowserTab, distance: Int) {
+  tab.press("d")
+  tab.type("Distance from the middle", "{distance}")
+  tab.click("Drill")
+}
+
+test "a log from before there were cores keeps 12 in order, and refuses a 13th" {
+  set_time_limit(240s)
+  tab = with_finds(["0-lava", "2-terrace", "4-reef"])
+  tab.resize(400, 500)
+  distances = [600, 0, 6350, 50, 900, 850, 100, 700, 150, 500, 200, 400]
+  for distance in distances {
+    drill_out_to(tab, distance)
+    tab.press("escape")
+  }
+
+  tab.reload()
+  drill_out_to(tab, 600)
+  expect read(tab, ".core h3") == "Kindling, 150°, 600 m"
+  tab.press("escape")
+  drill_out_to(tab, 250)
+  expect tab.is_visible("Your log already has 12 cores. Discard one there to drill another.")
+  expect tab.count(css(".core")) == 0
+  tab.click("Don't drill")
+  tab.press("l")
+  names = (distances[..] + [250]).map(it => "Kindling, 150°, {it.with_commas()} m")
+  expect tab.texts(css(".cores .link")) == names[..12] and read(tab, ".open-log") == "Log 3/14"
+  wait(10s)
+  tab.click("Discard Kindling, 150°, 600 m")
+  tab.click("Close the log")
+  drill_out_to(tab, 250)
+  for key in ["escape", "l"] { tab.press(key) }
+  expect tab.texts(css(".cores .link")) == names[1..]
+}
