@@ -18,14 +18,20 @@ pub fn scale_for(water: [Int]) -> WaterScale {
   claim every depth in water { -result.highest <= depth <= result.deepest }
 
   var highest = 100 * meter, deepest = 200 * meter
-  for depth in water { (highest, deepest) = (max(highest, -depth), max(deepest, depth)) }
+  for depth in water {
+    (highest, deepest) = (max(highest, -depth), max(deepest, depth))
+  }
+
   WaterScale { highest: rounded_up(highest), deepest: rounded_up(deepest) }
 }
 
 fn rounded_up(height: Int) -> Int { height.ceil_div(100 * meter) * 100 * meter }
 
 pub fn WaterScale.percent(self, depth: Int) -> F64 {
-  if depth < 0 { return mix(surface_percent, margin, F64(-depth) / F64(@highest)) }
+  if depth < 0 {
+    return mix(surface_percent, margin, F64(-depth) / F64(@highest))
+  }
+
   if depth <= sunlit_depth {
     return mix(surface_percent, sunlit_percent, F64(depth) / F64(sunlit_depth))
   }

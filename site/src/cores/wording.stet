@@ -43,7 +43,11 @@ pub fn water_words(depth: Int) -> Text {
   if depth == 0 { return "The ground is level with the sea." }
   is_close = depth.abs() < meter or 0 < (depth - sunlit_depth).abs() < meter
   figure = if is_close { exact_meters(depth) } else { meters(depth) }
-  if depth < 0 { "The ground stands {figure} above the sea." } else { "The water is {figure} deep." }
+  if depth < 0 {
+    "The ground stands {figure} above the sea."
+  } else {
+    "The water is {figure} deep."
+  }
 }
 
 expect [-11_103, -30, 0, 5000, 5001].map(water_words) == [

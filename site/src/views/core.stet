@@ -1,4 +1,4 @@
-// A core, to be read an entry or a moment at a time.
+// A core, or two side by side, to be read an entry or a moment at a time.
 import icons { Icon }
 import widgets/dialog
 import ./curve { Curve }
@@ -15,20 +15,41 @@ import ../helm
 import ../words { moment }
 
 pub view CoreDialog(spot: Spot) {
-  var steps_ago = 0
+  var chosen = 0
+  var other_name = ""
 
-  live core = drill(helm.islands, spot)
+  live others = drilling.kept.filter(it => it != spot)
+  live spots = [spot] + @others.filter(it => name_of(it) == @other_name)
+  live cores = @spots.map(it => drill(helm.islands, it))
+
+  // Both cores are read at this one moment. If it was chosen in an older core that has since been
+  // put away, she's left at the oldest moment that's still there.
+  live steps_ago = min(@chosen, @cores.map(core => max(0, core.water.size - 1)).max() else 0)
 
   <dialog.Dialog class="core leaf" aria-label="A core" on.close={drilling.close()}>
     <header>
-      <h2>"A core"</h2>
+      <h2>
+        if @cores.size == 1 { "A core" } else { "Two cores" }
+      </h2>
+      if not @others.is_empty() {
+        <select aria-label="Compare with" value={edit @other_name}>
+          <option value="">
+            if @cores.size == 1 { "Compare with…" } else { "Stop comparing" }
+          </option>
+          for other in @others key name_of(other) {
+            <option value={name_of(other)}>{name_of(other)}</option>
+          }
+        </select>
+      }
       <button class="icon ghost" aria-label="Close the core" on.click={drilling.close()}>
         <Icon name={icons.x}/>
       </button>
     </header>
-    <div class="bench">
-      <Shafts cores={[@core]} steps_ago={@steps_ago} on.choose={@steps_ago = value}/>
-      <Reader core={@core} steps_ago={@steps_ago} on.choose={@steps_ago = value}/>
+    <div class="bench" class.pair={@cores.size == 2}>
+      <Shafts cores={@cores} steps_ago={@steps_ago} on.choose={@chosen = value}/>
+      for core in @cores key name_of(core.spot) {
+        <Reader core={core} steps_ago={@steps_ago} on.choose={@chosen = value}/>
+      }
     </div>
     <Key note="{band_note()} The curve stretches the sunlit 50 m."/>
   </dialog.Dialog>

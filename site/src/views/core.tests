@@ -1,6 +1,6 @@
 import test_tabs { BrowserTab, css }
 
-import ../browsing { read, with_cores, with_finds }
+import ../browsing { read, store_cores, with_cores, with_finds }
 import ../geology/chain { volcanoes }
 import ../geology/island { Island }
 
@@ -57,4 +57,74 @@ test "bare rock has its one gap, and Kindling says that it's still erupting" {
   tab = with_cores([spot])
   expect read(tab, ".summary").starts_with("Bare volcano rock.") and entry(tab) == expected
   expect read(tab, ".extent").contains("above") == (spot.2 == 0)
+}
+
+const garland = "Garland, 180°, 3,150 m"
+const two_shores = "Two Shores, 120°, 4,650 m"
+
+fn control(core: Str, name: Str) -> Text {
+  match name {
+    "Moment" => css("[aria-label='{core}'] > :nth-child(2) input")
+    "Entry" => css("[aria-label='{core}'] > :nth-child(3) input")
+    else => css("[aria-label='{core}'] [aria-label='{name}']")
+  }
+}
+
+test "two cores share a scale of depth, and a moment in either is shown in the other" {
+  set_time_limit(120s)
+  tab = with_cores([(4, 180, 3150), (0, 0, 0), (2, 120, 4650)])
+  tab.type("Compare with", two_shores)
+  expect tab.texts(css(".extent")) == [
+    "From 0.50 m to 824.11 m below today's sea.",
+    "From 638.24 m to 674.59 m below today's sea.",
+  ]
+
+  // Two Shores' layers are measured against Garland's.
+  boxes = tab.bounding_boxes(css(".shaft .layer"))
+  per_meter = (boxes[252].y + boxes[252].height - boxes[0].y) / 823.61
+  depths =
+    [boxes[253].y, boxes[255].y + boxes[255].height].map(y => (y - boxes[0].y) / per_meter + 0.5)
+  expect (depths[0] - 638.24).abs() < 0.05 and (depths[1] - 674.59).abs() < 0.05
+
+  tab.type(control(garland, "Moment"), "209")
+  expect read(tab, ".entry strong") == "Lagoon sand | Old coral"
+  expect tab.texts(css(".entry span")).map(it => it.cut(',').0)
+    == ["2.09 million years ago · 2.73 m thick", "2.09 million years ago · 15.43 m thick"]
+  for (ago, kind) in [
+    (150, "Too deep"),
+    (210, "Still erupting"),
+    (240, "Still erupting"),
+    (241, "Not yet formed"),
+  ] {
+    tab.type(control(garland, "Moment"), "{ago}")
+    expect tab.texts(css(".entry strong"))[1] == kind
+    expect tab.count(css(".mark")) == if ago == 150 { 2 } else { 1 }
+  }
+
+  // From before its time, the younger core's first step is to its oldest entry.
+  tab.click(control(two_shores, "Younger entry"))
+  expect read(tab, ".entry strong") == "Lagoon sand | Old coral"
+  tab.type(control(two_shores, "Entry"), "0")
+  expect read(tab, ".entry strong") == "Living coral | Too deep"
+}
+
+test "Kindling is erupting until it's not yet formed, and a core that's left alone has its entry" {
+  set_time_limit(120s)
+  tab = with_cores([(2, 120, 4650), (0, 0, 0), (4, 180, 3150)])
+  tab.type("Compare with", "Kindling, 0°, 0 m")
+  for (ago, kind) in [(30, "Still erupting"), (31, "Not yet formed")] {
+    tab.type("Moment", "{ago}")
+    expect read(tab, ".entry strong") == "Too deep | {kind}"
+  }
+
+  tab.press_in("Compare with", "down")
+  tab.press_in(control(garland, "Entry"), "end")
+  expect read(tab, ".entry strong") == "Not yet formed | Dry"
+  tab.type("Compare with", "Stop comparing")
+  expect read(tab, ".core h3, .entry small") == "{two_shores} | Entry 6 of 6"
+
+  // Another tab may discard the core that she's comparing with.
+  tab.type("Compare with", garland)
+  store_cores(tab, [(2, 120, 4650), (0, 0, 0)])
+  expect read(tab, ".core h3") == two_shores and tab.value("Compare with") == ""
 }

@@ -7,7 +7,7 @@
 .plot { grid-area: plot; position: relative; outline: 1px solid #b9a77f; background: #fffcf3; cursor: crosshair; touch-action: pan-y pinch-zoom; user-select: none; }
 svg { position: absolute; width: 100%; height: 100%; }
 polyline, line { fill: none; stroke-linejoin: round; vector-effect: non-scaling-stroke; }
-polyline { stroke: #4e4448; stroke-width: clamp(0.3px, 0.18cqw, 1px); }
+polyline { stroke: #4e4448; }
 line { stroke: #0f6f8f; }
 .surface { stroke-width: 2; }
 .sunlit { fill: #b8f0e4; }

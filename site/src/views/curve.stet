@@ -41,7 +41,12 @@ pub view Curve(core: Core, steps_ago: Int, on.choose: Int) {
           height={sunlit_percent - surface_percent}
         />
         <rect class="dark" y={sunlit_percent} width={@count} height={100.0 - sunlit_percent}/>
-        <polyline points={@points}/>
+
+        // Where the ice ages crowd together, a thick line would hide the sunlit band.
+        <polyline
+          points={@points}
+          style.stroke-width="clamp(0.3px, {160.0 / F64(@count)}cqw, 1.4px)"
+        />
         <line class="surface" x2={@count} y1={surface_percent} y2={surface_percent}/>
         <line x2={@count} y1={sunlit_percent} y2={sunlit_percent}/>
       </svg>

@@ -97,7 +97,9 @@ view Contents() {
 view Cores() {
   <section class="cores" aria-label="Cores" tabindex="-1">
     <h2>"Cores {drilling.kept.size}/{most_cores}"</h2>
-    if drilling.kept.is_empty() { <p>"The cores that you drill are kept here."</p> }
+    <p>
+      "The cores that you drill are kept here. Open one to read it, or to compare it with another."
+    </p>
     <ol>
       for spot in drilling.kept key name_of(spot) {
         <li>

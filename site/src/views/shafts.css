@@ -1,7 +1,9 @@
 /* Its height doesn't go by the text beside it, so it holds still under the pointer. */
-.shafts { position: sticky; top: 2.2rem; display: flex; flex-direction: column; height: min(100dvh - 5.5rem, 31rem); }
+.shafts { display: flex; flex-direction: column; height: min(100dvh - 4rem, 31rem); }
 p { margin: 0 0 0.5rem; color: #75603f; font-size: 0.7rem; line-height: 1.2; text-align: center; }
 .well { display: flex; flex: 1; gap: 0.5rem; margin-bottom: 0.3rem; padding-right: 0.3rem; }
+.names { display: flex; gap: 0.5rem; margin: 0.1rem 0.3rem 0 3.4rem; font-size: 0.65rem; }
+.names span { flex: 1; min-width: 0; }
 
 .axis { position: relative; flex: none; width: 2.9rem; color: #75603f; font-size: 0.7rem; }
 .axis span { position: absolute; right: 0; line-height: 1; white-space: nowrap; translate: 0 -50%; }
@@ -12,3 +14,8 @@ svg { position: absolute; width: 100%; height: 100%; shape-rendering: crispEdges
 line { stroke: rgb(84 30 50 / 0.45); vector-effect: non-scaling-stroke; }
 
 .mark { position: absolute; right: -2px; left: -2px; min-height: 0.1px; outline: 2px solid #123a5e; pointer-events: none; }
+
+/* Each core's name is right beside it then. */
+@media (max-height: 400px) and (min-width: 480px) {
+  .names { display: none; }
+}

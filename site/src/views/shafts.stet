@@ -26,6 +26,11 @@ pub view Shafts(cores: List<Core>, steps_ago: Int, on.choose: Int) {
         <Shaft core={core} scale={@scale} steps_ago={steps_ago} on.choose={on.choose(value)}/>
       }
     </div>
+    if cores.size > 1 {
+      <p class="names">
+        for i, core in cores key i { <span>{name_of(core.spot)}</span> }
+      </p>
+    }
   </div>
 }
 
