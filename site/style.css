@@ -61,7 +61,8 @@ dialog.leaf {
   color: #33291f;
 }
 
-.leaf > header { position: sticky; top: 0; z-index: 1; display: flex; align-items: center; gap: 0.5rem; margin: 0; padding: clamp(0.25rem, 1.5vh, 0.75rem) 0; background: inherit; box-shadow: 0.5rem 0 #f8f1e1, -0.5rem 0 #f8f1e1; }
+.leaf > header { position: sticky; top: 0; z-index: 1; display: flex; align-items: center; gap: 0.5rem; margin: 0; padding: clamp(0.125rem, 2vh - 0.4rem, 0.6rem) 0; background: inherit; box-shadow: 0.5rem 0 #f8f1e1, -0.5rem 0 #f8f1e1; }
+.leaf > header button { flex: none; margin: 0; }
 .leaf > header h2 { flex: 1; margin: 0; color: #75603f; font: 600 0.7rem var(--font-sans); letter-spacing: 0.16em; text-transform: uppercase; white-space: nowrap; }
 
 @media (max-width: 860px) and (orientation: portrait) {

@@ -49,3 +49,8 @@ h3 { margin: 0; font: 500 1.5rem/1.15 var(--font-heading); }
   .water { min-height: 3rem; }
   .entry { min-height: 6rem; }
 }
+
+@container (max-width: 10rem) {
+  .water, .entry { font-size: 0.75rem; }
+  .water strong { white-space: nowrap; }
+}

@@ -14,5 +14,5 @@ line { stroke: #0f6f8f; }
 .dark { fill: #86b3d1; }
 
 .span, .dot { position: absolute; pointer-events: none; }
-.span { top: 0; bottom: 0; outline: 1px solid #d9480f; background: rgb(255 170 60 / 0.3); }
+.span { top: 0; bottom: 0; outline: 1px solid #d9480f; background: rgb(255 170 60 / 0.14); }
 .dot { width: 0.6rem; height: 0.6rem; border: 2px solid white; border-radius: 50%; background: #d9480f; translate: -50% -50%; }

@@ -11,6 +11,11 @@ h3 { margin: 0; font: 500 clamp(1.05rem, 3.4vmin, 1.4rem) / 1.2 var(--font-headi
 /* It has room for two lines, so the controls hold still as she aims. */
 p { min-height: 2rem; margin: 0; color: #75603f; font-size: 0.8rem; line-height: 1rem; }
 
+/* The slice shrinks to leave room for the controls under it. */
+@media (orientation: portrait) {
+  .slice { width: min(100%, (100dvh - 17rem) * 640 / 340); margin: 0 auto; }
+}
+
 @media (orientation: landscape) {
   form { grid-template-columns: minmax(0, 1fr) clamp(14rem, 36%, 18rem); }
 }
