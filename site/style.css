@@ -80,16 +80,22 @@ dialog.leaf {
 
 /* The tools share the helm's column, and mustn't widen it. So they run on to the left of it, or
    shed some words and pictures where the island's name needs that room. */
-@media (min-width: 700px) {
+@media (min-width: 760px) {
   .tools { contain: inline-size; }
   .tools button { flex: none; }
 }
 
-@media (max-width: 699px) {
+@media (max-width: 759px) {
   .tools { gap: 0.25rem; }
   .drill { aspect-ratio: 1; padding: 0; }
   .open-log { padding: 0 0.4rem; }
   .drill span, .open-log svg { display: none; }
+}
+
+/* A touch screen gets larger buttons, which would push the chart out of the smallest windows. */
+@media (max-height: 319px), (max-width: 419px) and (max-height: 520px) {
+  .instruments button:is(.icon, .glass, .sunny) { height: 2rem; min-height: 0; font-size: 0.875rem; }
+  .instruments button.icon { width: 2rem; min-width: 0; }
 }
 
 /* A narrow window on its side has no room for the hint between the past and the helm. */

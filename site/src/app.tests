@@ -194,6 +194,15 @@ test "in any window from 320 by 400 or 480 by 280 up, every control is in reach"
   expect misfits(tab, selector) == []
 }
 
+test "on a touch screen too, every control is in reach in any of those windows" {
+  set_time_limit(240s)
+  tab = set_out(has_touch: true)
+  tab.set_reduced_motion(true)
+  tab.tap("Sail to Two Shores")
+  wait(1s)
+  expect misfits(tab, ".instruments :is(h1, h2, button, input)") == []
+}
+
 test "in any of those windows, the chain's age is in full view, and clear of all text and controls" {
   set_time_limit(240s)
   tab = set_out()

@@ -3,8 +3,9 @@ import json
 import test_tabs { BrowserTab, css, open_blank_tab }
 
 // Painting is most of what a test costs, so this has few frames.
-pub fn set_out(width: Int = 1000, height: Int = 640) -> BrowserTab {
+pub fn set_out(width: Int = 1000, height: Int = 640, has_touch: Bool = false) -> BrowserTab {
   tab = open_blank_tab()
+  if has_touch { tab.add_touch_screen() }
   tab.resize(width, height)
   tab.visit("/")
   tab.set_frame_rate(2)

@@ -1,4 +1,4 @@
-import test_tabs { BrowserTab, css, open_blank_tab, open_tab, wait }
+import test_tabs { BrowserTab, css, open_tab, wait }
 
 import ./browsing { read, set_out, store_cores, with_cores, with_finds }
 
@@ -121,11 +121,7 @@ fn out_of_reach(tab: BrowserTab, dialog: Str, width: Int, height: Int) -> List<T
 test "in the smallest windows, a finger can drill, read and compare two cores, and close them" {
   set_time_limit(240s)
   (width, height) = each((320, 400), (480, 280))
-  tab = open_blank_tab()
-  tab.add_touch_screen()
-  tab.resize(width, height)
-  tab.visit("/")
-  tab.set_frame_rate(2)
+  tab = set_out(width: width, height: height, has_touch: true)
   tab.set_reduced_motion(true)
   for (island, turn, column, nudge) in [
     ("Garland", "Next side", 64, "Nearer the middle"),
