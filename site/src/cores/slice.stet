@@ -19,8 +19,11 @@ pub fn slice_frame(island: Island, spoke: SpokeNumber) -> Frame {
   }
 
   age = island.volcano.age
+  columns = island.spokes[spoke].columns
   var highest = island.volcano.waterline(age), lowest = highest
-  for column in island.spokes[spoke].columns {
+  for i, column in columns {
+    invariant every seen in columns[..i] { seen.top <= highest and lowest <= seen.rock_at(age) }
+
     (highest, lowest) = (max(highest, column.top), min(lowest, column.rock_at(age)))
   }
 
