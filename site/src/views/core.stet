@@ -70,7 +70,7 @@ view Reader(core: Core, steps_ago: Int, on.choose: Int) {
 view Moments(core: Core, steps_ago: Int, on.choose: Int) {
   <div>
     if core.water.is_empty() {
-      <p class="blank">"No entries yet. They begin when the eruptions end."</p>
+      <p class="blank">"It has no entries, since the volcano is still erupting."</p>
     } else {
       <Curve core={core} steps_ago={steps_ago} on.choose={on.choose(value)}/>
       <Stepper

@@ -56,6 +56,7 @@ test "bare rock has its one gap, and Kindling says that it's still erupting" {
   )
   tab = with_cores([spot])
   expect read(tab, ".summary").starts_with("Bare volcano rock.") and entry(tab) == expected
+  expect tab.is_visible("It has no entries, since the volcano is still erupting.") == (spot.0 == 0)
   expect read(tab, ".extent").contains("above") == (spot.2 == 0)
 }
 
