@@ -44,6 +44,16 @@ test "with 12 cores, a find's new core is refused until one is discarded" {
   expect listed(tab)[0] == "High Fern, 30°, 500 m" and listed(tab)[11] == "Garland, 180°, 3,150 m"
 }
 
+test "a double click discards one core, and not the next as well" {
+  set_time_limit(120s)
+  tab = set_out()
+  store_cores(tab, [(4, 180, 3150), (2, 120, 4650), (0, 0, 0)])
+  tab.press("l")
+  tab.double_click("Discard Garland, 180°, 3,150 m")
+  tab.press_in("Discard Kindling, 0°, 0 m", "enter")
+  expect listed(tab) == ["Two Shores, 120°, 4,650 m"]
+}
+
 test "a core whose island or distance doesn't exist is dropped, and all the rest loads" {
   set_time_limit(120s)
   tab = with_finds(three_finds)

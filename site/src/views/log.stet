@@ -104,10 +104,12 @@ view Cores() {
       for spot in drilling.kept key name_of(spot) {
         <li>
           <button class="link" on.click={drilling.open(spot)}>{name_of(spot)}</button>
+
+          // The second half of a double click would land on the next core's button.
           <button
             class="ghost small"
             aria-label="Discard {name_of(spot)}"
-            on.click={drilling.discard(spot)}
+            on.click={if event.click_count <= 1 { drilling.discard(spot) }}
           >
             "Discard"
           </button>
