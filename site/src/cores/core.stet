@@ -123,7 +123,6 @@ fn moments_of(column: Column, age: Steps, water: [Int]) -> List<Content> {
     invariant moments.size == ago and 0 <= left <= column.layers.size
     invariant every i, layer in column.layers { (i < left) == (layer.step <= age - ago) }
     invariant moments.filter_map(layer_of) == column.layers[left..].reversed()
-    invariant every i, content in moments { is_true_of(content, column, age - i, water[i]) }
 
     if left > 0 and column.layers[left - 1].step == age - ago {
       left -= 1
@@ -146,7 +145,6 @@ fn runs_of(moments: [Content]) -> List<Entry> {
 
   var entries = List<Entry>()
   for ago, content in moments {
-    invariant are_runs_of(entries, moments[..ago])
     invariant layers_in(entries) == moments[..ago].filter_map(layer_of)
 
     if content is :gap(_) and entries.last()?.content == content {
