@@ -16,7 +16,7 @@ It's written in Stet, whose pages are experimental. It has only been tried in Ch
 - **Each entry has a cutaway.** "Watch it form" replays it, and pointing at a layer dates it. So do the arrow keys, once Tab has reached the picture. They start at the find, and go ten cells at a time with Shift.
 - **"Its past"** winds back the island in front of you, until an atoll is a mountain again.
 - **"Drill a core"**, or `D`, drills on any of an island's 12 sides, up to 6,350 m from its middle. It can't be used under sail or in the past. "Drill here" in the log drills at a find, from anywhere.
-- **Read a core** an entry or a moment at a time, beside a curve of the water over it. The log keeps 12, and any two can be compared.
+- **Read a core** an entry or a moment at a time, beside a curve of the water over it. The log keeps 12. Open one, and "Compare with…" sets another beside it.
 
 ## The rules
 
@@ -60,19 +60,27 @@ Turning inks into pixels is only tested, by reading every pixel back by the key,
 
 That's a limit on what a cutaway shows: a layer that's thinner than a row can fall between two rows, and on an old island many do. The Sleeper's "Whole island" shows 28% of the layers in its columns, and its "Close up" 78%.
 
-**A core has exactly the layers simulated at its spot, however thin, in order of age.**
+**A core has exactly the layers simulated at its spot, however thin, in order of age.** Proved, for every spot: its layers are those of that column, youngest first, and each has the one moment in which it was laid.
 
-**A core accounts for every moment since the eruptions exactly once, and no gap's reason is false for any moment in it.** A gap is "Dry" if the ground was above that moment's sea, "Too deep" if more than 50 m below it, and otherwise "Sunlit, but nothing grew". A new gap starts just when that reason changes.
+**A core accounts for every moment since the eruptions exactly once, and no gap's reason is false for any moment in it.** These are proved:
 
-**The log keeps up to 12 cores, in the order drilled.** Drilling a kept spot opens it, and a 13th is refused. Cores aren't finds. A damaged core is dropped, and takes no find or other core with it.
+- Its entries run from today back to the first moment after the eruptions, and each moment is in just one.
+- Nothing was laid in any moment of a gap. It's "Dry" just when the ground was above that moment's sea, "Too deep" just when it was more than 50 m below, and otherwise "Sunlit, but nothing grew". Two gaps in a row never have the same reason.
+- The water at each moment is measured to the top of the layers from earlier moments. Where there are none, it's measured to the rock as the cutaway shows it at that moment, after that moment's rain.
+- For any number of years ago, a core gives the entry that has that moment. Otherwise it's "Still erupting" for the island's first 300,000 years, and "Not yet formed" before that.
+- The scale of depth takes in the ground and the rock of each core that's shown, and the curve's scale takes in every moment. The slice has the ground and the rock in its frame wherever she aims.
 
-**Two cores are compared at the same number of years ago,** on one scale of depth below today's sea.
+What the page makes of a core is only tested: its words, counts and figures, its pictures, what the pointer and the keys choose, and that two cores are read at the same moment. So is that "Drill here" is at its find, and that "Drill a core" can't be used under sail or in the past.
+
+A layer that's thinner than a pixel may not show in the picture, but it's marked there when she steps to it. The curve runs from today on the left, and gives the sunlit 50 m over a quarter of its height, so what's above and below that band is squeezed. Its reading is to the meter, or to the centimeter within a meter of the surface or of the 50 m line.
+
+**The log keeps up to 12 cores, in the order drilled.** Proved of its list: it never has more than 12, or a spot twice. A spot is refused just when it's new and there are 12. A new one goes last, and discarding one leaves the rest in order. Each side is simulated by itself, so the middle counts as a different spot at each bearing. Saving is only tested, as is that a damaged core is dropped alone. Cores are saved apart from the finds, so if their whole list can't be read, the finds still load.
 
 **The traveler is never shown inside the ground, today or in the past.** When an island is wound to another moment and she's in its lagoon, or too close to its new slope, she's moved out to open water at once. That she keeps out of the simulated ground is only tested. The tests run the helm's own rules, and measure her against all seven islands after each frame: with random orders, drags and windings, from every find to every other, round each lagoon, and away from islands that are wound back. Proved: setting a course brings back today, and she's never bound for a lagoon in the past. The view adds bumps and islets to the ground, and her lens rides over them. Proved: the terrain is never drawn from a point below the drawn ground. Looking up that ground's height is only tested.
 
 It's also proved that each island is older than the last, that each age is a whole number of ice ages, and that no two have the same pace of sinking.
 
-The rest is only tested: that the page shows the name that the rule gave, that the chain runs from peak to ring to drowned summit, that the scenery raises no volcano on an atoll, the figures in the log, that each order and sideways drag moves her as it says, that the hints lead to every find, and that the controls and the chain's age fit a window from 320 by 400 or 480 by 280 pixels up.
+The rest is only tested: that the page shows the name that the rule gave, that the chain runs from peak to ring to drowned summit, that the scenery raises no volcano on an atoll, the figures in the log, that each order and sideways drag moves her as it says, that the hints lead to every find, and that the controls and the chain's age fit a window from 320 by 400 or 480 by 280 pixels up. In a small window, a core scrolls under its header.
 
 A proof is about calls that return, so none rules out a panic. Indexes and sums that the compiler can't prove safe are checked at run time.
 
@@ -90,9 +98,10 @@ All of it is in site/src.
 |-|-|
 | geology/ | The simulation, and the naming of islands |
 | finds/ | What there is to find, its story, and its cutaway and how that's read |
+| cores/ | What a core holds, how it's worded and scaled, and which are kept |
 | voyage/ | What each order does, and how the traveler moves |
 | scene/ | The picture on the 2D canvas. Its terrain is ray cast, as Wasm |
-| helm.stet, logbook.stet | The page's state |
+| helm.stet, logbook.stet, drilling.stet | The page's state |
 | app.stet, views/ | The markup |
 
-It uses Stet's look, icons, dialog, tabs, tooltips, shortcuts and gestures. It leaves extra/zoomable, since the close-up is cut afresh at a finer scale and not enlarged; extra/data_table, since the log's contents are a list of buttons with no columns to sort; and toasts, since a find opens the log itself.
+It uses Stet's look, icons, dialog, tabs, toasts, tooltips, shortcuts and gestures. It leaves extra/zoomable, since the close-up is cut afresh at a finer scale and not enlarged; extra/data_table, since the log's finds and cores are lists of buttons with no columns to sort, and a core is read an entry at a time; and extra/panes, since two cores share one scale and have no divider to move.
