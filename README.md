@@ -14,9 +14,10 @@ It's written in Stet, whose pages are experimental. It has only been tried in Ch
 - **Circle and dive** by dragging the sea, or with the arrow keys or the buttons. `?` lists the keys.
 - **Follow the hints** to 14 finds, such as terraces and lagoons, and "Look closer" to log each one. The log is kept in your browser.
 - **Each entry has a cutaway.** "Watch it form" replays it, and pointing at a layer dates it. So do the arrow keys, once Tab has reached the picture. They start at the find, and go ten cells at a time with Shift.
-- **"Its past"** winds back the island in front of you, until an atoll is a mountain again.
+- **"Its past"** winds back the island in front of you, until an atoll is a mountain again. Its stops are 100,000 years apart, or 10,000 on Kindling. From between two, the left and right arrow keys go to the next stop that way, and a replay goes on by the stops once the eruptions are over. Up and down still rise and dive.
 - **"Drill a core"**, or `D`, drills on any of an island's 12 sides, up to 6,350 m from its middle. It can't be used under sail or in the past. "Drill here" in the log drills at a find, from anywhere.
 - **Read a core** an entry or a moment at a time, beside a curve of the water over it. The log keeps 12. Open one, and "Compare with…" sets another beside it.
+- **"See it then"** in a core takes her, from anywhere, to the surface at its island and bearing, at the moment chosen in it. Each of two cores has its own, which can't be used while that core says "Not yet formed".
 
 ## The rules
 
@@ -72,7 +73,9 @@ That's a limit on what a cutaway shows: a layer that's thinner than a row can fa
 
 What the page makes of a core is only tested: its words, counts and figures, its pictures, what the pointer and the keys choose, and that two cores are read at the same moment. So is that "Drill here" is at its find, and that "Drill a core" can't be used under sail or in the past.
 
-A layer that's thinner than a pixel may not show in the picture, but it's marked there when she steps to it. The curve runs from today on the left, and gives the sunlit 50 m over a quarter of its height, so what's above and below that band is squeezed. Its reading is to the meter, or to the centimeter within a meter of the surface or of the 50 m line.
+A layer that's thinner than a pixel may not show in the picture, but it's marked there when she steps to it. The curve runs from today on the left, and gives the sunlit 50 m over a quarter of its height, so what's above and below that band is squeezed. Its reading is to the meter, or to the centimeter within a meter of the surface or of the 50 m line. Where a layer was laid at that moment, it says that the depth is "before this layer".
+
+**"See it then" brings her to the core's own island at exactly the moment that she chose.** From another island she sails there, as with "Go there". She sees today on the way, and the island is wound back as she arrives. Setting another course on the way gives that moment up.
 
 **The log keeps up to 12 cores, in the order drilled.** Proved of its list: it never has more than 12, or a spot twice. A spot is refused just when it's new and there are 12. A new one goes last, and discarding one leaves the rest in order. Each side is simulated by itself, so the middle counts as a different spot at each bearing. Saving is only tested, as is that a damaged core is dropped alone. Cores are saved apart from the finds, so if their whole list can't be read, the finds still load.
 
