@@ -1,5 +1,5 @@
 import ../geology/chain { volcanoes }
-import ./wording { details_of, kind_of, summary }
+import ./wording { details_of, kind_of, summary, water_at }
 
 fn chain() -> List<Island> { volcanoes.map(volcano => Island(volcano)) }
 
@@ -70,6 +70,19 @@ test "a moment before a core's first is in the eruptions, or before the island" 
   core = drill_at("Two Shores", 120, 4650)
   expect [0, 200, 201, 209, 210, 240, 241].map(ago => core.record_at(ago))
     == [:entry(0), :entry(0), :entry(1), :entry(5), :erupting, :erupting, :unformed]
+}
+
+test "the water is said to be before a layer in just the moments that have one, coral or sand" {
+  islands = chain()
+  island = each(0..7)
+  (core, age) = (drill(islands, Spot { island, spoke: 6, column: 63 }), volcanoes[island].age)
+  layers = islands[island].spokes[6].columns[63].layers
+  for ago in 0..age - 30 {
+    expect water_at(core, ago)?.ends_with(" m deep before this layer.")
+      == layers.any(layer => layer.step == age - ago)
+  }
+
+  expect water_at(core, age - 30) is none and water_at(core, age + 1) is none
 }
 
 test "on a whole side of each island, every moment of every core agrees with that moment's survey" {

@@ -38,19 +38,26 @@ pub fn details_of(entry: Entry) -> Text {
     + "begun in {exact_meters(layer.waterline - layer.base)} of water"
 }
 
+// A moment's own layer isn't counted, so the water may be deeper than the drill says that it is.
+pub fn water_at(core: Core, steps_ago: Size) -> Text? {
+  :entry(at) = core.record_at(steps_ago) else return none
+  water_words(core.water[steps_ago], is_before_layer: core.entries[at].content is :layer(_))
+}
+
 // This is to the meter, unless rounding would put the ground on the surface or on the sunlit 50 m.
-pub fn water_words(depth: Int) -> Text {
+// A layer is only ever laid under water.
+pub fn water_words(depth: Int, is_before_layer: Bool = false) -> Text {
   if depth == 0 { return "The ground is level with the sea." }
   is_close = depth.abs() < meter or 0 < (depth - sunlit_depth).abs() < meter
   figure = if is_close { exact_meters(depth) } else { meters(depth) }
   if depth < 0 {
     "The ground stands {figure} above the sea."
   } else {
-    "The water is {figure} deep."
+    "The water is {figure} deep{if is_before_layer { " before this layer" } else { "" }}."
   }
 }
 
-expect [-11_103, -30, 0, 5000, 5001].map(water_words) == [
+expect [-11_103, -30, 0, 5000, 5001].map(depth => water_words(depth)) == [
   "The ground stands 111 m above the sea.",
   "The ground stands 0.30 m above the sea.",
   "The ground is level with the sea.",

@@ -8,7 +8,7 @@ import ./stepper { Stepper }
 
 import ../cores/core { Core, drill }
 import ../cores/spot { Spot }
-import ../cores/wording { details_of, extent, kind_of, name_of, summary, water_words }
+import ../cores/wording { details_of, extent, kind_of, name_of, summary, water_at }
 import ../drilling
 import ../finds/section { band_note }
 import ../helm
@@ -85,7 +85,7 @@ view Moments(core: Core, steps_ago: Int, on.choose: Int) {
     }
     <p class="water" role="status">
       <strong>{moment(steps_ago)}</strong>
-      if core.water.get(steps_ago) is some(depth) { " " <span>{water_words(depth)}</span> }
+      if water_at(core, steps_ago) is some(reading) { " " <span>{reading}</span> }
     </p>
   </div>
 }

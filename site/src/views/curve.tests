@@ -16,7 +16,7 @@ test "at Garland's reef, the ground stands 111 m above the sea 20,000 years ago"
   tab = with_cores([(4, 180, 3150)])
 
   // Today's water is what there was before today's coral grew.
-  expect read(tab, ".water") == "Today The water is 11 m deep."
+  expect read(tab, ".water") == "Today The water is 11 m deep before this layer."
 
   // This spot began high on the volcano's slope.
   expect read(tab, ".levels span, .ends span")
@@ -25,6 +25,14 @@ test "at Garland's reef, the ground stands 111 m above the sea 20,000 years ago"
   tab.press_in("Moment", "right")
   expect read(tab, ".water, .entry strong, .entry span")
     == "20,000 years ago The ground stands 111 m above the sea. | Dry | 10,000 to 90,000 years ago"
+}
+
+test "at Two Shores' terrace, the water is before a layer just when one was laid" {
+  set_time_limit(120s)
+  tab = with_cores([(2, 120, 4650)])
+  expect read(tab, ".water") == "Today The water is 638 m deep."
+  tab.press_in("Moment", "end")
+  expect read(tab, ".water") == "2.09 million years ago The water is 16 m deep before this layer."
 }
 
 test "pointing at the curve chooses a moment and its entry, and an entry is marked on the curve" {
@@ -38,7 +46,7 @@ test "pointing at the curve chooses a moment and its entry, and an entry is mark
   tab.pointer_down()
   tab.point_at(css(".plot"), across(tab, 207, 210), 20.0)
   expect read(tab, ".water, .entry small")
-    == "2.07 million years ago The water is 15 m deep. | Entry 4 of 6"
+    == "2.07 million years ago The water is 15 m deep before this layer. | Entry 4 of 6"
   tab.pointer_up()
 
   // The entry before that is the five dry moments from 2.02 million years ago.
