@@ -3,11 +3,15 @@ import icons { Icon }
 
 import ../geology/chain { volcanoes }
 import ../helm
+import ../voyage/passage { stop_for }
 import ../words { moment }
 
 pub view Past() {
   live age = Int(volcanoes[helm.nearest].age)
   live label = if helm.replay_life.running { "Pause" } else { "Replay this island's life" }
+
+  // A browser would round a moment between two stops to one of them, and then not move to that one.
+  live step = if helm.steps_ago % helm.time_stride == 0 { helm.time_stride } else { 1 }
 
   <div class="past glass">
     <button
@@ -26,11 +30,11 @@ pub view Past() {
         aria-label="This island's past"
         min="0"
         max={@age}
-        step={helm.time_stride}
+        step={@step}
         value={@age - helm.steps_ago}
         aria-valuetext={moment(helm.steps_ago)}
         disabled={helm.is_sailing}
-        on.input={helm.look_back(@age - value)}
+        on.input={helm.look_back(stop_for(@age - value, helm.steps_ago, helm.time_stride))}
         on.keydown={if event.key is "ArrowLeft" | "ArrowRight" { event.stop_propagation() }}
       />
     </div>

@@ -43,6 +43,23 @@ test "nothing can be found in the past, and a replay comes back to today" {
   expect read(tab, ".marker") == "Look closer"
 }
 
+test "from a replay that's paused between two stops, each arrow key goes a stop that way" {
+  set_time_limit(120s)
+  tab = set_out(width: 400, height: 700)
+  tab.set_reduced_motion(true)
+  tab.click("Sail to High Fern")
+  wait(1s)
+  tab.click("Replay this island's life")
+  wait(1750ms)
+  tab.click("Pause")
+  expect read(tab, ".past strong") == "780,000 years ago"
+  (key, first, second) = each(("left", 800, 900), ("right", 700, 600))
+  for thousands in [first, second] {
+    tab.press_in("This island's past", key)
+    expect read(tab, ".past strong") == "{thousands},000 years ago"
+  }
+}
+
 test "sailing away ends a replay" {
   set_time_limit(120s)
   tab = set_out()

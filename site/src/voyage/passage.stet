@@ -101,6 +101,24 @@ pub fn Passage.time_stride(self) -> Int {
   if @age() > last_eruption { steps_per_ice_age } else { 1 }
 }
 
+// The stop of "Its past" that she comes to when its slider is moved to `asked`. A key moves it a
+// single step from between two stops, and that counts as far as the next one.
+pub fn stop_for(asked: Size, shown: Int, stride: Int) -> Int {
+  require stride == 1 or stride == steps_per_ice_age
+  claim result % stride == 0
+  claim if asked % stride == 0 { result == asked }
+  claim if asked == shown + 1 {
+    shown < result <= shown + stride
+  } else if asked == shown - 1 {
+    shown - stride <= result < shown
+  } else {
+    (result - asked).abs() <= stride / 2
+  }
+
+  reach = if asked == shown + 1 { stride - 1 } else if asked == shown - 1 { 0 } else { stride / 2 }
+  (asked + reach) / stride * stride
+}
+
 // She watches from the surface, since the ground is about to move.
 pub fn Passage.look_back(edit self, steps: Int) {
   claim @steps_ago == if (old @voyage).is_sailing() { old @steps_ago } else { steps }
@@ -115,8 +133,10 @@ pub fn Passage.begin_replay(edit self) {
   @look_back(if @steps_ago == 0 { @age() } else { @steps_ago })
 }
 
-// The eruptions are over so soon that they're shown a step at a time.
+// The eruptions are over so soon that they're shown a step at a time. After them, it goes from
+// stop to stop.
 pub fn Passage.continue_replay(edit self) {
   is_erupting = @age() - @steps_ago < last_eruption
-  @steps_ago = max(0, @steps_ago - if is_erupting { 1 } else { @time_stride() })
+  @steps_ago =
+    stop_for(max(0, @steps_ago - 1), @steps_ago, if is_erupting { 1 } else { @time_stride() })
 }

@@ -24,6 +24,22 @@ test "a replay shows each step of the eruptions, and then each ice age up to tod
   expect shown == List.filled_by(31, step => Int(step)) + [40, 50, 60, 70, 80]
 }
 
+test "from between two stops, a replay goes on to the next, and then by the stops to today" {
+  var passage = Passage(), shown = List<Int>()
+  islands = chain()
+  passage.obey(:sail_on)
+  passage.advance(20.0, Relief(islands[0].today()), islands)
+  expected = each<List<Int>>([2], [21, 20, 10], [29, 20, 10])
+  passage.look_back(expected[0])
+  passage.begin_replay()
+  while passage.steps_ago > 0 {
+    shown.push(passage.steps_ago)
+    passage.continue_replay()
+  }
+
+  expect shown == expected
+}
+
 // A passage with the ground that the page would show: today's, but for the island that she's at.
 type Trial { passage: Passage, islands: List<Island>, sites: List<Site>, shown: List<Relief> }
 
