@@ -11,7 +11,7 @@ pub live surveys = @islands.map(island => island.today())
 var passage = Passage()
 
 pub live voyage = @passage.voyage
-pub live steps_ago = @passage.steps_ago
+pub live steps_ago = @passage.steps_ago()
 pub live time_stride = @passage.time_stride()
 pub live nearest = @voyage.nearest_island()
 pub live is_sailing = @voyage.is_sailing()

@@ -1,5 +1,6 @@
 // The orders that the traveler can give, and what they do to her voyage and to the moment that's
 // shown. The helm keeps one of these, and a test can sail another with no page.
+import ../cores/spot { Spot }
 import ../geology/chain { island_count, volcanoes }
 import ../geology/island { Island, Survey }
 import ../geology/relief { Relief }
@@ -22,13 +23,24 @@ pub table Order | label: Str     | keys: Str {
 pub type Passage {
   pub readonly voyage: Voyage,
 
-  // How far she has wound back the island that she's at. It's always 0 while she sails.
-  pub readonly steps_ago: Int = 0,
+  // How far she has wound back the island that her course is for. It shows once she's there.
+  winding: Int = 0,
 }
   // She's never bound for a lagoon in the past, where there may be a mountain in its place.
-  claim @steps_ago == 0 or not @voyage.course.is_in_lagoon
+  claim @winding == 0 or not @voyage.course.is_in_lagoon
 
 pub fn Passage.new() -> Passage { Passage { voyage: Voyage(0) } }
+
+// How far the nearest island is shown wound back. It's always 0 while she sails.
+pub fn Passage.steps_ago(self) -> Int {
+  claim @voyage.is_sailing()
+    or (@voyage.nearest_island() == @voyage.course.island and result == @winding)
+
+  // No island that she passes is shown at the moment that she chose for another.
+  claim if @voyage.is_sailing() or @voyage.nearest_island() != @voyage.course.island { result == 0 }
+
+  if @voyage.is_sailing() { 0 } else { @winding }
+}
 
 // How an island is shown when it's wound back this far.
 pub fn wound_back(island: Island, steps_ago: Int) -> Survey {
@@ -47,7 +59,10 @@ pub fn Passage.can_obey(self, order: Order) -> Bool {
 }
 
 pub fn Passage.obey(edit self, order: Order) {
-  claim @voyage.course.island == old @voyage.course.island or @steps_ago == 0
+  // She keeps her moment for just as long as she keeps to her island.
+  claim @winding
+    == if @voyage.course.island == old @voyage.course.island { old @winding } else { 0 }
+  claim order is :sail_on | :sail_back or @voyage.course.island == old @voyage.course.island
 
   if not @can_obey(order) { return }
   match order {
@@ -62,14 +77,26 @@ pub fn Passage.obey(edit self, order: Order) {
 }
 
 pub fn Passage.steer(edit self, course: Course) {
-  claim @steps_ago == 0 and identical(@voyage.course, course)
+  claim @winding == 0 and @steps_ago() == 0 and identical(@voyage.course, course)
 
-  @steps_ago = 0
+  @winding = 0
   @voyage.set_course(course)
+}
+
+// Sets a course for the surface on a spot's side of its island, as it was at a moment.
+pub fn Passage.see_then(edit self, spot: Spot, steps_ago: Int) {
+  require 0 <= steps_ago <= volcanoes[spot.island].age
+  claim @voyage.course.island == spot.island and @winding == steps_ago
+  claim @voyage.course.bearing == F64(spot.spoke * 30) and @voyage.course.depth == 0.0
+
+  @steer(Course { island: spot.island, bearing: F64(spot.bearing()) })
+  @winding = steps_ago
 }
 
 // The world follows the pointer, so a drag upward takes her down. It goes further in deep water.
 pub fn Passage.drag(edit self, right: F64, down: F64) {
+  claim @winding == old @winding and @voyage.course.island == old @voyage.course.island
+
   if @voyage.is_sailing() { return }
   if right.abs() >= down.abs() {
     @voyage.circle(right * 0.2)
@@ -80,17 +107,18 @@ pub fn Passage.drag(edit self, right: F64, down: F64) {
 
 // `relief` is that of the nearest island as it's shown, which the caller keeps between frames.
 pub fn Passage.advance(edit self, seconds: F64, relief: Relief, islands: [Island]) {
-  claim @steps_ago == old @steps_ago and identical(@voyage.course, old @voyage.course)
+  claim @winding == old @winding and identical(@voyage.course, old @voyage.course)
 
   moves = (seconds / longest_move).ceil().to_int_clamped(1, 1000)
   var reached: Relief? = none
   for _ in 0..moves {
-    before = @voyage.nearest_island()
+    before = (@voyage.nearest_island(), @steps_ago())
     @voyage.advance(seconds / F64(moves), reached else relief)
 
-    // One long frame can reach another island, and from there she has to steer by its relief.
-    nearest = @voyage.nearest_island()
-    if nearest != before { reached = Relief(wound_back(islands[nearest], @steps_ago)) }
+    // One long frame can reach another island or its past, and she then has to steer by that
+    // relief.
+    (nearest, steps_ago) = (@voyage.nearest_island(), @steps_ago())
+    if (nearest, steps_ago) != before { reached = Relief(wound_back(islands[nearest], steps_ago)) }
   }
 }
 
@@ -121,22 +149,25 @@ pub fn stop_for(asked: Size, shown: Int, stride: Int) -> Int {
 
 // She watches from the surface, since the ground is about to move.
 pub fn Passage.look_back(edit self, steps: Int) {
-  claim @steps_ago == if (old @voyage).is_sailing() { old @steps_ago } else { steps }
+  claim @winding == if (old @voyage).is_sailing() { old @winding } else { steps }
+  claim @steps_ago() == if (old @voyage).is_sailing() { 0 } else { steps }
 
   if @voyage.is_sailing() { return }
   @voyage.dive_to(0.0)
-  @steps_ago = steps
+  @winding = steps
 }
 
 // A replay goes on from the moment that's shown, or from the island's birth if that's today.
 pub fn Passage.begin_replay(edit self) {
-  @look_back(if @steps_ago == 0 { @age() } else { @steps_ago })
+  @look_back(if @winding == 0 { @age() } else { @winding })
 }
 
 // The eruptions are over so soon that they're shown a step at a time. After them, it goes from
 // stop to stop.
 pub fn Passage.continue_replay(edit self) {
-  is_erupting = @age() - @steps_ago < last_eruption
-  @steps_ago =
-    stop_for(max(0, @steps_ago - 1), @steps_ago, if is_erupting { 1 } else { @time_stride() })
+  claim if (old @voyage).is_sailing() { @winding == old @winding }
+
+  if @voyage.is_sailing() { return }
+  is_erupting = @age() - @winding < last_eruption
+  @winding = stop_for(max(0, @winding - 1), @winding, if is_erupting { 1 } else { @time_stride() })
 }

@@ -5,6 +5,7 @@ import ../finds/sites { Site, sites_of }
 import ../geology/relief { reach }
 import ../scene/camera { island_spacing, point_at }
 import ./pose { Pose }
+import ./voyage { turn_between }
 
 fn chain() -> List<Island> { volcanoes.map(volcano => Island(volcano)) }
 
@@ -12,12 +13,12 @@ test "a replay shows each step of the eruptions, and then each ice age up to tod
   var passage = Passage(), shown = List<Int>()
   passage.obey(:sail_on)
   passage.begin_replay()
-  expect passage.steps_ago == 0
+  expect passage.steps_ago() == 0
   islands = chain()
   passage.advance(20.0, Relief(islands[0].today()), islands)
   passage.begin_replay()
-  while passage.steps_ago > 0 {
-    shown.push(90 - passage.steps_ago)
+  while passage.steps_ago() > 0 {
+    shown.push(90 - passage.steps_ago())
     passage.continue_replay()
   }
 
@@ -32,8 +33,8 @@ test "from between two stops, a replay goes on to the next, and then by the stop
   expected = each<List<Int>>([2], [21, 20, 10], [29, 20, 10])
   passage.look_back(expected[0])
   passage.begin_replay()
-  while passage.steps_ago > 0 {
-    shown.push(passage.steps_ago)
+  while passage.steps_ago() > 0 {
+    shown.push(passage.steps_ago())
     passage.continue_replay()
   }
 
@@ -53,7 +54,7 @@ fn Trial.new() -> Trial {
 fn Trial.show(edit self) {
   for number, island in @islands {
     is_here = number == @passage.voyage.nearest_island()
-    step = island.volcano.age - if is_here { @passage.steps_ago } else { 0 }
+    step = island.volcano.age - if is_here { @passage.steps_ago() } else { 0 }
     if @shown[number].step != step { @shown[number] = Relief(island.survey(step)) }
   }
 }
@@ -74,14 +75,20 @@ fn Trial.run(edit self, frames: Int, seconds: F64) {
       }
     }
 
-    expect @passage.steps_ago == 0 or not @passage.voyage.is_sailing()
+    expect @passage.steps_ago() == 0 or not @passage.voyage.is_sailing()
   }
+}
+
+// Any side of any island, and any moment of that island's life.
+fn any_sight(edit dice: random.Rng) -> (Spot, Int) {
+  spot = Spot { island: dice.below(island_count), spoke: dice.below(12), column: dice.below(128) }
+  (spot, dice.below(volcanoes[spot.island].age + 1))
 }
 
 // Does any one thing that a visitor can, and lets some frames go by.
 fn Trial.do_anything(edit self, edit dice: random.Rng) {
   age = volcanoes[@passage.voyage.nearest_island()].age
-  match dice.below(12) {
+  match dice.below(13) {
     0 | 1 | 2 => @passage.obey(Order.all[dice.below(Order.all.size)])
     3 | 4 => @passage.drag(F64(dice.below(1200) - 600), F64(dice.below(1200) - 600))
     5 => @passage.drag(0.0, F64(dice.below(120) - 60))
@@ -89,6 +96,10 @@ fn Trial.do_anything(edit self, edit dice: random.Rng) {
     7 | 8 => @passage.steer(viewpoint(@sites[dice.below(@sites.size)]))
     9 => @passage.look_back(dice.below(age + 1))
     10 => @passage.begin_replay()
+    11 => {
+      (spot, steps_ago) = any_sight(edit dice)
+      @passage.see_then(spot, steps_ago)
+    }
     else => for _ in 0..dice.below(8) {
       @passage.continue_replay()
       @run(3, 0.047)
@@ -145,6 +156,44 @@ test "whatever came before, an order or a drag moves her just as it says" (seed:
     trial.passage.drag(pixels, 0.0)
     expect (trial.come_to_rest().bearing - to.bearing).is_near(pixels / 5.0, 0.001)
   }
+}
+
+test "whatever came before, she comes to a spot's side at its moment, and sees no other" (
+  seed: u64,
+) {
+  set_time_limit(120s)
+  var trial = Trial(), dice = random.new(seed)
+  for _ in 0..10 {
+    for _ in 0..3 { trial.do_anything(edit dice) }
+    (spot, steps_ago) = any_sight(edit dice)
+    trial.passage.see_then(spot, steps_ago)
+    for _ in 0..200 {
+      voyage = copy trial.passage.voyage
+      expect trial.passage.steps_ago() == if voyage.is_sailing() { 0 } else { steps_ago }
+      expect voyage.is_sailing() or voyage.nearest_island() == spot.island
+      trial.run(1, 0.1)
+    }
+
+    pose = trial.come_to_rest()
+    expect pose.along == F64(spot.island) and pose.depth == 0.0
+    expect turn_between(pose.bearing, F64(spot.spoke * 30)).is_near(0.0, 0.001)
+    expect trial.shown[spot.island].step == volcanoes[spot.island].age - steps_ago
+  }
+}
+
+test "on the way to a moment, only another course gives it up" {
+  var trial = Trial()
+  trial.passage.see_then(Spot { island: 4, spoke: 6, column: 63 }, 2)
+  trial.run(20, 0.05)
+  for order in [Order.left, :right, :dive, :rise, :surface] { trial.passage.obey(order) }
+  trial.passage.drag(0.0, -200.0)
+  trial.passage.look_back(20)
+  trial.passage.begin_replay()
+  trial.passage.continue_replay()
+  turns_aside = each(false, true)
+  if turns_aside { trial.passage.obey(:sail_back) }
+  pose = trial.come_to_rest()
+  expect (pose.along, trial.passage.steps_ago()) == if turns_aside { (3.0, 0) } else { (4.0, 2) }
 }
 
 // Takes her to a find, as "Go there" does with less motion.

@@ -31,7 +31,8 @@ pub fn Voyage.new(island: IslandNumber) -> Voyage {
   Voyage { pose: Pose { along: F64(island) }, course: Course { island } }
 }
 
-pub fn Voyage.is_sailing(self) -> Bool { (@pose.along - F64(@course.island)).abs() > 0.02 }
+// It's put this way round so that even a place that isn't a number can't count as an arrival.
+pub fn Voyage.is_sailing(self) -> Bool { not ((@pose.along - F64(@course.island)).abs() <= 0.02) }
 
 pub fn Voyage.nearest_island(self) -> IslandNumber {
   @pose.along.round().to_int_clamped(0, island_count - 1)
