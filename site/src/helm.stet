@@ -1,5 +1,6 @@
 // The state of the voyage. What each order does to it is in voyage/passage.stet.
 import ./blend { mix }
+import ./cores/spot { Spot }
 import ./geology/chain { island_count, volcanoes }
 import ./geology/island { Island }
 import ./geology/relief { Relief }
@@ -40,6 +41,11 @@ pub fn obey(order: Order) {
 pub fn steer(course: Course) {
   replay_life.stop()
   @passage.steer(course)
+}
+
+pub fn see_then(spot: Spot, steps_ago: Int) {
+  replay_life.stop()
+  @passage.see_then(spot, steps_ago)
 }
 
 pub fn sail_to(island: IslandNumber) { steer(Course { island }) }

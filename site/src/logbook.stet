@@ -2,6 +2,7 @@
 import json { Json }
 import storage
 
+import ./cores/spot { Spot }
 import ./drilling
 import ./finds/search { directions, viewpoint }
 import ./finds/sites { Site, sites_of }
@@ -55,6 +56,12 @@ pub fn close() { @is_open = false }
 
 pub fn return_to(site: Site) {
   helm.steer(viewpoint(site))
+  close()
+}
+
+pub fn see_then(spot: Spot, steps_ago: Int) {
+  helm.see_then(spot, steps_ago)
+  drilling.close()
   close()
 }
 

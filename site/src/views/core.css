@@ -25,6 +25,7 @@ h3 { margin: 0; font: 500 1.5rem/1.15 var(--font-heading); }
 /* Each reading has room for its longest words, so the controls hold still as she steps. */
 .water, .entry { margin: 0.15rem 0 0.4rem; font-size: 0.9rem; line-height: 1.3rem; }
 .water { min-height: 1.3rem; }
+.see-then { margin-bottom: 0.5rem; }
 .entry { min-height: 2.7rem; }
 .entry strong { font: 600 1.1rem/1.3rem var(--font-heading); }
 .entry small { margin-left: 0.3rem; color: #75603f; white-space: nowrap; }

@@ -12,6 +12,7 @@ import ../cores/wording { details_of, extent, kind_of, name_of, summary, water_a
 import ../drilling
 import ../finds/section { band_note }
 import ../helm
+import ../logbook
 import ../words { moment }
 
 pub view CoreDialog(spot: Spot) {
@@ -87,6 +88,13 @@ view Moments(core: Core, steps_ago: Int, on.choose: Int) {
       <strong>{moment(steps_ago)}</strong>
       if water_at(core, steps_ago) is some(reading) { " " <span>{reading}</span> }
     </p>
+    <button
+      class="see-then"
+      disabled={core.record_at(steps_ago) == :unformed}
+      on.click={logbook.see_then(core.spot, steps_ago)}
+    >
+      <Icon name={icons.history}/> "See it then"
+    </button>
   </div>
 }
 

@@ -1,0 +1,197 @@
+// "See it then", from a core to the island as it was.
+import test_tabs { BrowserTab, css, wait }
+
+import ./browsing { read, set_out, store_cores }
+
+with test_tabs
+
+const garland = "Garland, 180°, 3,150 m"
+const two_shores = "Two Shores, 120°, 4,650 m"
+const past = "This island's past"
+
+// She has one find and both cores. With less motion, each move ends at once.
+fn afloat_at(
+  island: Str,
+  width: Int = 400,
+  height: Int = 700,
+  has_touch: Bool = false,
+) -> BrowserTab {
+  tab = set_out(width: width, height: height, has_touch: has_touch)
+  tab.store(:local, "log", `{"found":["4-lagoon"]}`)
+  store_cores(tab, [(4, 180, 3150), (2, 120, 4650)])
+  tab.set_reduced_motion(true)
+  tab.click("Sail to {island}")
+  wait(1s)
+  tab
+}
+
+fn open_core(tab: BrowserTab, core: Str, steps_ago: Int) {
+  tab.press("l")
+  tab.click(core)
+  tab.type("Moment", "{steps_ago}")
+}
+
+fn use_button(tab: BrowserTab, core: Str) {
+  tab.click(css("[aria-label='{core}'] .see-then"))
+  wait(1s)
+}
+
+fn shown(tab: BrowserTab) -> Text { read(tab, ".heading h2, .stage, .past strong") }
+
+const ice_age = "Garland | Stranded reef · 6.48 million years old | 20,000 years ago"
+const today = "Garland | Atoll · 6.5 million years old | Today"
+
+test "Garland's core shows its reef in the last ice age, and the log is as it was" {
+  set_time_limit(120s)
+  tab = afloat_at("Garland")
+  saved = ["log", "cores"].map(key => tab.stored(:local, key))
+  open_core(tab, garland, 2)
+  listed = read(tab, ".contents button, .cores .link")
+  tab.click("See it then")
+  expect tab.count(css("dialog")) == 0 and shown(tab) == ice_age
+  wait(1s)
+  expect read(tab, ".figures, .position")
+    == "Volcano's peak 20 m below the sea · sunk 1,099 m | 0 m S side"
+  expect tab.value(past) == "648"
+  tab.press("l")
+  expect read(tab, ".contents button, .cores .link") == listed
+  expect ["log", "cores"].map(key => tab.stored(:local, key)) == saved
+}
+
+test "from 20,000 years ago, the keys and a replay go on to the stops" {
+  set_time_limit(120s)
+  tab = afloat_at("Garland")
+  for (key, expected) in [
+    ("left", "Garland | Atoll · 6.4 million years old | 100,000 years ago"),
+    ("right", today),
+    ("end", today),
+  ] {
+    open_core(tab, garland, 2)
+    use_button(tab, garland)
+    tab.press_in(past, key)
+    expect shown(tab) == expected and tab.attribute(past, "step") == "10"
+  }
+
+  open_core(tab, garland, 2)
+  use_button(tab, garland)
+  always(
+    () => shown(tab) == ice_age or shown(tab) == today,
+    () => {
+      tab.click("Replay this island's life")
+      wait(1s)
+    },
+  )
+  expect shown(tab) == today
+}
+
+test "from the past, the first entry brings back today, and the second is where the curve marks it" {
+  set_time_limit(120s)
+  tab = afloat_at("Garland")
+  tab.type(past, "520")
+  expect read(tab, ".past strong") == "1.3 million years ago"
+  tab.press("l")
+  tab.click(garland)
+  use_button(tab, garland)
+  expect shown(tab) == today and tab.is_enabled("Drill a core")
+  tab.press("l")
+  tab.click(garland)
+  tab.click("Older entry")
+  expect read(tab, ".water strong, .entry strong") == "10,000 years ago | Dry"
+  use_button(tab, garland)
+  expect shown(tab) == "Garland | Stranded reef · 6.49 million years old | 10,000 years ago"
+  expect read(tab, ".figures") == "Volcano's peak 86 m below the sea · sunk 1,100 m"
+}
+
+test "a core that's just been drilled shows Two Shores' first coral, and she can dive there" {
+  set_time_limit(120s)
+  tab = afloat_at("Two Shores")
+  store_cores(tab, [])
+  tab.click("Drill a core")
+  tab.type("Bearing", "120")
+  tab.type("Distance from the middle", "4650")
+  tab.click("Drill")
+  tab.press_in("Entry", "end")
+  use_button(tab, two_shores)
+  first_coral = "Two Shores | Fringing reef · 310,000 years old | 2.09 million years ago"
+  expect tab.count(css("dialog")) == 0 and shown(tab) == first_coral
+  expect read(tab, ".figures") == "Volcano's peak 1,609 m above the sea · sunk 13 m"
+  tab.click("Dive")
+  wait(1s)
+  expect shown(tab) == first_coral and read(tab, ".position") == "12 m SE side"
+}
+
+test "each of two cores shows its own island, back to its birth and no further" {
+  set_time_limit(120s)
+  tab = afloat_at("Two Shores")
+  for (steps_ago, expected) in [
+    (210, "Active volcano · 300,000 years old | 2.1 million years ago"),
+    (240, "Active volcano · 0 years old | 2.4 million years ago"),
+  ] {
+    open_core(tab, two_shores, 0)
+    tab.type("Compare with", garland)
+    tab.type(css("[aria-label='{garland}'] > :nth-child(2) input"), "{steps_ago}")
+    use_button(tab, two_shores)
+    expect shown(tab) == "Two Shores | {expected}"
+  }
+
+  tab.click("Sail to Garland")
+  wait(1s)
+  open_core(tab, two_shores, 0)
+  tab.type("Compare with", garland)
+  tab.type(css("[aria-label='{garland}'] > :nth-child(2) input"), "241")
+  expect tab.is_disabled(css("[aria-label='{two_shores}'] .see-then"))
+  use_button(tab, garland)
+  expect shown(tab) == "Garland | Stranded reef · 4.09 million years old | 2.41 million years ago"
+}
+
+test "from another island's replay, she sails by today's islands and arrives at her moment" {
+  set_time_limit(120s)
+  tab = afloat_at("Two Shores")
+  tab.set_reduced_motion(false)
+  tab.click("Replay this island's life")
+  open_core(tab, garland, 2)
+  tab.click("See it then")
+  expect read(tab, ".hint [role=status]") == "Sailing for Garland…"
+  var seen = Set<Text>()
+  for _ in 0..30 {
+    seen.add(shown(tab))
+    wait(500ms)
+  }
+
+  expect seen == Set.of([
+    "Two Shores | Barrier reef · 2.4 million years old | Today",
+    "Last Tooth | Last peak · 4.3 million years old | Today",
+    today,
+    ice_age,
+  ])
+  expect shown(tab) == ice_age and read(tab, ".position") == "0 m S side"
+  expect tab.value(past) == "648"
+}
+
+test "from down in the lagoon, or in the island's own replay, she surfaces and the moment holds" {
+  set_time_limit(120s)
+  tab = afloat_at("Garland")
+  if each(false, true) {
+    tab.click("Replay this island's life")
+  } else {
+    tab.press("l")
+    tab.click("Go there")
+    wait(1s)
+    expect read(tab, ".position") == "21 m NW side"
+  }
+
+  open_core(tab, garland, 2)
+  use_button(tab, garland)
+  expect shown(tab) == ice_age and read(tab, ".position") == "0 m S side"
+}
+
+test "Kindling's core, which has no moments to choose, shows it today" {
+  set_time_limit(120s)
+  tab = afloat_at("Garland")
+  store_cores(tab, [(0, 270, 0)])
+  tab.press("l")
+  tab.click("Kindling, 270°, 0 m")
+  use_button(tab, "Kindling, 270°, 0 m")
+  expect shown(tab) == "Kindling | Active volcano · 300,000 years old | Today"
+  expect read(tab, ".position") == "0 m W side"
+}
