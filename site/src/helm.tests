@@ -195,3 +195,79 @@ test "Kindling's core, which has no moments to choose, shows it today" {
   expect shown(tab) == "Kindling | Active volcano · 300,000 years old | Today"
   expect read(tab, ".position") == "0 m W side"
 }
+
+fn tab_to(tab: BrowserTab, control: Str) {
+  for _ in 0..30 {
+    if tab.is_focused(control) { return }
+    tab.press("tab")
+  }
+
+  expect tab.is_focused(control)
+}
+
+test "the keys alone reach the ice age, and then circle the island, wherever the focus had been" {
+  set_time_limit(120s)
+  tab = afloat_at("Garland")
+  (start, key, control) =
+    each(("Log 1/14", "enter", garland), (past, "l", garland), (past, "d", "Drill"))
+  tab_to(tab, start)
+  tab.press(key)
+  if key == "d" { tab.type("Bearing", "180") }
+  tab_to(tab, control)
+  tab.press("enter")
+  tab_to(tab, "Moment")
+  for _ in 0..2 { tab.press("right") }
+  tab_to(tab, "See it then")
+  tab.press("enter")
+  expect tab.is_focused(css(".sea"))
+  for _ in 0..3 { tab.press("left") }
+  wait(1s)
+  expect shown(tab) == ice_age and read(tab, ".position") == "0 m W side"
+}
+
+// Scrolls the core to a button, which then has to be whole in the window, and clear of the header.
+fn tap_in_view(tab: BrowserTab, core: Str, width: Int, height: Int) {
+  button = css("[aria-label='{core}'] .see-then")
+  tab.scroll_by(css(".core"), 0.0, tab.bounding_box(button).y - F64(height) / 2.0)
+  (box, header) = (tab.bounding_box(button), tab.bounding_box(css(".core header")))
+  expect 0.0 <= box.x and box.x + box.width <= F64(width) and box.height >= 32.0
+  expect header.y + header.height <= box.y and box.y + box.height <= F64(height)
+  expect not tab.overflows_horizontally(css(".core"))
+  tab.tap(button)
+  wait(1s)
+}
+
+test "in the smallest windows, a finger reaches the ice age, and either button of two cores" {
+  set_time_limit(240s)
+  (width, height) = each((320, 400), (480, 280))
+  tab = afloat_at("Garland", width: width, height: height, has_touch: true)
+  tab.tap("Log 1/14")
+  tab.tap(garland)
+  for _ in 0..2 { tab.tap("Earlier moment") }
+  tap_in_view(tab, garland, width, height)
+  expect shown(tab) == ice_age and read(tab, ".position") == "0 m S side"
+  for (core, expected) in [
+    (two_shores, "Two Shores | Active volcano · 300,000 years old"),
+    (garland, "Garland | Last peak · 4.4 million years old"),
+  ] {
+    tab.tap("Log 1/14")
+    tab.tap(garland)
+    tab.type("Moment", "210")
+    tab.type("Compare with", two_shores)
+    tap_in_view(tab, core, width, height)
+    expect shown(tab) == "{expected} | 2.1 million years ago"
+  }
+}
+
+test "a double click doesn't go on to move the slider that was under the button" {
+  set_time_limit(120s)
+  tab = afloat_at("Garland", width: 320, height: 400)
+  slider = tab.bounding_box(past)
+  open_core(tab, garland, 2)
+  box = tab.bounding_box("See it then")
+  tab.scroll_by(css(".core"), 0.0, box.y + box.height / 2.0 - slider.y - slider.height / 2.0)
+  expect tab.bounding_box("See it then").overlaps(slider)
+  tab.double_click("See it then")
+  wait(1s)
+  expect shown(tab) == ice_age
+}

@@ -63,6 +63,9 @@ pub fn see_then(spot: Spot, steps_ago: Int) {
   helm.see_then(spot, steps_ago)
   drilling.close()
   close()
+
+  // The focus might otherwise go back to "Its past", where the arrow keys would lose her moment.
+  Window.focus("sea")
 }
 
 pub fn start_over() {

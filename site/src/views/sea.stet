@@ -75,7 +75,9 @@ pub view Sea() {
   var pointers = gestures.Pointers.new()
 
   <canvas
+    id="sea"
     class="sea"
+    tabindex="-1"
     role="img"
     aria-label="{helm.islands[helm.nearest].volcano.name}, above and below the water"
     on.mount={await animate(element)}
