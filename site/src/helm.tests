@@ -84,6 +84,24 @@ test "from 20,000 years ago, the keys and a replay go on to the stops" {
   expect shown(tab) == today
 }
 
+test "from 20,000 years ago, the pointer takes the slider to a stop, or to today" {
+  set_time_limit(120s)
+  tab = afloat_at("Garland")
+  width = tab.bounding_box(past).width
+  for (from, to, expected) in [
+    (width - 8.0, width + 4.0, "650 | Today"),
+    (width / 2.0 + 1.0, width / 2.0 + 1.0, "330 | 3.2 million years ago"),
+  ] {
+    open_core(tab, garland, 2)
+    use_button(tab, garland)
+    tab.point_at(past, from, 9.0)
+    tab.pointer_down()
+    tab.point_at(past, to, 9.0)
+    tab.pointer_up()
+    expect "{tab.value(past)} | {read(tab, ".past strong")}" == expected
+  }
+}
+
 test "from the past, the first entry brings back today, and the second is where the curve marks it" {
   set_time_limit(120s)
   tab = afloat_at("Garland")

@@ -1,7 +1,7 @@
 import random
 import test_tabs { BrowserTab, css, wait }
 
-import ../browsing { read, with_finds }
+import ../browsing { read, store_cores, with_finds }
 import ../geology/island { Island }
 import ../words { moment }
 
@@ -26,7 +26,7 @@ fn true_heading(tab: BrowserTab, islands: [Island]) -> Text {
 // Does any one thing that can change the island or the moment, and lets some frames go by.
 fn do_anything(tab: BrowserTab, edit dice: random.Rng) {
   is_anchored = tab.is_enabled("This island's past")
-  match dice.below(8) {
+  match dice.below(9) {
     0 | 1 => tab.press(["n", "b"][dice.below(2)])
     2 => tab.click("Sail to {volcanoes[dice.below(7)].name}")
     3 => {
@@ -35,6 +35,12 @@ fn do_anything(tab: BrowserTab, edit dice: random.Rng) {
     }
     4 | 5 if is_anchored => tab.type("This island's past", "{dice.below(4) * 10}")
     6 if is_anchored => tab.click(css(".past button"))
+    7 => {
+      tab.press("l")
+      tab.click(css(".cores li:nth-child({1 + dice.below(2)}) .link"))
+      tab.type("Moment", "{dice.below(60)}")
+      tab.click("See it then")
+    }
     else => tab.set_reduced_motion(dice.below(2) == 0)
   }
 
@@ -45,6 +51,7 @@ test "whatever she does, every frame's heading is of one island at one moment" {
   set_time_limit(240s)
   islands = volcanoes.map(volcano => Island(volcano))
   tab = with_finds(["4-lagoon"])
+  store_cores(tab, [(4, 180, 3150), (1, 0, 6350)])
 
   // A small window is quick to paint, and this one still shows the stage's sentence.
   tab.resize(320, 530)
