@@ -1,6 +1,6 @@
 import test_tabs { BrowserTab, css, wait }
 
-import ./browsing { read, set_out, with_finds }
+import ./browsing { read, set_out, store_cores, with_finds }
 import ./geology/chain { volcanoes }
 
 with test_tabs
@@ -218,6 +218,23 @@ test "in any of those windows, the chain's age is in full view, and clear of all
   expect misfits(tab, ".instruments :is(h1, h2, p, button, input)") == []
   tab.resize(320, 400)
   expect chain_years(tab) is not none and not tab.overflows_horizontally(css(".chain-age"))
+}
+
+test "in any of those windows, the longest moment from a core is in full view" {
+  set_time_limit(240s)
+  tab = set_out(width: 400, height: 700, has_touch: each(false, true))
+  tab.set_reduced_motion(true)
+  store_cores(tab, [(6, 300, 2600)])
+  tab.press("l")
+  tab.click(css(".cores .link"))
+  tab.type("Moment", "1009")
+  tab.click("See it then")
+  wait(2s)
+  expect read(tab, ".past strong") == "10.09 million years ago"
+  expect misfits(tab, ".past strong, .instruments :is(h1, h2, button, input), .heading p, .hint")
+    == []
+  tab.resize(320, 400)
+  expect not tab.overflows_horizontally(css(".past p"))
 }
 
 test "nothing breaks under random use" {
