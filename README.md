@@ -75,15 +75,21 @@ What the page makes of a core is only tested: its words, counts and figures, its
 
 A layer that's thinner than a pixel may not show in the picture, but it's marked there when she steps to it. The curve runs from today on the left, and gives the sunlit 50 m over a quarter of its height, so what's above and below that band is squeezed. Its reading is to the meter, or to the centimeter within a meter of the surface or of the 50 m line. Where a layer was laid at that moment, it says that the depth is "before this layer".
 
-**"See it then" brings her to the core's own island at exactly the moment that she chose.** From another island she sails there, as with "Go there". She sees today on the way, and the island is wound back as she arrives. Setting another course on the way gives that moment up.
+**"See it then" brings her to the core's own island at exactly the moment that she chose.** From another island she sails there, as with "Go there". She sees today on the way, and the island is wound back as she arrives. Setting another course on the way gives that moment up. These are proved:
+
+- It sets her course for the surface at that island and bearing, and for just the moment that it's given.
+- Whenever she isn't under sail, the nearest island is the one that her course is for, and it's wound back to just that moment. No island that she passes is wound back.
+- Sailing there, circling, diving and dragging never change the moment.
+
+That she does arrive is only tested, from random states to random sides and moments of all seven islands. So is all that the page does: that the button hands on its own core and the moment that's marked, stops any replay, closes the core and the log, leaves her finds and cores alone, and gives the keys back to the sea. The rule for the next stop of "Its past" is proved never to skip one, but that the slider and the replay follow it is only tested.
 
 **The log keeps up to 12 cores, in the order drilled.** Proved of its list: it never has more than 12, or a spot twice. A spot is refused just when it's new and there are 12. A new one goes last, and discarding one leaves the rest in order. Each side is simulated by itself, so the middle counts as a different spot at each bearing. Saving is only tested, as is that a damaged core is dropped alone. Cores are saved apart from the finds, so if their whole list can't be read, the finds still load.
 
-**The traveler is never shown inside the ground, today or in the past.** When an island is wound to another moment and she's in its lagoon, or too close to its new slope, she's moved out to open water at once. That she keeps out of the simulated ground is only tested. The tests run the helm's own rules, and measure her against all seven islands after each frame: with random orders, drags and windings, from every find to every other, round each lagoon, and away from islands that are wound back. Proved: setting a course brings back today, and she's never bound for a lagoon in the past. The view adds bumps and islets to the ground, and her lens rides over them. Proved: the terrain is never drawn from a point below the drawn ground. Looking up that ground's height is only tested.
+**The traveler is never shown inside the ground, today or in the past.** When an island is wound to another moment and she's in its lagoon, or too close to its new slope, she's moved out to open water at once. That she keeps out of the simulated ground is only tested. The tests run the helm's own rules, and measure her against all seven islands after each frame: with random orders, drags and windings, from every find to every other, round each lagoon, and away from islands that are wound back. Proved: setting a course brings back today, unless it's by "See it then", and she's never bound for a lagoon in the past. The view adds bumps and islets to the ground, and her lens rides over them. Proved: the terrain is never drawn from a point below the drawn ground. Looking up that ground's height is only tested.
 
 It's also proved that each island is older than the last, that each age is a whole number of ice ages, and that no two have the same pace of sinking.
 
-The rest is only tested: that the page shows the name that the rule gave, that the chain runs from peak to ring to drowned summit, that the scenery raises no volcano on an atoll, the figures in the log, that each order and sideways drag moves her as it says, that the hints lead to every find, and that the controls and the chain's age fit a window from 320 by 400 or 480 by 280 pixels up. In a small window, a core scrolls under its header.
+The rest is only tested: that the page shows the name that the rule gave, that the chain runs from peak to ring to drowned summit, that the scenery raises no volcano on an atoll, the figures in the log, that each order and sideways drag moves her as it says, that the hints lead to every find, and that the controls, the chain's age and the moment in "Its past" fit a window from 320 by 400 or 480 by 280 pixels up. In a small window, a core scrolls under its header.
 
 A proof is about calls that return, so none rules out a panic. Indexes and sums that the compiler can't prove safe are checked at run time.
 
