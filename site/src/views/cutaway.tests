@@ -1,5 +1,6 @@
 import test_tabs { BrowserTab, css, wait }
 
+import ../blend { rgb }
 import ../browsing { read, with_finds }
 import ../geology/island { Island }
 
@@ -217,4 +218,61 @@ test "the top of The Sleeper's drowned rim is old coral, and was living only as 
     tab.point_at(css("#cutaway"), x, y)
     expect read(tab, ".reading") == reading
   }
+}
+
+// The color at a point of the picture, by its name in the key.
+fn key_at(tab: BrowserTab, x: Int, y: Int) -> Str {
+  (left, top) = on_canvas(tab, x, y)
+  seen = tab.color_at(css("#cutaway"), left, top)
+  ink = Ink.all.first_where(it => it.color == rgb(F64(seen.r), F64(seen.g), F64(seen.b)))
+  ink?.label else "not in the key"
+}
+
+// Opens a find's cutaway, and presses an arrow key on the picture.
+fn first_press(find: Str, zoom: Str) -> BrowserTab {
+  tab = with_finds([find])
+  tab.press("l")
+  tab.click(zoom)
+  for key in ["tab", "down"] { tab.press(key) }
+  tab
+}
+
+test "the pin at High Fern's reef is living coral, which wasn't there 10,000 years ago" {
+  set_time_limit(120s)
+  (zoom, x, y) = each(("Whole island", 438, 185), ("Close up", 330, 110))
+  tab = first_press("1-reef", zoom)
+  living = "Living coral, laid in the last 10,000 years under 3 m of water"
+  expect read(tab, ".reading") == living and key_at(tab, x, y) == "Living coral"
+  tab.type("Time in the cutaway", "89")
+  expect read(tab, ".reading") == "Volcanic rock" and key_at(tab, x, y) == "Volcano"
+  tab.type("Time in the cutaway", "90")
+  for (aside, reading) in [(9, "Air"), (0, living), (-9, "Air")] {
+    (left, top) = on_canvas(tab, x + aside, y - 3)
+    tab.point_at(css("#cutaway"), left, top)
+    expect read(tab, ".reading") == reading
+  }
+}
+
+test "the pin dates The Sleeper's summit as its story does, and follows the moment and the view" {
+  set_time_limit(120s)
+  (zoom, other) = each(("Whole island", "Close up"), ("Close up", "Whole island"))
+  tab = first_press("6-summit", zoom)
+  expect read(tab, ".reading") == "Old coral, laid 2.49 million years ago under 1 m of water"
+  tab.type("Time in the cutaway", "1090")
+  living = "Living coral, laid 2.5 million years ago under 27 m of water"
+  expect read(tab, ".reading") == living
+  tab.click(other)
+  expect read(tab, ".reading") == living
+}
+
+test "the first press reads today's sand in a lagoon, and the volcano at the pillow lava" {
+  set_time_limit(120s)
+  sand = "Lagoon sand, laid in the last 10,000 years under"
+  (find, reading) = each(
+    ("2-lagoon", "{sand} 53 m of water"),
+    ("3-lagoon", "{sand} 50 m of water"),
+    ("5-lagoon", "{sand} 53 m of water"),
+    ("0-lava", "Volcanic rock"),
+  )
+  expect read(first_press(find, "Whole island"), ".reading") == reading
 }
