@@ -2,7 +2,10 @@ import test_tabs { BrowserTab, css, wait }
 
 import ../blend { rgb }
 import ../browsing { read, with_finds }
+import ../finds/sites { sites_of }
 import ../geology/island { Island }
+import ../geology/strata { Column }
+import ../voyage/voyage { IslandNumber }
 
 with test_tabs
 
@@ -275,4 +278,66 @@ test "the first press reads today's sand in a lagoon, and the volcano at the pil
     ("0-lava", "Volcanic rock"),
   )
   expect read(first_press(find, "Whole island"), ".reading") == reading
+}
+
+// What's on top of a column at a step, as its name in the key and as a reading.
+fn uppermost(column: Column, step: Int, today: Int) -> (Str, Text) {
+  layer = column.layers.filter(it => it.step <= step).max_by(it => it.top)
+    else return ("Volcano", "Volcanic rock")
+  name = match layer.material {
+    :sand => "Lagoon sand"
+    :coral => if layer.step == step { "Living coral" } else { "Old coral" }
+  }
+
+  depth = meters(layer.waterline - layer.base)
+  (name, "{name}, laid {ago(today - layer.step)} under {depth} of water")
+}
+
+// The point of the picture that the ring is round.
+fn ringed(tab: BrowserTab) -> (Int, Int) {
+  (picture, ring) = (tab.bounding_box(css("#cutaway")), tab.bounding_box(css(".probe")))
+  x = (ring.x + ring.width / 2.0 - picture.x) / picture.width * 640.0
+  y = (ring.y + ring.height / 2.0 - picture.y) / picture.height * 340.0
+  (x.to_int_clamped(), y.to_int_clamped())
+}
+
+test "at every find, in both views, the pin shows and reads what's on top at the moment shown" {
+  set_time_limit(240s)
+  number = IslandNumber.of(each(0..7)) else panic("there are seven islands")
+  island = Island(volcanoes[number])
+  age = Int(island.volcano.age)
+  sites = sites_of(number, island.today())
+  tab = with_finds(sites.map(site => site.id))
+  tab.press("l")
+  for site in sites {
+    tab.click("{site.feature.title} at {island.volcano.name}")
+    tab.click("Whole island")
+    for key in ["tab", "up"] { tab.press(key) }
+
+    // The ground can be far below the picture at the island's birth, and at its first layer.
+    column = island.spokes[site.spoke].columns[site.column]
+    first = column.layers.first()?.step else age
+    thinnest = column.layers.min_by(it => it.top - it.base)?.step else age
+    var pins = List<(Zoom, Int, Int, Int)>()
+    for zoom in Zoom.all {
+      tab.click(zoom.label)
+      for step in Set.of([0, first - 1, first, thinnest, age - 2, age]) {
+        tab.type("Time in the cutaway", "{step}")
+        (name, reading) = uppermost(column, step, age)
+        (x, y) = ringed(tab)
+        expect read(tab, ".reading") == reading and key_at(tab, x, y) == name
+        frame = frame_for(site, island, zoom, step)
+        expect frame.first_place + x * frame.place_count / 640 == site.column
+        pins.push((zoom, step, x, y))
+      }
+    }
+
+    for (zoom, step, x, y) in pins {
+      tab.click(zoom.label)
+      tab.type("Time in the cutaway", "{step}")
+      (left, top) = on_canvas(tab, x, y)
+      tab.point_at(css("#cutaway"), left, top)
+      expect read(tab, ".reading") == uppermost(column, step, age).1
+    }
+  }
 }
