@@ -13,7 +13,7 @@ It's written in Stet, whose pages are experimental. It has only been tried in Ch
 - **Sail** with "Sail on", or pick an island on the chart. The chain's age runs by on the way.
 - **Circle and dive** by dragging the sea, or with the arrow keys or the buttons. `?` lists the keys.
 - **Follow the hints** to 14 finds, such as terraces and lagoons, and "Look closer" to log each one. The log is kept in your browser.
-- **Each entry has a cutaway.** "Watch it form" replays it, and pointing at a layer dates it. So do the arrow keys, once Tab has reached the picture. They start at the find, and go ten cells at a time with Shift.
+- **Each entry has a cutaway.** "Watch it form" replays it, and pointing at a layer dates it. So do the arrow keys, once Tab has reached the picture. They start at the find's pin, then go a cell at a time, or ten with Shift.
 - **"Its past"** winds back the island in front of you, until an atoll is a mountain again. Its stops are 100,000 years apart, or 10,000 on Kindling. From between two, the left and right arrow keys go to the next stop that way, and a replay goes on by the stops once the eruptions are over. Up and down still rise and dive.
 - **"Drill a core"**, or `D`, drills on any of an island's 12 sides, up to 6,350 m from its middle. It can't be used under sail or in the past. "Drill here" in the log drills at a find, from anywhere.
 - **Read a core** an entry or a moment at a time, beside a curve of the water over it. The log keeps 12. Open one, and "Compare with…" sets another beside it.
@@ -76,9 +76,11 @@ A name goes by its own moment alone, so an island can go back from "Barrier reef
 - "Whole island" takes in every column of the find's side and the one opposite, from their highest layer to their lowest.
 - "Close up" has the find's column in it, at the height where its ground is today.
 
-Layers are left out in two ways. Rows are 9 m apart in "Whole island" and 1 m apart in "Close up", so a thinner layer can fall between two, even the layer under the find's pin. And "Close up" stops about 200 m below the find. The Sleeper's "Whole island" shows 28% of the layers in its columns. Its "Close up" shows 14%, which is 78% of those that lie within the picture. To see every layer, drill a core.
+Layers are left out in two ways. Rows are 9 m apart in "Whole island" and 1 m apart in "Close up", so a thinner layer can fall between two. And "Close up" stops about 200 m below the find. The Sleeper's "Whole island" shows 28% of the layers in its columns. Its "Close up" shows 14%, which is 78% of those that lie within the picture. To see every layer, drill a core.
 
 That the summit is in the picture, and that the rows of "Whole island" are 9 m apart on all seven islands, is only tested.
+
+**A cutaway's pin always tells what's on top at the find.** Proved, for any view and moment: it stands for the youngest layer laid there by then, however thin, or else for the volcano. It has that color from the key, and the first arrow press or pointing at it reads it. Until she moves off the pin, the reading follows the moment and the view. If the ground was below the picture at that moment, the pin stays at the bottom edge. Its place, color and reading are only tested.
 
 ### Cores
 

@@ -18,6 +18,8 @@ pub fn Probe.under(frame: Frame, place: Int, height: Int) -> Probe {
   in_cell(frame, place - frame.first_place, (frame.top - height).floor_div(frame.row_height) + 1)
 }
 
+pub fn Probe.middle(self) -> (F64, F64) { (F64(@x) + 0.5, F64(@row) + 0.5) }
+
 pub fn Probe.across(self, frame: Frame) -> Int { @x * frame.place_count / section_width }
 
 pub fn Probe.moved(self, frame: Frame, right: Int, down: Int) -> Probe {

@@ -8,6 +8,7 @@ import ../scene/pen { Pen, fill_shape, stroke_shape }
 import ../scene/pixel { rgba }
 import ../words { years }
 import ./cutaway { Fill, Frame, row_count }
+import ./pin { Pin }
 
 // The pen's units are such that the picture is this wide, and a row is one high.
 pub const section_width = 640
@@ -98,12 +99,14 @@ pub fn draw_scale(pen: Pen, frame: Frame, zero: Int) {
   label(pen, "{(2 * spacing).with_commas()} m", section_width - bar - 78.0, 16.0)
 }
 
-pub fn draw_pin(pen: Pen, frame: Frame, place: Int, height: Int) {
-  x = (F64(place - frame.first_place) + 0.5) * section_width / F64(frame.place_count)
-  fill_shape(pen, "#123a5e", "M{x} {row_of(frame, height) - 4.0} l-6 -14 a6.5 6.5 0 1 1 12 0 z")
+// It has the key's own color, with no stripe, and an outline that sets it off from the cells.
+pub fn draw_pin(pen: Pen, pin: Pin, step: Int) {
+  ink = if pin.fill is :layer(layer) { ink_of(layer, step) } else { Ink.rock }
+  stroke_shape(pen, "#123a5e", 2.5, pin.shape())
+  fill_shape(pen, ink.color.css(), pin.shape())
 }
 
-fn row_of(frame: Frame, height: Int) -> F64 {
+pub fn row_of(frame: Frame, height: Int) -> F64 {
   F64(frame.top - height) / F64(frame.row_height) + 0.5
 }
 

@@ -4,6 +4,7 @@ import icons { Icon }
 import widgets/tabs
 
 import ../finds/cutaway { Fill, Zoom, cut, frame_for, replay_steps, row_count }
+import ../finds/pin { pin_for }
 import ../finds/probe { Probe }
 import ../finds/section {
   Ink, draw_cells, draw_pin, draw_scale, ink_of, section_width, shading_note,
@@ -15,16 +16,22 @@ import ../geology/stage { stage_of }
 import ../helm
 import ../words { ago, meters, moment }
 
+// What she's reading. The pin moves with the moment and the view, and a cell's place holds still.
+type Probed = pin | cell(Probe)
+
 pub view Cutaway(site: Site) {
   var step = Int(volcanoes[site.island].age)
   var zoom = Zoom.whole
-  var probed: Probe? = none
+  var probed: Probed? = none
+
+  // A pointer that leaves takes only its own reading with it, and not one from the keys.
+  var is_pointed_at = false
 
   live volcano = volcanoes[site.island]
   live frame = frame_for(site, helm.islands[site.island], @zoom, @step)
   live cells = cut(helm.islands[site.island], @frame, @step)
   live survey = helm.islands[site.island].survey(@step)
-  live ground = @survey.spokes[site.spoke][site.column].ground + @volcano.waterline(@step)
+  live pin = pin_for(site, helm.islands[site.island], @frame, @step)
 
   action replay() {
     restart if running
@@ -43,11 +50,14 @@ pub view Cutaway(site: Site) {
     pen.set_transform(2, 0, 0, 2, 0, 0)
     draw_cells(pen, @cells, @frame, @step)
     draw_scale(pen, @frame, @volcano.sunk(@step))
-    draw_pin(pen, @frame, site.column, @ground)
+    draw_pin(pen, @pin, @step)
   }
 
   fn point(event: PointerEvent) {
-    @probed = Probe.at_shares(event.x / event.width, event.y / event.height)
+    (right, down) = (event.x / event.width, event.y / event.height)
+    is_on_pin = @pin.covers(right * section_width, down * F64(row_count))
+    @probed = if is_on_pin { :pin } else { :cell(Probe.at_shares(right, down)) }
+    @is_pointed_at = true
   }
 
   // The first press reads the find itself.
@@ -63,10 +73,11 @@ pub view Cutaway(site: Site) {
     }
 
     event.prevent_default()
-    @probed = if @probed is some(probe) {
-      probe.moved(@frame, right, down)
-    } else {
-      Probe.under(@frame, site.column, @ground)
+    @is_pointed_at = false
+    @probed = match @probed {
+      none => :pin
+      some(:pin) => :cell(@pin.foot.moved(@frame, right, down))
+      some(:cell(probe)) => :cell(probe.moved(@frame, right, down))
     }
   }
 
@@ -91,20 +102,26 @@ pub view Cutaway(site: Site) {
       aria-label="A cutaway of {@volcano.name}"
       on.pointerdown={point(event)}
       on.pointermove={point(event)}
-      on.pointerleave={if not event.touch { @probed = none }}
+      on.pointerleave={if @is_pointed_at and not event.touch { @probed = none }}
     ></canvas>
-    if @probed is some(probe) {
+    if @probed is some(probed) {
+      (x, y) = if probed is :cell(probe) { probe.middle() } else { @pin.head() }
       <div
         class="probe"
-        style.left="{(F64(probe.x) + 0.5) * 100.0 / section_width}%"
-        style.top="{(F64(probe.row) + 0.5) * 100.0 / F64(row_count)}%"
+        style.left="{x * 100.0 / section_width}%"
+        style.top="{y * 100.0 / F64(row_count)}%"
       ></div>
     }
   </tabs.Panel>
   <Key note={shading_note(@frame)}/>
   <p class="reading" role="status">
-    if @probed is some(probe) {
-      {describe(@cells[probe.across(@frame)][probe.row], @step, @volcano.age)}
+    if @probed is some(probed) {
+      fill = if probed is :cell(probe) {
+        @cells[probe.across(@frame)][probe.row]
+      } else {
+        @pin.fill
+      }
+      {describe(fill, @step, @volcano.age)}
     } else {
       "Point at a layer to date it, or use the arrow keys on the picture."
     }

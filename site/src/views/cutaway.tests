@@ -86,12 +86,12 @@ test "the scale counts from today's sea, and the pin stands over the find" {
   tab.press("l")
 
   // The line for 500 m is 800 / 9 rows down. The find is in column 58, which is 2.5 × 186.5 across.
-  is_inked = [(200, 80), (200, 89), (440, 125), (466, 125)].map(((x, y)) => {
+  is_inked = [(200, 80), (200, 89), (440, 125)].map(((x, y)) => {
     (left, top) = on_canvas(tab, x, y)
     tab.color_at(css("#cutaway"), left, top).r < 240
   })
 
-  expect is_inked == [false, true, false, true]
+  expect is_inked == [false, true, false] and key_at(tab, 466, 125) == "Lagoon sand"
 }
 
 test "pointing at a terrace dates it as its story does" {
