@@ -59,4 +59,17 @@ await with_tab(["4-reef"], async tab => {
   for (const name of ["Log 1/14", "Close up"]) await use(tab, name);
   await use(tab, "Time in the cutaway", 640);
   await expect_return(tab, "a cutaway, and the sea behind it");
+
+  // What was out of sight during a reset has to be right when she next sees it.
+  for (const name of ["Close the log", "Surface"]) await use(tab, name);
+  await use(tab, "This island's past", 30);
+  const past = await picture(tab);
+  await use(tab, "Dive");
+  await expect_return(tab, "a dive in the past");
+  await use(tab, "Surface");
+  await expect_picture(tab, past, "the surface, after a reset under water");
+
+  await use(tab, "This island's past", 650);
+  await use(tab, "Drill a core");
+  await expect_return(tab, "the drill's slice");
 });
