@@ -4,6 +4,7 @@ Sail down a chain of seven volcanic islands, with a view that's half above and h
 
     stet run --watch    # serves it at http://127.0.0.1:8080
     stet test           # its page tests need Chromium
+    stet test --scripts # also resets Chromium's graphics under the built site
     stet release        # writes the site to site/dist
 
 It's written in Stet, whose pages are experimental. It has only been tried in Chromium.
@@ -123,6 +124,8 @@ It's only tested that the hints lead to every find, and that the controls, the c
 
 The model is a toy, and the islands are invented. The view stretches heights, moves the islands closer together and fills in the ground between spokes. Valleys, islets, plants and animals are decoration, drawn far larger than life. None of that is in a cutaway.
 
+If the browser resets its graphics, every picture comes back by itself, as it was, and she keeps her place, her moment and whatever is open. That's only tested, by restarting Chromium's GPU process under the built site.
+
 The terrain is coarse while you move, by as much as your device needs, and sharpens when you stop. On a slow machine with no GPU, moving ran at about 20 frames a second.
 
 ## The code
@@ -137,6 +140,7 @@ All of it is in site/src.
 | voyage/ | What each order does, and how the traveler moves |
 | scene/ | The picture on the 2D canvas. Its terrain is ray cast, as Wasm |
 | helm.stet, logbook.stet, drilling.stet | The page's state |
+| graphics.stet | Tells whatever keeps a picture that the browser has wiped it |
 | app.stet, views/ | The markup |
 
 It uses Stet's look, icons, dialog, tabs, toasts, tooltips, shortcuts and gestures. It leaves extra/zoomable, since the close-up is cut afresh at a finer scale and not enlarged; extra/data_table, since the log's finds and cores are lists of buttons with no columns to sort, and a core is read an entry at a time; and extra/panes, since two cores share one scale and have no divider to move.

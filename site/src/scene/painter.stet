@@ -26,6 +26,7 @@ data Built { step: Int, side: Side, crater: Point? }
 
 pub unique type Painter {
   landscape: Landscape,
+  sprites: Sprites,
   land: Plate,
   seabed: Plate,
   built: Map<Int, Built> = Map(),
@@ -34,7 +35,7 @@ pub unique type Painter {
 
 pub fn Painter.new() -> Painter {
   sprites = Sprites()
-  Painter { landscape: empty_landscape(), land: Plate(sprites), seabed: Plate(sprites) }
+  Painter { landscape: empty_landscape(), sprites, land: Plate(sprites), seabed: Plate(sprites) }
 }
 
 // Builds an island's ground, unless it's already there in enough detail.
@@ -46,6 +47,13 @@ pub fn Painter.show(edit self, island: Int, survey: Survey, is_close: Bool = fal
 
   @built[island] = Built { step: survey.step, side, crater: crater_of(island, survey) }
   @landscape.set_island(island, survey, side)
+  @land.forget()
+  @seabed.forget()
+}
+
+// Makes all the pictures that it keeps over again.
+pub fn Painter.restore(edit self) {
+  @sprites.draw_sheet()
   @land.forget()
   @seabed.forget()
 }

@@ -3,6 +3,7 @@
 import browser
 import ./sprites { Sprites }
 
+import ../graphics { kept_canvas }
 import ./camera { Lens }
 import ./landscape { Landscape }
 import ./pen { Pen }
@@ -20,10 +21,10 @@ pub type Plate {
 }
 
 pub fn Plate.new(sprites: Sprites) -> Plate {
-  Plate { sprites, sketch: OffscreenCanvas(1, 1), sharp: OffscreenCanvas(1, 1) }
+  Plate { sprites, sketch: kept_canvas(1, 1), sharp: kept_canvas(1, 1) }
 }
 
-// Call this when the ground itself has changed.
+// Call this when the ground itself has changed, or the picture has been wiped.
 pub fn Plate.forget(edit self) { @shot = none }
 
 pub fn Plate.is_moving(self) -> Bool { @sharp_columns == 0 }

@@ -3,6 +3,7 @@ import browser
 import math { pi }
 
 import ../blend { Color, mix, ramp, rgb }
+import ../graphics { kept_canvas }
 import ./grain { scatter }
 import ./growth { Sighting, Species }
 
@@ -22,8 +23,15 @@ type Brush = OffscreenCanvasRenderingContext2D
 pub type Sprites { sheet: OffscreenCanvas }
 
 pub fn Sprites.new() -> Sprites {
-  sheet = OffscreenCanvas(tile * varieties, tile * shades * Species.all.size)
-  brush = sheet.get_context("2d") else panic("a new canvas has a 2D context")
+  sprites = Sprites { sheet: kept_canvas(tile * varieties, tile * shades * Species.all.size) }
+  sprites.draw_sheet()
+  sprites
+}
+
+pub fn Sprites.draw_sheet(self) {
+  brush = @sheet.get_context("2d") else panic("a new canvas has a 2D context")
+  brush.reset_transform()
+  brush.clear_rect(0, 0, @sheet.width, @sheet.height)
   brush.line_cap = :round
   for species in Species.all {
     for shade in 0..shades {
@@ -41,8 +49,6 @@ pub fn Sprites.new() -> Sprites {
       }
     }
   }
-
-  Sprites { sheet }
 }
 
 fn row_of(species: Species, shade: Int) -> Int { Int(species) * shades + shade }

@@ -13,6 +13,7 @@ import ../finds/sites { Site }
 import ../geology/chain { volcanoes }
 import ../geology/sea_level { sea_level }
 import ../geology/stage { stage_of }
+import ../graphics
 import ../helm
 import ../words { ago, meters, moment }
 
@@ -43,7 +44,7 @@ pub view Cutaway(site: Site) {
   }
 
   task paint {
-    restart on @step, @zoom
+    restart on @step, @zoom, graphics.restorations
 
     await next_draw()
     pen = document.element("canvas#cutaway").get_context("2d") else return

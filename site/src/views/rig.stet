@@ -12,6 +12,7 @@ import ../drilling
 import ../finds/cutaway { cut, row_count }
 import ../finds/section { draw_cells, draw_scale }
 import ../geology/transect { column_count, column_meters }
+import ../graphics
 import ../helm
 import ../words { side_name }
 
@@ -65,7 +66,7 @@ view Slice(aim: Spot) {
   live rock = helm.islands[aim.island].spokes[aim.spoke].columns[aim.column].rock_at(@age)
 
   task paint {
-    restart on aim.island, aim.spoke
+    restart on aim.island, aim.spoke, graphics.restorations
 
     await next_draw()
     pen = document.element("canvas#slice").get_context("2d") else return

@@ -2,6 +2,7 @@
 import browser
 import extra/gestures
 
+import ../graphics
 import ../helm
 import ../scene/camera { Camera }
 import ../scene/painter { Painter }
@@ -20,7 +21,7 @@ task follow_window {
 
 fn animate(canvas: HTMLCanvasElement) {
   pen = canvas.get_context("2d", alpha: false) else return
-  var painter = Painter(), clock = 0.0
+  var painter = Painter(), clock = 0.0, restorations = graphics.restorations
   var last_frame = await Window.next_frame()
   loop {
     now = await Window.next_frame()
@@ -33,6 +34,11 @@ fn animate(canvas: HTMLCanvasElement) {
     is_calm = Window.matches_media("(prefers-reduced-motion: reduce)")
     helm.advance(if is_calm { 20.0 } else { seconds })
     if not is_calm { clock += seconds }
+
+    if restorations != graphics.restorations {
+      restorations = graphics.restorations
+      painter.restore()
+    }
 
     show_islands(edit painter)
     painter.keep_pace(seconds)
