@@ -48,7 +48,7 @@ async function open_tab(send, address, found) {
   const { sessionId } = await send("Target.attachToTarget", { targetId, flatten: true });
   const command = (method, params) => send(method, params, sessionId);
   await command("Page.enable");
-  await command("Emulation.setDeviceMetricsOverride", { width: 800, height: 500, deviceScaleFactor: 1, mobile: false });
+  await command("Emulation.setDeviceMetricsOverride", { width: 760, height: 320, deviceScaleFactor: 1, mobile: false });
   await command("Emulation.setEmulatedMedia", { features: [{ name: "prefers-reduced-motion", value: "reduce" }] });
   await command("Page.addScriptToEvaluateOnNewDocument", { source: `localStorage.log = '${JSON.stringify({ found })}'` });
   await command("Page.navigate", { url: address });
