@@ -99,6 +99,8 @@ It's only tested that two cores are read at the same moment, that "Drill here" i
 
 A layer that's thinner than a pixel may not show in the picture, but it's marked there when she steps to it. The curve runs from today on the left, and gives the sunlit 50 m over a quarter of its height, so what's above and below that band is squeezed. Its reading is to the meter, or to the centimeter within a meter of the surface or of the 50 m line. Where a layer was laid at that moment, it says that the depth is "before this layer".
 
+**A drag chooses a moment only from where it began.** It belongs to the curve or the picture of a core where it was pressed, until it's let go, and past either end it gives that end. A drag that began anywhere else chooses no moment. The drill's slice follows a drag in the same way. This is only tested.
+
 **The log keeps up to 12 cores, in the order drilled.** Proved: it never has more than 12, or a spot twice. A spot is refused just when it's new and there are 12. A new one goes last, and discarding one leaves the rest in order. Each side is simulated by itself, so the middle counts as a different spot at each bearing. Saving is only tested, as is that a damaged core is dropped alone. Cores are saved apart from the finds, so if their whole list can't be read, the finds still load.
 
 ### The voyage

@@ -3,6 +3,7 @@ import ../cores/core { Core }
 import ../cores/water_scale { WaterScale, scale_for, sunlit_percent, surface_percent }
 import ../geology/strata { sunlit_depth }
 import ../words { meters, moment }
+import ./track { Track }
 
 // The core has to have a moment. Each is one unit wide.
 pub view Curve(core: Core, steps_ago: Int, on.choose: Int) {
@@ -20,14 +21,7 @@ pub view Curve(core: Core, steps_ago: Int, on.choose: Int) {
         <span style.top="{@scale.percent(depth)}%">{label}</span>
       }
     </div>
-
-    // The keys have a slider of their own.
-    <div
-      class="plot"
-      role="presentation"
-      on.click={point(event)}
-      on.pointermove={if is_dragging(event) { point(event) }}
-    >
+    <Track class="plot" follows_finger={true} on.point={point(value)}>
       <svg
         viewBox="0 0 {@count} 100"
         preserveAspectRatio="none"
@@ -63,7 +57,7 @@ pub view Curve(core: Core, steps_ago: Int, on.choose: Int) {
           style.top="{@scale.percent(core.water[steps_ago])}%"
         ></div>
       }
-    </div>
+    </Track>
     <p class="ends"><span>{moment(0)}</span><span>{moment(@count - 1)}</span></p>
   </div>
 }
@@ -82,9 +76,4 @@ fn points_of(water: [Int], scale: WaterScale) -> Text {
   var points = ""
   for ago, depth in water { points.add("{ago}.5,{scale.percent(depth).round_to(2)} ") }
   points
-}
-
-// A finger that goes up or down is scrolling the page.
-pub fn is_dragging(event: PointerEvent) -> Bool {
-  if event.touch { event.dx.abs() > event.dy.abs() } else { event.pressure > 0.0 }
 }

@@ -2,8 +2,8 @@
 import browser
 import icons { Icon }
 import widgets/dialog
-import ./curve { is_dragging }
 import ./stepper { Stepper }
+import ./track { Track }
 
 import ../cores/slice { slice_frame }
 import ../cores/spot { Spot, degrees_per_side }
@@ -80,13 +80,7 @@ view Slice(aim: Spot) {
     drilling.aim_at(Spot { ..aim, column: place.to_int_clamped(0, column_count - 1) })
   }
 
-  // The keys have a slider of their own.
-  <div
-    class="slice"
-    role="presentation"
-    on.click={point(event)}
-    on.pointermove={if is_dragging(event) { point(event) }}
-  >
+  <Track class="slice" follows_finger={true} on.point={point(value)}>
     <canvas
       id="slice"
       width="1280"
@@ -99,5 +93,5 @@ view Slice(aim: Spot) {
       style.left="{100.0 * (F64(aim.column - @frame.first_place) + 0.5) / F64(@frame.place_count)}%"
       style.height="{100.0 * F64(@frame.top - @rock) / F64(row_count * @frame.row_height)}%"
     ></div>
-  </div>
+  </Track>
 }

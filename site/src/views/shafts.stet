@@ -5,6 +5,7 @@ import ../cores/wording { name_of }
 import ../finds/cutaway { Fill }
 import ../finds/section { color_of }
 import ../words { meters }
+import ./track { Track }
 
 // A layer gets a line along its top if it's this many percent of the scale, or more.
 const thinnest_lined = 1.2
@@ -39,13 +40,7 @@ view Shaft(core: Core, scale: DepthScale, steps_ago: Int, on.choose: Int) {
     on.choose(moment_at(core, scale.depth_at(event.y / event.height)))
   }
 
-  // A finger's drag is left to scroll the page, and the keys have a slider of their own.
-  <div
-    class="shaft"
-    role="presentation"
-    on.click={point(event)}
-    on.pointermove={if event.pressure > 0.0 and not event.touch { point(event) }}
-  >
+  <Track class="shaft" follows_finger={false} on.point={point(value)}>
     <Strata core={core} scale={scale}/>
     if core.record_at(steps_ago) is :entry(at) {
       (top, base) = extent_of(core, at)
@@ -55,7 +50,7 @@ view Shaft(core: Core, scale: DepthScale, steps_ago: Int, on.choose: Int) {
         style.height="{scale.percent(base) - scale.percent(top)}%"
       ></div>
     }
-  </div>
+  </Track>
 }
 
 // Its units are centimeters of depth.
