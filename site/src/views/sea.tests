@@ -1,0 +1,72 @@
+// The other islands, as she sees them from one that's wound back.
+import test_tabs { BrowserTab, TestColor, css, wait }
+
+import ../browsing { set_out, store_cores }
+
+with test_tabs
+
+// From due north or south, the rest of the chain is straight ahead.
+fn looking_along(island: Int, bearing: Int, steps_ago: Int = 0) -> BrowserTab {
+  tab = set_out()
+  tab.set_reduced_motion(true)
+  store_cores(tab, [(island, bearing, 0)])
+  tab.press("l")
+  tab.click(css(".cores .link"))
+  tab.type("Moment", "{steps_ago}")
+  tab.click("See it then")
+  tab.set_frame_rate(10)
+  wait(1500ms)
+  tab
+}
+
+// This waits for the moment to rest, and for the picture to sharpen.
+fn wind_to(tab: BrowserTab, step: Int) {
+  tab.type("This island's past", "{step}")
+  wait(2s)
+}
+
+// These rows run from well above the horizon, which is at 147, to the next island's middle.
+const rows = List.filled_by(19, i => 104 + 4 * Int(i))
+
+fn ahead(tab: BrowserTab, row: Int) -> TestColor { tab.color_at(css(".sea"), 500.0, F64(row)) }
+
+// The sea is bluer than land, and the sky is bluer or paler.
+fn is_land(tab: BrowserTab, row: Int) -> Bool {
+  color = ahead(tab, row)
+  color.b - color.g < 22 and (row > 147 or color.g < 185)
+}
+
+fn highest_land(tab: BrowserTab) -> Int? { rows.first_where(row => is_land(tab, row)) }
+
+// Smoke whitens the sky. From Garland, this is where Kindling's is today.
+fn pallor(tab: BrowserTab, x: F64 = 512.0, y: F64 = 134.0) -> Int {
+  color = tab.color_at(css(".sea"), x, y)
+  color.r + color.g + color.b
+}
+
+test "from Garland's N side, Last Tooth rises 4 million years ago, with nothing there before it" {
+  set_time_limit(240s)
+  tab = looking_along(4, 0)
+  (today, smoky) = (rows.map(row => ahead(tab, row)), pallor(tab))
+  expect highest_land(tab) == 140
+  for step in [0, 200] {
+    wind_to(tab, step)
+    expect highest_land(tab) is none and pallor(tab) < smoky - 50
+  }
+
+  clear_sky = pallor(tab, x: 520.0, y: 104.0)
+  wind_to(tab, 250)
+  expect highest_land(tab) == 112 and pallor(tab, x: 520.0, y: 104.0) > clear_sky + 100
+  wind_to(tab, 650)
+  expect rows.map(row => ahead(tab, row)) == today and pallor(tab) == smoky
+}
+
+test "from Garland's S side, Little Halo had a peak, and then stood dry in the last ice age" {
+  set_time_limit(240s)
+  tab = looking_along(4, 180, steps_ago: 2)
+  expect highest_land(tab) == 172 and is_land(tab, 180)
+  wind_to(tab, 0)
+  expect highest_land(tab) == 164
+  wind_to(tab, 650)
+  expect highest_land(tab) is none and not is_land(tab, 180)
+}
