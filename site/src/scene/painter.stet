@@ -4,7 +4,7 @@ import ./traveler
 import ./wildlife
 import ./sprites { Sprites }
 
-import ../geology/island { Survey }
+import ../geology/island { Island, Survey }
 import ./camera { Camera, Point, point_at, stretched, swell }
 import ./sky
 import ./water
@@ -39,14 +39,13 @@ pub fn Painter.new() -> Painter {
 }
 
 // Builds an island's ground, unless it's already there in enough detail.
-pub fn Painter.show(edit self, island: Int, survey: Survey, is_close: Bool = false) {
+pub fn Painter.show(edit self, number: Int, island: Island, step: Int, is_close: Bool = false) {
   side: Side = if is_close { 704 } else { 224 }
-  if @built.get(island) is some(built) and built.step == survey.step and built.side >= side {
-    return
-  }
+  if @built.get(number) is some(built) and built.step == step and built.side >= side { return }
 
-  @built[island] = Built { step: survey.step, side, crater: crater_of(island, survey) }
-  @landscape.set_island(island, survey, side)
+  survey = island.survey(step)
+  @built[number] = Built { step, side, crater: crater_of(number, survey) }
+  @landscape.set_island(number, survey, side)
   @land.forget()
   @seabed.forget()
 }

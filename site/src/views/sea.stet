@@ -2,10 +2,12 @@
 import browser
 import extra/gestures
 
+import ../geology/chain { island_count }
 import ../graphics
 import ../helm
 import ../scene/camera { Camera }
 import ../scene/painter { Painter }
+import ../voyage/outlook { Outlook }
 
 var size = Window.size()
 var is_time_moving = false
@@ -57,13 +59,16 @@ task wait_for_time_to_rest {
 }
 
 fn show_islands(edit painter: Painter) {
-  for island, today in helm.surveys {
+  outlook = Outlook {
+    nearest: helm.nearest,
+    steps_ago: helm.steps_ago,
+    is_winding: @is_time_moving,
+  }
+
+  for island in 0..island_count {
+    step = outlook.step_of(island) else continue
     is_close = island == helm.voyage.course.island and not @is_time_moving
-    painter.show(
-      island,
-      if island == helm.nearest { helm.survey } else { today },
-      is_close: is_close,
-    )
+    painter.show(island, helm.islands[island], step, is_close: is_close)
   }
 }
 

@@ -2,6 +2,7 @@
 import test_tabs { BrowserTab, TestColor, css, wait }
 
 import ../browsing { set_out, store_cores }
+import ../geology/chain { volcanoes }
 
 with test_tabs
 
@@ -69,4 +70,29 @@ test "from Garland's S side, Little Halo had a peak, and then stood dry in the l
   expect highest_land(tab) == 164
   wind_to(tab, 650)
   expect highest_land(tab) is none and not is_land(tab, 180)
+}
+
+test "at any island's birth, no frame shows the younger ones, and they're back once she sails" {
+  set_time_limit(240s)
+  island = each(1..7)
+  tab = looking_along(island, 0)
+  today = highest_land(tab)
+  expect today is not none
+  tab.type("This island's past", "0")
+  wait(200ms)
+
+  // For its first 100,000 years, her own island is still under water.
+  always(
+    () => [148, 164, 176].all(row => not is_land(tab, row)),
+    () => {
+      wait(1s)
+      tab.click("Replay this island's life")
+      wait(600ms)
+    },
+  )
+  tab.set_reduced_motion(false)
+  tab.click("Sail to {volcanoes[island - 1].name}")
+  tab.set_frame_rate(60)
+  wait(50ms)
+  expect highest_land(tab) is not none
 }

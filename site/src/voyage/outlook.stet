@@ -1,0 +1,20 @@
+// Which moment of its own life each island is drawn at.
+import ../geology/chain { volcanoes }
+import ./voyage { IslandNumber }
+
+// She's at the `nearest` island, which the heading shows `steps_ago`. While `is_winding`, the
+// slider or a replay is still changing that.
+pub data Outlook { nearest: IslandNumber, steps_ago: Int, is_winding: Bool }
+
+// This is none for an island that isn't drawn.
+pub fn Outlook.step_of(self, island: IslandNumber) -> Int? {
+  spec age = Int(volcanoes[island].age)
+
+  // No island is shown before it formed, or at another moment than the heading's.
+  claim if result is some(step) { step >= 0 and age - step == @steps_ago }
+
+  // One that had formed is only ever left out in the distance, while the moment is changing.
+  claim if result is none { age < @steps_ago or (@is_winding and island != @nearest) }
+
+  volcanoes[island].age - if island == @nearest { @steps_ago } else { 0 }
+}
