@@ -15,7 +15,7 @@ It's written in Stet, whose pages are experimental. It has only been tried in Ch
 - **Circle and dive** by dragging the sea, or with the arrow keys or the buttons. `?` lists the keys.
 - **Follow the hints** to 14 finds, such as terraces and lagoons, and "Look closer" to log each one. The log is kept in your browser.
 - **Each entry has a cutaway.** "Watch it form" replays it, and pointing at a layer dates it. So do the arrow keys, once Tab has reached the picture. They start at the find's pin, then go a cell at a time, or ten with Shift.
-- **"Its past"** winds back the island in front of you, until an atoll is a mountain again. Its stops are 100,000 years apart, or 10,000 on Kindling. From between two, the left and right arrow keys go to the next stop that way, and a replay goes on by the stops once the eruptions are over. Up and down still rise and dive.
+- **"Its past"** winds back the island in front of you, and the others with it, until an atoll is a mountain again. Its stops are 100,000 years apart, or 10,000 on Kindling. From between two, the left and right arrow keys go to the next stop that way, and a replay goes on by the stops once the eruptions are over. Up and down still rise and dive.
 - **"Drill a core"**, or `D`, drills on any of an island's 12 sides, up to 6,350 m from its middle. It can't be used under sail or in the past. "Drill here" in the log drills at a find, from anywhere.
 - **Read a core** an entry or a moment at a time, beside a curve of the water over it. The log keeps 12. Open one, and "Compare with…" sets another beside it.
 - **"See it then"** in a core takes her, from anywhere, to the surface at its island and bearing, at the moment chosen in it. Each of two cores has its own, which can't be used while that core says "Not yet formed".
@@ -113,6 +113,8 @@ A layer that's thinner than a pixel may not show in the picture, but it's marked
 - From between two stops of "Its past", a step either way goes to the next stop, and never skips one.
 
 The rest is only tested: that she does arrive, that the heading and the picture then show the island as it was at that moment, and that the slider and the replay keep to the stops. So is the button itself, which uses its own core and the marked moment, stops any replay, closes the core and the log, leaves her finds and cores alone, and gives the keys back to the sea.
+
+**The view never shows an island before it formed, or as it was at another moment than the heading's.** That's proved of the moment that's chosen for each island. So is that one which had formed is left out only in the distance, while the moment counts as changing. That lasts until 0.6 seconds after the slider or a replay last moved it, and it's only tested that the islands then return, and that their ground and smoke are drawn for the chosen moment. The chart always shows today, and so does the view under sail.
 
 **The traveler is never shown inside the ground, today or in the past.** If winding an island would leave her in its lagoon or too close to its slope, she's moved out to open water at once. That she keeps out of the simulated ground is only tested, in every frame of many voyages, both random and chosen. Three parts are proved:
 

@@ -4,6 +4,7 @@ import ./cores/spot { Spot }
 import ./geology/chain { island_count, volcanoes }
 import ./geology/island { Island }
 import ./geology/relief { Relief }
+import ./voyage/outlook { Outlook }
 import ./voyage/passage { Order, Passage, wound_back }
 import ./voyage/voyage { Course, IslandNumber }
 
@@ -18,6 +19,12 @@ pub live nearest = @voyage.nearest_island()
 pub live is_sailing = @voyage.is_sailing()
 pub live survey = wound_back(@islands[@nearest], @steps_ago)
 live relief = Relief(@survey)
+
+pub live outlook = Outlook {
+  nearest: @nearest,
+  steps_ago: @steps_ago,
+  is_winding: @steps_ago > 0 and come_to_rest.running,
+}
 
 // The age of the chain where she is, which runs smoothly from one island's to the next. An island's
 // own age is its survey's step.
@@ -61,6 +68,14 @@ pub fn advance(seconds: F64) {
 pub fn look_back(steps: Int) {
   replay_life.stop()
   @passage.look_back(steps)
+  come_to_rest()
+}
+
+// The moment counts as changing for a little while after the slider or a replay has moved it.
+action come_to_rest() {
+  restart if running
+
+  await sleep(600ms)
 }
 
 pub action replay_life() {
@@ -68,6 +83,7 @@ pub action replay_life() {
 
   @passage.begin_replay()
   while @steps_ago > 0 {
+    come_to_rest()
     await sleep(140ms)
     @passage.continue_replay()
   }

@@ -1,21 +1,23 @@
 // The ground of the whole chain. This module and all that it calls run as Wasm, for speed.
 import ./growth { Sighting, sightings }
+import ../geology/chain { island_count }
 import ../geology/island { Survey }
 import ./grain { Grain, cobbles }
 import ./raycast { Shot, cast, clear_of_ground }
 import ./terrain { Side, Terrain }
 
-pub unique type Landscape { grain: Grain, texture: Grain, terrains: List<Terrain> }
+// An island that isn't drawn has no terrain.
+pub unique type Landscape { grain: Grain, texture: Grain, terrains: List<Terrain?> }
 
 export fn empty_landscape() -> Landscape {
-  Landscape { grain: Grain(), texture: cobbles(), terrains: [] }
+  Landscape { grain: Grain(), texture: cobbles(), terrains: List.filled(island_count, none) }
 }
 
-// Replaces an island's ground, or adds that of the next island.
 export fn Landscape.set_island(edit self, island: Int, survey: Survey, side: Side) {
-  terrain = Terrain(survey, @grain, side, F64(island) * 37.0)
-  if island < @terrains.size { @terrains[island] = terrain } else { @terrains.push(terrain) }
+  @terrains[island] = Terrain(survey, @grain, side, F64(island) * 37.0)
 }
+
+export fn Landscape.remove_island(edit self, island: Int) { @terrains[island] = none }
 
 export fn Landscape.pixels(self, shot: Shot) -> List<u32> {
   var pixels = List.filled(shot.columns * shot.rows, u32(0))
@@ -33,7 +35,9 @@ export fn Landscape.growths(self, shot: Shot) -> List<Sighting> {
   visibility = if shot.is_underwater { 2300.0 } else { 24_000.0 }
   lens = clear_of_ground(shot.lens, @terrains)
   var seen = List<Sighting>()
-  for island, terrain in @terrains { seen.append(sightings(terrain, island, lens, visibility)) }
+  for island, terrain in @terrains {
+    seen.append(sightings(terrain else continue, island, lens, visibility))
+  }
 
   seen.sort_with((a, b) => a.clarity < b.clarity)
   seen

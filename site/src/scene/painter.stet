@@ -24,35 +24,65 @@ const most_pixels = 3_500_000.0
 // Which moment of an island's life is in the landscape, and how finely.
 data Built { step: Int, side: Side, crater: Point? }
 
+// The islands that are drawn.
+unique type Chain { landscape: Landscape, built: Map<Int, Built> = Map() }
+
+// There's a chain for today and one for the past, so coming back builds nothing again.
 pub unique type Painter {
-  landscape: Landscape,
+  chain: Chain,
+  other_chain: Chain,
+  is_past: Bool = false,
   sprites: Sprites,
   land: Plate,
   seabed: Plate,
-  built: Map<Int, Built> = Map(),
   detail: F64 = 0.4,  // How sharp a moving view is, beside a still one.
 }
 
 pub fn Painter.new() -> Painter {
   sprites = Sprites()
-  Painter { landscape: empty_landscape(), sprites, land: Plate(sprites), seabed: Plate(sprites) }
+  Painter {
+    chain: Chain { landscape: empty_landscape() },
+    other_chain: Chain { landscape: empty_landscape() },
+    sprites,
+    land: Plate(sprites),
+    seabed: Plate(sprites),
+  }
 }
 
-// Builds an island's ground, unless it's already there in enough detail.
+pub fn Painter.turn_to(edit self, is_past: Bool = false) {
+  if is_past == @is_past { return }
+  swap(edit @chain, edit @other_chain)
+  @is_past = is_past
+  @forget_plates()
+}
+
+// Builds an island's ground as it was at a step, unless it's already there in enough detail.
 pub fn Painter.show(edit self, number: Int, island: Island, step: Int, is_close: Bool = false) {
   side: Side = if is_close { 704 } else { 224 }
-  if @built.get(number) is some(built) and built.step == step and built.side >= side { return }
+  if @chain.built.get(number) is some(built) and built.step == step and built.side >= side {
+    return
+  }
 
   survey = island.survey(step)
-  @built[number] = Built { step, side, crater: crater_of(number, survey) }
-  @landscape.set_island(number, survey, side)
-  @land.forget()
-  @seabed.forget()
+  @chain.built[number] = Built { step, side, crater: crater_of(number, survey) }
+  @chain.landscape.set_island(number, survey, side)
+  @forget_plates()
+}
+
+// Takes away an island's ground, and its smoke.
+pub fn Painter.leave_out(edit self, number: Int) {
+  if @chain.built.swap_remove(number) is none { return }
+  @chain.landscape.remove_island(number)
+  @forget_plates()
 }
 
 // Makes all the pictures that it keeps over again.
 pub fn Painter.restore(edit self) {
   @sprites.draw_sheet()
+  @forget_plates()
+}
+
+fn Painter.forget_plates(edit self) {
   @land.forget()
   @seabed.forget()
 }
@@ -74,18 +104,18 @@ pub fn Painter.paint(edit self, pen: Pen, camera: Camera, clock: F64) {
 fn Painter.paint_above(edit self, pen: Pen, camera: Camera, clock: F64) {
   sky.draw_sky(pen, camera, clock)
   sky.draw_open_sea(pen, camera, clock)
-  for _, built in @built {
+  for _, built in @chain.built {
     if built.crater is some(crater) { sky.draw_plume(pen, camera, crater, clock) }
   }
 
-  @land.draw(pen, shot_of(camera, false), @detail, @landscape)
+  @land.draw(pen, shot_of(camera, false), @detail, @chain.landscape)
 }
 
 fn Painter.paint_below(edit self, pen: Pen, camera: Camera, clock: F64) {
   pen.save()
   water.flood(pen, camera, clock)
   water.draw_ceiling(pen, camera, clock)
-  @seabed.draw(pen, shot_of(camera, true), @detail, @landscape)
+  @seabed.draw(pen, shot_of(camera, true), @detail, @chain.landscape)
   water.draw_sunbeams(pen, camera, clock)
   wildlife.draw_wildlife(pen, camera, clock)
   traveler.draw_diver(pen, camera, clock)

@@ -45,7 +45,7 @@ pub fn whole_pixels(length: F64) -> Pixels { length.ceil().to_int_clamped(1, 819
 // down.
 data Ray { column: Int, x: F64, y: F64, east: F64, north: F64, lowest: Int }
 
-pub fn cast(edit pixels: [u32], shot: Shot, terrains: [Terrain], texture: Grain) {
+pub fn cast(edit pixels: [u32], shot: Shot, terrains: [Terrain?], texture: Grain) {
   proved require not is_buried(shot.lens.eye, terrains)
 
   lens = shot.lens
@@ -57,16 +57,17 @@ pub fn cast(edit pixels: [u32], shot: Shot, terrains: [Terrain], texture: Grain)
     for turn in 0..terrains.size {
       // The chain runs north, so this takes the nearest island first.
       island = if north >= 0.0 { turn } else { terrains.size - 1 - turn }
+      terrain = terrains[island] else continue
       y = lens.eye.y - F64(island) * island_spacing
       ray = Ray { column, x: lens.eye.x, y, east, north, lowest }
-      lowest = walk(edit pixels, shot, ray, terrains[island], texture)
+      lowest = walk(edit pixels, shot, ray, terrain, texture)
     }
   }
 }
 
 // The traveler steers by the simulated ground. The scenery adds bumps and islets to that, so her
 // lens rides over any that she meets.
-pub fn clear_of_ground(lens: Lens, terrains: [Terrain]) -> Lens {
+pub fn clear_of_ground(lens: Lens, terrains: [Terrain?]) -> Lens {
   claim not is_buried(result.eye, terrains)
 
   ground = ground_at(lens.eye.x, lens.eye.y, terrains) else return lens
@@ -75,15 +76,15 @@ pub fn clear_of_ground(lens: Lens, terrains: [Terrain]) -> Lens {
 }
 
 // The height of the ground as it's drawn at a place in the chain, or none out in the deep.
-fn ground_at(x: F64, y: F64, terrains: [Terrain]) -> F64? {
+fn ground_at(x: F64, y: F64, terrains: [Terrain?]) -> F64? {
   island = (y / island_spacing).round().to_int_clamped()
-  terrain = try terrains.get(island)
+  terrain = try try terrains.get(island)
   north = y - F64(island) * island_spacing
   if x * x + north * north > reach * reach { return none }
   terrain.height_at(terrain.place(x, north))
 }
 
-spec fn is_buried(eye: Point, terrains: [Terrain]) -> Bool {
+spec fn is_buried(eye: Point, terrains: [Terrain?]) -> Bool {
   ground_at(eye.x, eye.y, terrains) is some(ground) and eye.height < ground
 }
 

@@ -7,10 +7,8 @@ import ../graphics
 import ../helm
 import ../scene/camera { Camera }
 import ../scene/painter { Painter }
-import ../voyage/outlook { Outlook }
 
 var size = Window.size()
-var is_time_moving = false
 
 pub live camera = Camera(helm.voyage.pose, F64(max(@size.0, 1)), F64(max(@size.1, 1)))
 
@@ -50,25 +48,16 @@ fn animate(canvas: HTMLCanvasElement) {
 }
 
 // Building an island in full detail takes a moment, so that waits while its past is being played.
-task wait_for_time_to_rest {
-  restart on helm.steps_ago
-
-  @is_time_moving = helm.steps_ago > 0
-  await sleep(600ms)
-  @is_time_moving = false
-}
-
 fn show_islands(edit painter: Painter) {
-  outlook = Outlook {
-    nearest: helm.nearest,
-    steps_ago: helm.steps_ago,
-    is_winding: @is_time_moving,
-  }
-
+  outlook = helm.outlook
+  painter.turn_to(is_past: outlook.steps_ago > 0)
   for island in 0..island_count {
-    step = outlook.step_of(island) else continue
-    is_close = island == helm.voyage.course.island and not @is_time_moving
-    painter.show(island, helm.islands[island], step, is_close: is_close)
+    if outlook.step_of(island) is some(step) {
+      is_close = island == helm.voyage.course.island and not outlook.is_winding
+      painter.show(island, helm.islands[island], step, is_close: is_close)
+    } else {
+      painter.leave_out(island)
+    }
   }
 }
 

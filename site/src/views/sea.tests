@@ -72,7 +72,7 @@ test "from Garland's S side, Little Halo had a peak, and then stood dry in the l
   expect highest_land(tab) is none and not is_land(tab, 180)
 }
 
-test "at any island's birth, no frame shows the younger ones, and they're back once she sails" {
+test "at any island's birth, no frame shows the younger ones, and they're back today" {
   set_time_limit(240s)
   island = each(1..7)
   tab = looking_along(island, 0)
@@ -90,9 +90,23 @@ test "at any island's birth, no frame shows the younger ones, and they're back o
       wait(600ms)
     },
   )
+  wind_to(tab, volcanoes[island].age)
+  expect highest_land(tab) == today
+}
+
+test "under sail from Garland's birth, she sees today's islands" {
+  set_time_limit(240s)
+  tab = set_out()
+  tab.set_reduced_motion(true)
+  tab.click("Sail to Garland")
+  wait(1s)
+  tab.set_frame_rate(20)
+
+  // From the sea lane, Little Halo is off to the right. Its peak stood over this point of open sea.
+  wind_to(tab, 0)
+  expect tab.color_at(css(".sea"), 890.0, 170.0).b < 140
   tab.set_reduced_motion(false)
-  tab.click("Sail to {volcanoes[island - 1].name}")
-  tab.set_frame_rate(60)
-  wait(50ms)
-  expect highest_land(tab) is not none
+  tab.click("Sail on")
+  wait(150ms)
+  expect [860.0, 875.0, 890.0, 905.0, 920.0].all(x => tab.color_at(css(".sea"), x, 170.0).b > 160)
 }

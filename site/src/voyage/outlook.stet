@@ -16,5 +16,7 @@ pub fn Outlook.step_of(self, island: IslandNumber) -> Int? {
   // One that had formed is only ever left out in the distance, while the moment is changing.
   claim if result is none { age < @steps_ago or (@is_winding and island != @nearest) }
 
-  volcanoes[island].age - if island == @nearest { @steps_ago } else { 0 }
+  step = volcanoes[island].age - @steps_ago
+  if step < 0 or (@is_winding and island != @nearest) { return none }
+  step
 }
