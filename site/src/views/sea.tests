@@ -1,4 +1,4 @@
-// The other islands, as she sees them from one that's wound back.
+// The islands as she sees them in the past.
 import test_tabs { BrowserTab, TestColor, css, wait }
 
 import ../browsing { set_out, store_cores }
@@ -109,4 +109,26 @@ test "under sail from Garland's birth, she sees today's islands" {
   tab.click("Sail on")
   wait(150ms)
   expect [860.0, 875.0, 890.0, 905.0, 920.0].all(x => tab.color_at(css(".sea"), x, 170.0).b > 160)
+}
+
+// How many of 80 points, in a box on the island, are dark and not green.
+fn lava_in(tab: BrowserTab, left: Int, right: Int, top: Int, bottom: Int) -> Int {
+  List
+    .filled_by(80, i => {
+      (x, y) = (left + (right - left) * (i % 16) / 15, top + (bottom - top) * (i / 16) / 4)
+      tab.color_at(css(".sea"), F64(x), F64(y))
+    })
+    .count(color => color.g < 110 and color.g <= color.r + 8)
+}
+
+test "in the last ice age, the stranded reefs have no lava on them" {
+  set_time_limit(240s)
+  (island, left, right, top, bottom) =
+    each((4, 300, 850, 230, 320), (5, 290, 740, 240, 288), (3, 300, 850, 280, 308))
+  expect lava_in(looking_along(island, 180, steps_ago: 2), left, right, top, bottom) == 0
+}
+
+test "just after its eruptions, Garland is dark with lava" {
+  set_time_limit(240s)
+  expect lava_in(looking_along(4, 180, steps_ago: 619), 400, 640, 130, 250) == 80
 }
