@@ -128,6 +128,8 @@ It's only tested that the hints lead to every find, and that the controls, the c
 
 The model is a toy, and the islands are invented. The view stretches heights, moves the islands closer together and fills in the ground between spokes. Valleys, islets, plants and animals are decoration, drawn far larger than life. None of that is in a cutaway.
 
+Dry coral and lagoon sand look like pale limestone or the plants on it, and so do islets. Only bare volcano looks like lava, and the two blend where they meet. That's only tested.
+
 If the browser resets its graphics, every picture comes back by itself, as it was, and she keeps her place, her moment and whatever is open. That's only tested, by restarting Chromium's GPU process under the built site.
 
 The terrain is coarse while you move, by as much as your device needs, and sharpens when you stop. On a slow machine with no GPU, moving ran at about 20 frames a second.

@@ -8,8 +8,9 @@ import ../blend { mix, ramp }
 // How far the simulated ground reaches from an island's middle.
 pub const reach = F64((column_count - 1) * column_meters)
 
-// The ground's height above the sea, and the shares of it that have each cover.
-pub data Ground { height: F64, basalt: F64, living: F64, sand: F64 }
+// The ground's height above the sea, and the shares of it that have each cover. The last two
+// count only the columns that stand above the sea.
+pub data Ground { height: F64, basalt: F64, living: F64, sand: F64, dry: F64, dry_basalt: F64 }
 
 fn Ground.toward(self, other: Ground, share: F64) -> Ground {
   Ground {
@@ -17,6 +18,8 @@ fn Ground.toward(self, other: Ground, share: F64) -> Ground {
     basalt: mix(@basalt, other.basalt, share),
     living: mix(@living, other.living, share),
     sand: mix(@sand, other.sand, share),
+    dry: mix(@dry, other.dry, share),
+    dry_basalt: mix(@dry_basalt, other.dry_basalt, share),
   }
 }
 
@@ -36,6 +39,8 @@ fn profile_of(spoke: [Sounding]) -> Profile {
     basalt: share_of(it, :basalt),
     living: share_of(it, :living_coral),
     sand: share_of(it, :sand),
+    dry: if it.ground > 0 { 1.0 } else { 0.0 },
+    dry_basalt: if it.ground > 0 { share_of(it, :basalt) } else { 0.0 },
   })
 
   var crests = grounds.map(it => it.height)

@@ -47,15 +47,22 @@ pub inline fn Spot.height(self) -> F64 {
   seabed + 34.0 * islet * ground.living * ramp(ground.height, -6.0, -0.5)
 }
 
+// How much of the land here is old coral or sand, and not volcano. An islet is all coral.
+pub inline fn Spot.reef_share(self) -> F64 {
+  if @ground.height <= 0.0 or @ground.dry_basalt <= 0.0 { return 1.0 }
+  1.0 - @ground.dry_basalt / @ground.dry
+}
+
 pub inline fn Spot.land_color(self, height: F64) -> Color {
-  lava =
-    rgb(54.0, 48.0, 54.0).toward(rgb(132.0, 96.0, 80.0), ramp(@gully + 0.4 * @patches, 0.8, 0.1))
+  (reef, ridge) = (@reef_share(), ramp(@gully + 0.4 * @patches, 0.8, 0.1))
+  lava = rgb(54.0, 48.0, 54.0).toward(rgb(132.0, 96.0, 80.0), ridge)
+  limestone = rgb(212.0, 204.0, 176.0).toward(rgb(238.0, 230.0, 204.0), ridge)
   forest =
     rgb(132.0, 170.0, 72.0).toward(rgb(32.0, 106.0, 62.0), ramp(@gully + 0.6 * @patches, 0.0, 0.9))
   tree_line =
     mix(330.0, 1900.0, ramp(@quiet, 0.0, 50.0)) * (1.2 + 0.7 * @patches + @wander - @gully)
-  beach = rgb(60.0, 56.0, 60.0).toward(rgb(252.0, 240.0, 205.0), ramp(@quiet, 0.0, 40.0))
-  inland = forest.toward(lava, ramp(height - tree_line, -150.0, 150.0))
+  beach = rgb(60.0, 56.0, 60.0).toward(rgb(252.0, 240.0, 205.0), max(reef, ramp(@quiet, 0.0, 40.0)))
+  inland = forest.toward(lava.toward(limestone, reef), ramp(height - tree_line, -150.0, 150.0))
   beach.toward(inland, ramp(height, 16.0, 28.0))
 }
 

@@ -40,7 +40,8 @@ pub fn Terrain.new(survey: Survey, grain: Grain, side: Side, seed: F64) -> Terra
       slope = (rise_east * rise_east + rise_north * rise_north).sqrt()
       shadow_top = max(shadow_top - 1.2 * spacing, height)
       paint = if height > 0.0 { spot.land_color(height) } else { spot.seabed_color() }
-      color = lit(paint, rise_east, rise_north, shadow_top - height)
+      reef = if height > 0.0 { spot.reef_share() } else { 0.0 }
+      color = lit(paint, rise_east, rise_north, shadow_top - height, reef)
         .toward(rgb(255.0, 112.0, 36.0), spot.glow())
       cells[at] = Cell {
         height: F32(height),
@@ -56,11 +57,19 @@ pub fn Terrain.new(survey: Survey, grain: Grain, side: Side, seed: F64) -> Terra
   Terrain { side, cells, peak, growths }
 }
 
-// Sunlight is warm, and the light from the sky that fills the shadows is blue.
-inline fn lit(paint: Color, rise_east: F64, rise_north: F64, shadow_depth: F64) -> Color {
+// Sunlight is warm, and the light from the sky that fills the shadows is blue. Dry reef throws
+// sunlight back into its own shadows, or they'd be as dark as lava.
+inline fn lit(
+  paint: Color,
+  rise_east: F64,
+  rise_north: F64,
+  shadow_depth: F64,
+  reef: F64,
+) -> Color {
   flatness = 1.0 / (1.0 + rise_east * rise_east + rise_north * rise_north).sqrt()
   facing = max(0.0, (0.56 * rise_east + 0.48 * rise_north + 0.67) * flatness)
-  sun = facing * mix(1.0, 0.5, ramp(shadow_depth, 0.0, 80.0))
+  direct = facing * mix(1.0, 0.5, ramp(shadow_depth, 0.0, 80.0))
+  sun = direct + reef * 0.75 * max(0.0, 0.67 - direct)
   sky = 0.7 + 0.3 * flatness
   rgb(
     paint.red * (0.38 * sky + 0.94 * sun),

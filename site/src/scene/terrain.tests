@@ -47,3 +47,15 @@ test "no atoll of the past is drawn with more than islets, and no drowned island
     }
   }
 }
+
+test "a stranded reef is pale or green in its shadows too" {
+  set_time_limit(120s)
+  island = Island(volcanoes[each(4, 5)])
+  terrain = Terrain(island.survey(island.volcano.age - 2), Grain(), 352, 0.0)
+  land = terrain.cells.filter(cell => cell.height > 0.0)
+  expect land.size > 5000
+  for cell in land {
+    (red, green) = (Int(cell.from_above & 255), Int((cell.from_above >> 8) & 255))
+    expect green >= 150 or (green >= 70 and green > red + 8)
+  }
+}
