@@ -136,7 +136,7 @@ The terrain is coarse while you move, by as much as your device needs, and sharp
 
 ## The code
 
-All of it is in site/src.
+All of it is in site/src, apart from the scripts in test/ that reset the browser's graphics.
 
 | Where | What |
 |-|-|
