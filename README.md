@@ -149,4 +149,4 @@ All of it is in site/src, apart from the scripts in test/ that reset the browser
 | graphics.stet | Tells whatever keeps a picture that the browser has wiped it |
 | app.stet, views/ | The markup |
 
-It uses Stet's look, icons, dialog, tabs, toasts, tooltips, shortcuts and gestures. It leaves extra/zoomable, since the close-up is cut afresh at a finer scale and not enlarged; extra/data_table, since the log's finds and cores are lists of buttons with no columns to sort, and a core is read an entry at a time; and extra/panes, since two cores share one scale and have no divider to move.
+It uses Stet's look, icons, dialog, tabs, toasts, tooltips, shortcuts and gestures. It leaves extra/zoomable, since the close-up is cut afresh at a finer scale and not enlarged; extra/data_table, since the log's finds and cores are lists of buttons with no columns to sort, and a core is read an entry at a time; and extra/panes, since two cores share one scale and have no divider to move. Drags in a core and on the drill's slice don't use gestures, which holds back a drag's first pixels, when one pixel of a curve can be several moments.

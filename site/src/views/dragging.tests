@@ -103,3 +103,14 @@ test "the drill follows a drag past either end of its slice, and no drag that be
     expect read(tab, ".rig h3") == "Kindling, 150°, {distance}"
   }
 }
+
+test "a double click that opens a core doesn't go on to choose a moment on its curve" {
+  set_time_limit(120s)
+  tab = with_cores(List.filled_by(12, side => (4, 30 * side, 3150)))
+  tab.resize(1280, 800)
+  tab.click("Close the core")
+  tab.scroll_by(css(".log"), 0.0, 2000.0)
+  link = tab.bounding_box("Garland, 0°, 3,150 m")
+  tab.double_click("Garland, 0°, 3,150 m")
+  expect tab.bounding_box(css(".plot")).overlaps(link) and chosen(tab) == "Today"
+}
