@@ -134,6 +134,12 @@ If the browser resets its graphics, every picture comes back by itself, as it wa
 
 The terrain is coarse while you move, by as much as your device needs, and sharpens when you stop. On a slow machine with no GPU, moving ran at about 20 frames a second.
 
+## Limits
+
+- Nothing is simulated beyond 6,350 m from an island's middle, so a young island can end above a deep diver.
+- In a short window, such as 844 by 390, Help opens scrolled to its foot.
+- With forced colors, the key of a cutaway or a core has no swatches.
+
 ## The code
 
 All of it is in site/src, apart from the scripts in test/ that reset the browser's graphics.
