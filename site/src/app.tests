@@ -277,3 +277,19 @@ test "just above High Fern's terrace, she sees open water and not the inside of 
   expect read(tab, "h2, .position") == "High Fern | 60 m SE side"
   expect tab.color_at(css(".sea"), 950.0, 90.0).r < 70
 }
+
+test "the wheel dives, rises and circles" {
+  set_time_limit(120s)
+  tab = set_out()
+  tab.set_reduced_motion(true)
+  for (right, down, position) in [
+    (0.0, 340.0, "21 m SE side"),
+    (0.0, 340.0, "77 m SE side"),
+    (0.0, -1000.0, "0 m SE side"),
+    (600.0, 0.0, "0 m E side"),
+  ] {
+    tab.scroll_by(css(".sea"), right, down)
+    wait(1s)
+    expect read(tab, ".position") == position
+  }
+}

@@ -70,3 +70,42 @@ test "a full log says so, and is only erased once she agrees" {
   tab.click("Erase")
   expect read(tab, ".open-log, .log") == "Log 0/14"
 }
+
+test "by the keys alone, she logs the first find, swims up to it and leaves it" {
+  set_time_limit(120s)
+  tab = set_out()
+  tab.set_reduced_motion(true)
+  for key in ["left", "down", "down"] { tab.press(key) }
+  wait(1s)
+  expect read(tab, ".hint, .position") == "There it is. Look closer. | 30 m S side"
+  tab.press("f")
+  expect read(tab, ".open-log, .log h3") == "Log 1/14 | Pillow lava"
+  tab.press("escape")
+  wait(1s)
+  expect read(tab, ".marker, .position") == "Pillow lava | 26 m S side"
+  tab.press("s")
+  wait(1s)
+  expect read(tab, ".marker, .position") == "0 m S side"
+}
+
+test "a new log takes her from Garland's past back to the start, where Help still opens" {
+  set_time_limit(120s)
+  tab = with_finds(["4-reef"])
+  tab.set_reduced_motion(true)
+  tab.click("Sail to Garland")
+  wait(1s)
+  tab.type("This island's past", "520")
+  expect read(tab, ".heading h2, .past strong") == "Garland | 1.3 million years ago"
+  tab.press("l")
+  tab.click("Start a new log")
+  tab.click("Erase")
+  wait(1s)
+  expect read(tab, ".heading h2, .open-log, .past strong, .position")
+    == "Kindling | Log 0/14 | Today | 0 m SE side"
+  expect read(tab, ".hint")
+    == "Something is hissing: circle left and dive. Drag the sea, or use the arrows."
+  tab.click("Help")
+  expect read(tab, "dialog h2") == "How to sail"
+  tab.click("Back to the sea")
+  expect tab.count(css("dialog")) == 0
+}

@@ -38,3 +38,8 @@ test "of more than 12 saved cores, the first 12 are kept" {
   spots = List.filled_by(14, column => spot(column))
   expect read_rack("\{\"spots\":{json.encode(spots)}}")?.spots == spots[..12]
 }
+
+test "cores are saved in the form that travelers' browsers already hold" {
+  saved = `{"spots":[{"island":4,"spoke":6,"column":63}]}`
+  expect read_rack(saved) is some(rack) and rack.spots == [spot(63)] and json.encode(rack) == saved
+}

@@ -1,4 +1,4 @@
-import test_tabs { BrowserTab, css, wait }
+import test_tabs { BrowserTab, css, role, wait }
 
 import ../blend { rgb }
 import ../browsing { read, with_finds }
@@ -340,4 +340,46 @@ test "at every find, in both views, the pin shows and reads what's on top at the
       expect read(tab, ".reading") == uppermost(column, step, age).1
     }
   }
+}
+
+test "a mouse that leaves the picture takes its own reading with it, and not one from the keys" {
+  set_time_limit(120s)
+  tab = with_finds(["4-reef"])
+  tab.press("l")
+  (x, y) = on_canvas(tab, 200, 20)
+  tab.point_at(css("#cutaway"), x, y)
+  expect read(tab, ".reading") == "Air"
+  tab.hover(css(".log h3"))
+  expect read(tab, ".reading")
+    == "Point at a layer to date it, or use the arrow keys on the picture."
+  for key in ["down", "ctrl+up"] {
+    tab.press_in(role(:tabpanel), key)
+    expect read(tab, ".reading") == "Living coral, laid in the last 10,000 years under 11 m of water"
+  }
+
+  tab.point_at(css("#cutaway"), x, y)
+  tab.press("down")
+  tab.hover(css(".log h3"))
+  expect read(tab, ".reading") == "Air"
+}
+
+test "the keys go on from a pin at the bottom edge, and a replay stays where it's stopped" {
+  set_time_limit(120s)
+  tab = with_finds(["6-summit"])
+  tab.press("l")
+  tab.click("Close up")
+  tab.type("Time in the cutaway", "10")
+  expect read(tab, ".moment") == "13.3 million years ago · Active volcano"
+  for (key, reading) in [("down", "Volcanic rock"), ("up", "Air")] {
+    tab.press_in(role(:tabpanel), key)
+    expect read(tab, ".reading") == reading
+  }
+
+  tab.click("Watch it form")
+  wait(1s)
+  tab.click("Stop")
+  stopped = "12.7 million years ago · Fringing reef | Watch it form"
+  expect read(tab, ".moment, .replay button") == stopped
+  wait(2s)
+  expect read(tab, ".moment, .replay button") == stopped
 }

@@ -114,3 +114,17 @@ test "a double click that opens a core doesn't go on to choose a moment on its c
   tab.double_click("Garland, 0°, 3,150 m")
   expect tab.bounding_box(css(".plot")).overlaps(link) and chosen(tab) == "Today"
 }
+
+test "a right click on a curve or a picture chooses no moment, and a left click does" {
+  set_time_limit(120s)
+  tab = with_cores([(4, 180, 3150)])
+  tab.resize(1280, 800)
+  tab.type("Moment", "7")
+  for target in [".plot", ".shaft"] {
+    tab.right_click(css(target))
+    expect chosen(tab) == "70,000 years ago"
+  }
+
+  tab.click(css(".plot"))
+  expect chosen(tab) == "3.1 million years ago"
+}

@@ -116,3 +116,20 @@ test "a log from before there were cores keeps 12 in order, and refuses a 13th" 
   for key in ["escape", "l"] { tab.press(key) }
   expect tab.texts(css(".cores .link")) == names[1..]
 }
+
+test "the drill's buttons stop at the first and last side, and at the middle and the edge" {
+  set_time_limit(120s)
+  tab = set_out()
+  tab.press("d")
+  for (bearing, distance, buttons, aim) in [
+    (330, 6350, ["Next side", "Further out"], "330°, 6,350 m | NW side. The water is 1,807 m deep."),
+    (0, 0, ["Side before", "Nearer the middle"], "0°, 0 m | N side. The ground stands 1,300 m above the sea."),
+  ] {
+    tab.type("Bearing", "{bearing}")
+    tab.type("Distance from the middle", "{distance}")
+    for button in buttons {
+      tab.press_in(button, "enter")
+      expect read(tab, ".rig :is(h3, p)") == "Kindling, {aim}"
+    }
+  }
+}
