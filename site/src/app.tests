@@ -1,6 +1,6 @@
 import test_tabs { BrowserTab, css, wait }
 
-import ./browsing { read, set_out, store_cores, with_finds }
+import ./browsing { arrive_at, read, set_out, with_cores, with_finds }
 import ./geology/chain { volcanoes }
 
 with test_tabs
@@ -71,9 +71,7 @@ test "the chain's age runs one way from island to island, while each that she pa
   ]
   (from, to) = each((0, 1), (6, 0))
   tab = set_out()
-  tab.set_reduced_motion(true)
-  tab.click("Sail to {volcanoes[from].name}")
-  wait(1s)
+  arrive_at(tab, volcanoes[from].name)
   tab.set_reduced_motion(false)
   tab.click("Sail to {volcanoes[to].name}")
   var headings = Set<Text>(), running = List<Int>()
@@ -178,11 +176,9 @@ test "on a phone, the instruments are all on the screen and clear of each other"
 test "in any window from 320 by 400 or 480 by 280 up, every control is in reach" {
   set_time_limit(240s)
   tab = set_out()
-  tab.set_reduced_motion(true)
 
   // Two Shores has the longest hint and the longest sentence, and a dive there brings up a marker.
-  tab.click("Sail to Two Shores")
-  wait(1s)
+  arrive_at(tab, "Two Shores")
   has_marker = each(false, true)
   if has_marker {
     for key in ["right", "right", "right", "right", "right", "down"] { tab.press(key) }
@@ -208,9 +204,7 @@ test "in any of those windows, the chain's age is in full view, and clear of all
   tab = set_out()
 
   // Two Shores has the longest sentence, and the way to The Sleeper has the longest ages.
-  tab.set_reduced_motion(true)
-  tab.click("Sail to {each("Two Shores", "Garland", "Little Halo")}")
-  wait(1s)
+  arrive_at(tab, each("Two Shores", "Garland", "Little Halo"))
   tab.set_reduced_motion(false)
   tab.click("Sail on")
   wait(1500ms)
@@ -222,11 +216,8 @@ test "in any of those windows, the chain's age is in full view, and clear of all
 
 test "in any of those windows, the longest moment from a core is in full view" {
   set_time_limit(240s)
-  tab = set_out(width: 400, height: 700, has_touch: each(false, true))
+  tab = with_cores([(6, 300, 2600)], has_touch: each(false, true))
   tab.set_reduced_motion(true)
-  store_cores(tab, [(6, 300, 2600)])
-  tab.press("l")
-  tab.click(css(".cores .link"))
   tab.type("Moment", "1009")
   tab.click("See it then")
   wait(2s)

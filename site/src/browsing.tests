@@ -1,6 +1,12 @@
 // What the page tests share.
 import json
-import test_tabs { BrowserTab, css, open_blank_tab }
+import test_tabs { BrowserTab, css, open_blank_tab, wait }
+
+import ./geology/chain { volcanoes }
+
+// The cores at Garland's living reef and at Two Shores' drowned terrace.
+pub const garland = "Garland, 180°, 3,150 m"
+pub const two_shores = "Two Shores, 120°, 4,650 m"
 
 // Painting is most of what a test costs, so this has few frames.
 pub fn set_out(width: Int = 1000, height: Int = 640, has_touch: Bool = false) -> BrowserTab {
@@ -14,10 +20,21 @@ pub fn set_out(width: Int = 1000, height: Int = 640, has_touch: Bool = false) ->
 
 pub fn read(tab: BrowserTab, selector: Str) -> Text { tab.texts(css(selector)).join(" | ") }
 
+// She asks for less motion, so this and each later move ends at once.
+pub fn arrive_at(tab: BrowserTab, island: Str) {
+  tab.set_reduced_motion(true)
+  tab.click("Sail to {island}")
+  wait(1s)
+}
+
 // The finds arrive as they would from another tab.
+pub fn store_finds(tab: BrowserTab, ids: List<Text>) {
+  tab.store(:local, "log", "\{\"found\":{json.encode(ids)}}")
+}
+
 pub fn with_finds(ids: List<Text>) -> BrowserTab {
   tab = set_out()
-  tab.store(:local, "log", "\{\"found\":{json.encode(ids)}}")
+  store_finds(tab, ids)
   tab
 }
 
@@ -30,11 +47,35 @@ pub fn store_cores(tab: BrowserTab, cores: [(Int, Int, Int)]) {
   tab.store(:local, "cores", "\{\"spots\":[{spots.join(",")}]}")
 }
 
-// Keeps these cores, and opens the first. A small window is quick to paint.
-pub fn with_cores(cores: [(Int, Int, Int)]) -> BrowserTab {
-  tab = set_out(width: 400, height: 700)
-  store_cores(tab, cores)
+// Opens a kept core from the log, by its name, and may choose a moment in it.
+pub fn open_core(tab: BrowserTab, core: Str, steps_ago: Int? = none) {
   tab.press("l")
-  tab.click(css(".cores li:first-child .link"))
+  tab.click(core)
+  if steps_ago is some(steps) { tab.type("Moment", "{steps}") }
+}
+
+// Keeps these cores, and opens the first. A small window is quick to paint.
+pub fn with_cores(
+  cores: [(Int, Int, Int)],
+  width: Int = 400,
+  height: Int = 700,
+  has_touch: Bool = false,
+) -> BrowserTab {
+  tab = set_out(width: width, height: height, has_touch: has_touch)
+  store_cores(tab, cores)
+  (island, bearing, distance) = cores[0]
+  open_core(tab, "{volcanoes[island].name}, {bearing}°, {distance.with_commas()} m")
   tab
+}
+
+// Two cores have controls of the same names, so this finds one that belongs to a given core.
+pub fn control_of(core: Str, name: Str) -> Text {
+  selector = match name {
+    "Moment" => ".moments input"
+    "Entry" => ".entries input"
+    "See it then" => ".see-then"
+    else => "[aria-label='{name}']"
+  }
+
+  css("[aria-label='{core}'] {selector}")
 }

@@ -1,6 +1,6 @@
 import test_tabs { BrowserTab, css, open_tab, wait }
 
-import ./browsing { read, set_out, store_cores, with_cores, with_finds }
+import ./browsing { control_of, read, set_out, store_cores, with_cores, with_finds }
 
 with test_tabs
 
@@ -175,7 +175,7 @@ test "in any window, the longest cores fit across it, and their controls hold st
   set_time_limit(240s)
   tab = with_cores([(6, 300, 2600), (6, 0, 0)])
   if each(false, true) { tab.type("Compare with", "The Sleeper, 0°, 0 m") }
-  moments = css(".reader:first-of-type > :nth-child(2) input")
+  moments = control_of("The Sleeper, 300°, 2,600 m", "Moment")
   for (width, height) in [(320, 400), (420, 900), (480, 280), (630, 320), (780, 530), (1300, 900)] {
     tab.resize(width, height)
     expect not tab.overflows_horizontally(css(".core"))

@@ -1,6 +1,6 @@
 import test_tabs { css, wait }
 
-import ./browsing { read, set_out, with_finds }
+import ./browsing { arrive_at, read, set_out, with_finds }
 
 with test_tabs
 
@@ -91,9 +91,7 @@ test "by the keys alone, she logs the first find, swims up to it and leaves it" 
 test "a new log takes her from Garland's past back to the start, where Help still opens" {
   set_time_limit(120s)
   tab = with_finds(["4-reef"])
-  tab.set_reduced_motion(true)
-  tab.click("Sail to Garland")
-  wait(1s)
+  arrive_at(tab, "Garland")
   tab.type("This island's past", "520")
   expect read(tab, ".heading h2, .past strong") == "Garland | 1.3 million years ago"
   tab.press("l")

@@ -69,7 +69,7 @@ view Reader(core: Core, steps_ago: Int, on.choose: Int) {
 }
 
 view Moments(core: Core, steps_ago: Int, on.choose: Int) {
-  <div>
+  <div class="moments">
     if core.water.is_empty() {
       <p class="blank">"It has no entries, since the volcano is still erupting."</p>
     } else {
@@ -102,7 +102,7 @@ view Entries(core: Core, steps_ago: Int, on.choose: Int) {
   live record = core.record_at(steps_ago)
   live position = if @record is :entry(at) { at } else { core.entries.size }
 
-  <div>
+  <div class="entries">
     if not core.entries.is_empty() {
       <Stepper
         label="Entry"

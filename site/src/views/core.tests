@@ -1,6 +1,6 @@
 import test_tabs { BrowserTab, css }
 
-import ../browsing { read, store_cores, with_cores, with_finds }
+import ../browsing { control_of, garland, read, store_cores, two_shores, with_cores, with_finds }
 import ../geology/chain { volcanoes }
 import ../geology/island { Island }
 
@@ -60,17 +60,6 @@ test "bare rock has its one gap, and Kindling says that it's still erupting" {
   expect read(tab, ".extent").contains("above") == (spot.2 == 0)
 }
 
-const garland = "Garland, 180°, 3,150 m"
-const two_shores = "Two Shores, 120°, 4,650 m"
-
-fn control(core: Str, name: Str) -> Text {
-  match name {
-    "Moment" => css("[aria-label='{core}'] > :nth-child(2) input")
-    "Entry" => css("[aria-label='{core}'] > :nth-child(3) input")
-    else => css("[aria-label='{core}'] [aria-label='{name}']")
-  }
-}
-
 test "two cores share a scale of depth, and a moment in either is shown in the other" {
   set_time_limit(120s)
   tab = with_cores([(4, 180, 3150), (0, 0, 0), (2, 120, 4650)])
@@ -87,7 +76,7 @@ test "two cores share a scale of depth, and a moment in either is shown in the o
     [boxes[253].y, boxes[255].y + boxes[255].height].map(y => (y - boxes[0].y) / per_meter + 0.5)
   expect (depths[0] - 638.24).abs() < 0.05 and (depths[1] - 674.59).abs() < 0.05
 
-  tab.type(control(garland, "Moment"), "209")
+  tab.type(control_of(garland, "Moment"), "209")
   expect read(tab, ".entry strong") == "Lagoon sand | Old coral"
   expect tab.texts(css(".entry span")).map(it => it.cut(',').0)
     == ["2.09 million years ago · 2.73 m thick", "2.09 million years ago · 15.43 m thick"]
@@ -97,15 +86,15 @@ test "two cores share a scale of depth, and a moment in either is shown in the o
     (240, "Still erupting"),
     (241, "Not yet formed"),
   ] {
-    tab.type(control(garland, "Moment"), "{ago}")
+    tab.type(control_of(garland, "Moment"), "{ago}")
     expect tab.texts(css(".entry strong"))[1] == kind
     expect tab.count(css(".mark")) == if ago == 150 { 2 } else { 1 }
   }
 
   // From before its time, the younger core's first step is to its oldest entry.
-  tab.click(control(two_shores, "Younger entry"))
+  tab.click(control_of(two_shores, "Younger entry"))
   expect read(tab, ".entry strong") == "Lagoon sand | Old coral"
-  tab.type(control(two_shores, "Entry"), "0")
+  tab.type(control_of(two_shores, "Entry"), "0")
   expect read(tab, ".entry strong") == "Living coral | Too deep"
 }
 
@@ -119,7 +108,7 @@ test "Kindling is erupting until it's not yet formed, and a core that's left alo
   }
 
   tab.press_in("Compare with", "down")
-  tab.press_in(control(garland, "Entry"), "end")
+  tab.press_in(control_of(garland, "Entry"), "end")
   expect read(tab, ".entry strong") == "Not yet formed | Dry"
   tab.type("Compare with", "Stop comparing")
   expect read(tab, ".core h3, .entry small") == "{two_shores} | Entry 6 of 6"

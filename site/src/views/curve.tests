@@ -1,6 +1,6 @@
 import test_tabs { BrowserTab, css }
 
-import ../browsing { read, with_cores }
+import ../browsing { read, two_shores, with_cores }
 import ../geology/chain { volcanoes }
 import ../geology/island { Island }
 
@@ -113,12 +113,12 @@ test "a drag from the picture of the core onto the curve keeps the moment that i
 test "a drag from Garland's curve onto Two Shores' gives Garland's oldest moment" {
   set_time_limit(120s)
   tab = at_a_desk()
-  tab.type("Compare with", "Two Shores, 120°, 4,650 m")
+  tab.type("Compare with", two_shores)
   plots = tab.bounding_boxes(css(".plot"))
-  garland = css(".reader:first-of-type .plot")
-  tab.point_at(garland, plots[0].width / 2.0, plots[0].height / 2.0)
+  first = css(".reader:first-of-type .plot")
+  tab.point_at(first, plots[0].width / 2.0, plots[0].height / 2.0)
   tab.pointer_down()
-  tab.point_at(garland, plots[1].x + plots[1].width / 2.0 - plots[0].x, plots[0].height / 2.0)
+  tab.point_at(first, plots[1].x + plots[1].width / 2.0 - plots[0].x, plots[0].height / 2.0)
   tab.pointer_up()
   expect read(tab, ".water strong, .entry strong")
     == "6.19 million years ago | Dry | 6.19 million years ago | Not yet formed"

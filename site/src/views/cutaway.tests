@@ -354,7 +354,8 @@ test "a mouse that leaves the picture takes its own reading with it, and not one
     == "Point at a layer to date it, or use the arrow keys on the picture."
   for key in ["down", "ctrl+up"] {
     tab.press_in(role(:tabpanel), key)
-    expect read(tab, ".reading") == "Living coral, laid in the last 10,000 years under 11 m of water"
+    expect read(tab, ".reading")
+      == "Living coral, laid in the last 10,000 years under 11 m of water"
   }
 
   tab.point_at(css("#cutaway"), x, y)

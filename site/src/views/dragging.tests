@@ -1,7 +1,7 @@
 // Drags between all that can be dragged on, and all that's round it.
 import test_tabs { BoundingBox, BrowserTab, css }
 
-import ../browsing { read, set_out, with_cores }
+import ../browsing { control_of, garland, read, set_out, two_shores, with_cores }
 import ../words { moment }
 
 with test_tabs
@@ -23,7 +23,7 @@ test "wherever a drag goes, it chooses a moment only from where it began" {
   set_time_limit(240s)
   tab = with_cores([(4, 180, 3150), (2, 120, 4650)])
   tab.resize(1280, 800)
-  tab.type("Compare with", "Two Shores, 120°, 4,650 m")
+  tab.type("Compare with", two_shores)
   (plots, shafts) = (tab.bounding_boxes(css(".plot")), tab.bounding_boxes(css(".shaft")))
   (place, box): (Place, BoundingBox) = match each(0..5) {
     0 => (:curve(620), plots[0])
@@ -49,7 +49,7 @@ test "wherever a drag goes, it chooses a moment only from where it began" {
       :elsewhere => moment(7)
     }
 
-    tab.type(css(".reader:first-of-type > :nth-child(2) input"), "7")
+    tab.type(control_of(garland, "Moment"), "7")
     move_to(tab, (box.x + 20.0, box.y + 20.0))
     tab.pointer_down()
     move_to(tab, end_at)

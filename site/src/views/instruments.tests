@@ -1,7 +1,7 @@
 import random
 import test_tabs { BrowserTab, css, wait }
 
-import ../browsing { read, store_cores, with_finds }
+import ../browsing { garland, open_core, read, store_cores, with_finds }
 import ../geology/island { Island }
 import ../words { moment }
 
@@ -36,8 +36,7 @@ fn do_anything(tab: BrowserTab, edit dice: random.Rng) {
     4 | 5 if is_anchored => tab.type("This island's past", "{dice.below(4) * 10}")
     6 if is_anchored => tab.click(css(".past button"))
     7 => {
-      tab.press("l")
-      tab.click(css(".cores li:nth-child({1 + dice.below(2)}) .link"))
+      open_core(tab, [garland, "High Fern, 0°, 6,350 m"][dice.below(2)])
       tab.type("Moment", "{dice.below(60)}")
       tab.click("See it then")
     }

@@ -1,17 +1,14 @@
 import test_tabs { css, wait }
 
-import ../browsing { read, set_out, with_finds }
+import ../browsing { arrive_at, read, set_out, with_finds }
 
 with test_tabs
 
 test "an atoll that's wound back is a mountain, until she sails on" {
   set_time_limit(120s)
   tab = set_out()
-
-  // With less motion, she's there at once.
-  tab.set_reduced_motion(true)
-  tab.click("Sail to Garland")
-  wait(2s)
+  arrive_at(tab, "Garland")
+  wait(1s)
   expect read(tab, ".stage, .figures")
     == "Atoll · 6.5 million years old | Volcano's peak 142 m below the sea · sunk 1,101 m"
   expect tab.color_at(css(".sea"), 500.0, 190.0).b > 150
@@ -46,9 +43,7 @@ test "nothing can be found in the past, and a replay comes back to today" {
 test "from a replay that's paused between two stops, each arrow key goes a stop that way" {
   set_time_limit(120s)
   tab = set_out(width: 400, height: 700)
-  tab.set_reduced_motion(true)
-  tab.click("Sail to High Fern")
-  wait(1s)
+  arrive_at(tab, "High Fern")
   tab.click("Replay this island's life")
   wait(1750ms)
   tab.click("Pause")
@@ -73,9 +68,7 @@ test "sailing away ends a replay" {
 test "Garland's last peak gives way to an atoll" {
   set_time_limit(120s)
   tab = set_out()
-  tab.set_reduced_motion(true)
-  tab.click("Sail to Garland")
-  wait(1s)
+  arrive_at(tab, "Garland")
   tab.type("This island's past", "510")
   expect read(tab, ".stage strong, .past strong") == "Last peak | 1.4 million years ago"
   tab.type("This island's past", "520")
@@ -85,9 +78,7 @@ test "Garland's last peak gives way to an atoll" {
 test "Two Shores' ring round a lagoon is a barrier reef, though its highest coral is by the shore" {
   set_time_limit(120s)
   tab = set_out()
-  tab.set_reduced_motion(true)
-  tab.click("Sail to Two Shores")
-  wait(1s)
+  arrive_at(tab, "Two Shores")
   tab.type("This island's past", "120")
   expect read(tab, ".stage strong, .past strong") == "Barrier reef | 1.2 million years ago"
   expect read(tab, ".heading .story").ends_with("a lagoon opens between them.")
@@ -96,9 +87,7 @@ test "Two Shores' ring round a lagoon is a barrier reef, though its highest cora
 test "Garland has the age that she winds it to, and its age today as soon as she sails" {
   set_time_limit(120s)
   tab = set_out()
-  tab.set_reduced_motion(true)
-  tab.click("Sail to Garland")
-  wait(1s)
+  arrive_at(tab, "Garland")
   tab.type("This island's past", "520")
   expect read(tab, ".stage, .chain-age") == "Atoll · 5.2 million years old"
   tab.set_reduced_motion(false)
@@ -114,9 +103,7 @@ test "Garland has the age that she winds it to, and its age today as soon as she
 test "a drowned ring that's still in the light is put down to the cold" {
   set_time_limit(120s)
   tab = set_out()
-  tab.set_reduced_motion(true)
-  tab.click("Sail to The Sleeper")
-  wait(1s)
+  arrive_at(tab, "The Sleeper")
   for (step, moment) in [(1100, "2.4 million years ago"), (1110, "2.3 million years ago")] {
     tab.type("This island's past", "{step}")
     expect read(tab, ".stage strong, .past strong") == "Drowned island | {moment}"

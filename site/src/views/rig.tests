@@ -1,14 +1,8 @@
 import test_tabs { BrowserTab, css, wait }
 
-import ../browsing { read, set_out, with_finds }
+import ../browsing { arrive_at, read, set_out, with_finds }
 
 with test_tabs
-
-fn sail_to(tab: BrowserTab, island: Str) {
-  tab.set_reduced_motion(true)
-  tab.click("Sail to {island}")
-  wait(1s)
-}
 
 test "by the keys alone, she aims from the nearest side, drills, and stays where she was" {
   set_time_limit(120s)
@@ -16,7 +10,7 @@ test "by the keys alone, she aims from the nearest side, drills, and stays where
   tab.press("?")
   expect read(tab, ".shortcuts").contains("Drill a core")
   tab.press("escape")
-  sail_to(tab, "Two Shores")
+  arrive_at(tab, "Two Shores")
 
   // She has circled from 146° to 86°.
   for key in ["right", "right", "down"] { tab.press(key) }
@@ -39,7 +33,7 @@ test "by the keys alone, she aims from the nearest side, drills, and stays where
 test "the slice is of the chosen side, and the drill goes where she points, down to the rock" {
   set_time_limit(120s)
   tab = set_out()
-  sail_to(tab, "Garland")
+  arrive_at(tab, "Garland")
   tab.click("Drill a core")
   tab.click("Next side")
 
@@ -67,7 +61,7 @@ test "the slice is of the chosen side, and the drill goes where she points, down
 test "she can't aim in the past or under sail, though a find still gives today's core" {
   set_time_limit(120s)
   tab = with_finds(["4-reef"])
-  sail_to(tab, "Garland")
+  arrive_at(tab, "Garland")
   expect tab.is_enabled("Drill a core")
   tab.set_reduced_motion(false)
   is_sailing = each(false, true)
@@ -122,8 +116,18 @@ test "the drill's buttons stop at the first and last side, and at the middle and
   tab = set_out()
   tab.press("d")
   for (bearing, distance, buttons, aim) in [
-    (330, 6350, ["Next side", "Further out"], "330°, 6,350 m | NW side. The water is 1,807 m deep."),
-    (0, 0, ["Side before", "Nearer the middle"], "0°, 0 m | N side. The ground stands 1,300 m above the sea."),
+    (
+      330,
+      6350,
+      ["Next side", "Further out"],
+      "330°, 6,350 m | NW side. The water is 1,807 m deep.",
+    ),
+    (
+      0,
+      0,
+      ["Side before", "Nearer the middle"],
+      "0°, 0 m | N side. The ground stands 1,300 m above the sea.",
+    ),
   ] {
     tab.type("Bearing", "{bearing}")
     tab.type("Distance from the middle", "{distance}")

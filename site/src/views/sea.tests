@@ -1,18 +1,15 @@
 // The islands as she sees them in the past.
 import test_tabs { BrowserTab, TestColor, css, wait }
 
-import ../browsing { set_out, store_cores }
+import ../browsing { arrive_at, set_out, with_cores }
 import ../geology/chain { volcanoes }
 
 with test_tabs
 
 // From due north or south, the rest of the chain is straight ahead.
 fn looking_along(island: Int, bearing: Int, steps_ago: Int = 0) -> BrowserTab {
-  tab = set_out()
+  tab = with_cores([(island, bearing, 0)], width: 1000, height: 640)
   tab.set_reduced_motion(true)
-  store_cores(tab, [(island, bearing, 0)])
-  tab.press("l")
-  tab.click(css(".cores .link"))
   tab.type("Moment", "{steps_ago}")
   tab.click("See it then")
   tab.set_frame_rate(10)
@@ -97,9 +94,7 @@ test "at any island's birth, no frame shows the younger ones, and they're back t
 test "under sail from Garland's birth, she sees today's islands" {
   set_time_limit(240s)
   tab = set_out()
-  tab.set_reduced_motion(true)
-  tab.click("Sail to Garland")
-  wait(1s)
+  arrive_at(tab, "Garland")
   tab.set_frame_rate(20)
 
   // From the sea lane, Little Halo is off to the right. Its peak stood over this point of open sea.
