@@ -1,14 +1,13 @@
 // The state of the voyage. What each order does to it is in voyage/passage.stet.
 import ./blend { mix }
 import ./cores/spot { Spot }
-import ./geology/chain { island_count, volcanoes }
-import ./geology/island { Island }
+import ./geology/chain { IslandNumber, island_count, simulate_chain, volcanoes }
 import ./geology/relief { Relief }
 import ./voyage/outlook { Outlook }
 import ./voyage/passage { Order, Passage, wound_back }
-import ./voyage/voyage { Course, IslandNumber }
+import ./voyage/voyage { Course }
 
-pub var islands = volcanoes.map(volcano => Island(volcano))
+pub var islands = simulate_chain()
 pub live surveys = @islands.map(island => island.today())
 var passage = Passage()
 

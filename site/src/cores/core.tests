@@ -1,11 +1,9 @@
-import ../geology/chain { volcanoes }
+import ../geology/chain { each_island, simulate_chain, volcanoes }
 import ./wording { details_of, kind_of, summary, water_at }
-
-fn chain() -> List<Island> { volcanoes.map(volcano => Island(volcano)) }
 
 fn drill_at(name: Str, bearing: Int, distance: Int) -> Core {
   island = volcanoes.find_where(it => it.name == name) else panic("there's no such island")
-  drill(chain(), Spot { island, spoke: bearing / 30, column: distance / 50 })
+  drill(simulate_chain(), Spot { island, spoke: bearing / 30, column: distance / 50 })
 }
 
 fn told(core: Core) -> List<Text> {
@@ -73,8 +71,8 @@ test "a moment before a core's first is in the eruptions, or before the island" 
 }
 
 test "the water is said to be before a layer in just the moments that have one, coral or sand" {
-  islands = chain()
-  island = each(0..7)
+  islands = simulate_chain()
+  island = each_island()
   (core, age) = (drill(islands, Spot { island, spoke: 6, column: 63 }), volcanoes[island].age)
   layers = islands[island].spokes[6].columns[63].layers
   for ago in 0..age - 30 {
@@ -87,8 +85,8 @@ test "the water is said to be before a layer in just the moments that have one, 
 
 test "on a whole side of each island, every moment of every core agrees with that moment's survey" {
   set_time_limit(120s)
-  islands = chain()
-  island = each(0..7)
+  islands = simulate_chain()
+  island = each_island()
   (spoke, age) = (island * 5 % 12, Int(volcanoes[island].age))
   columns = islands[island].spokes[spoke].columns
   cores = List.filled_by(128, column => drill(islands, Spot { island, spoke, column }))

@@ -1,9 +1,9 @@
 // Where a core can be drilled, which is at any column that was simulated.
 import json { Json }
 
+import ../geology/chain { IslandNumber }
 import ../geology/island { spoke_count }
 import ../geology/transect { column_count, column_meters }
-import ../voyage/voyage { IslandNumber }
 
 pub const degrees_per_side = 360 / spoke_count
 

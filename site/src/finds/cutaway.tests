@@ -1,6 +1,5 @@
-import ../geology/chain { volcanoes }
+import ../geology/chain { each_island, volcanoes }
 import ../geology/volcano { Volcano }
-import ../voyage/voyage { IslandNumber }
 import ./sites { sites_of }
 
 test "a cut through an atoll's lagoon meets air, water, ever older layers and then rock" {
@@ -41,7 +40,7 @@ test "20,000 years ago, Two Shores' reef stands dry over a sea that's 120 m lowe
 
 test "at every moment, each find's whole island fits in rows of 9 m, summit and all" {
   set_time_limit(120s)
-  number = IslandNumber.of(each(0..7)) else panic("there are seven islands")
+  number = each_island()
   island = Island(volcanoes[number])
   for site in sites_of(number, island.today()) {
     for step in 0..=island.volcano.age {

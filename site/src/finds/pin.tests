@@ -1,11 +1,10 @@
-import ../geology/chain { volcanoes }
-import ../voyage/voyage { IslandNumber }
+import ../geology/chain { each_island, volcanoes }
 import ./cutaway { Zoom, frame_for }
 import ./sites { sites_of }
 
 test "at every moment, each find's pin is whole in the picture, and never under its ground" {
   set_time_limit(120s)
-  number = IslandNumber.of(each(0..7)) else panic("there are seven islands")
+  number = each_island()
   island = Island(volcanoes[number])
   for site in sites_of(number, island.today()) {
     for zoom in Zoom.all {

@@ -1,7 +1,6 @@
-import ../geology/chain { volcanoes }
+import ../geology/chain { each_island, volcanoes }
 import ../geology/island { Island }
 import ../geology/strata { Column }
-import ../voyage/voyage { IslandNumber }
 import ./cutaway { Zoom, cut, frame_for }
 import ./sites { sites_of }
 
@@ -35,7 +34,7 @@ fn simulated(column: Column, height: Int, step: Int, sea: Int) -> Str {
 
 test "every pixel of each find's cutaway reads back, by the key, as what was simulated" {
   set_time_limit(120s)
-  number = IslandNumber.of(each(0..7)) else panic("there are seven islands")
+  number = each_island()
   island = Island(volcanoes[number])
   age = Int(island.volcano.age)
   for site in sites_of(number, island.today()) {
@@ -59,7 +58,7 @@ test "every pixel of each find's cutaway reads back, by the key, as what was sim
 
 test "a layer's shade changes just where the note under its cutaway says" {
   set_time_limit(120s)
-  number = IslandNumber.of(each(0..7)) else panic("there are seven islands")
+  number = each_island()
   island = Island(volcanoes[number])
   age = Int(island.volcano.age)
   for site in sites_of(number, island.today()) {

@@ -1,9 +1,9 @@
 // The places that are worth finding. They're picked out of each survey, and not placed by hand.
 import ../cores/spot { Spot }
+import ../geology/chain { IslandNumber }
 import ../geology/island { Sounding, Survey, spoke_count }
 import ../geology/stage { Stage, living_crest, stage_of }
 import ../geology/strata { meter, sunlit_depth }
-import ../voyage/voyage { IslandNumber }
 
 pub table Feature | title: Str        | lure: Str {
   lava            | "Pillow lava"     | "Something is hissing"

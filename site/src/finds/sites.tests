@@ -1,4 +1,4 @@
-import ../geology/chain { volcanoes }
+import ../geology/chain { each_island, volcanoes }
 import ../geology/island { Island }
 import ../geology/relief { Relief }
 import ../voyage/voyage { Voyage }
@@ -14,7 +14,7 @@ test "a terrace is four or more level columns of dead reef, below the light" {
 }
 
 test "following the hints leads to every site, and so does its viewpoint" {
-  number = IslandNumber.of(each(0..7)) else panic("there are seven islands")
+  number = each_island()
   survey = Island(volcanoes[number]).today()
   relief = Relief(survey)
   sites = sites_of(number, survey)

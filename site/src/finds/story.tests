@@ -1,5 +1,4 @@
-import ../geology/chain { volcanoes }
-import ../voyage/voyage { IslandNumber }
+import ../geology/chain { IslandNumber, each_island, volcanoes }
 import ./sites { sites_of }
 
 fn stories(number: IslandNumber) -> List<Text> {
@@ -25,7 +24,7 @@ test "a lagoon's story gives the limestone between its floor and the rock" {
 }
 
 test "a find is said to be alive, or too dark for coral, only if it is" {
-  number = IslandNumber.of(each(0..7)) else panic("there are seven islands")
+  number = each_island()
   island = Island(volcanoes[number])
   survey = island.today()
   for site in sites_of(number, survey) {

@@ -1,4 +1,5 @@
 // The volcanoes of the chain. Nothing here says what each one becomes, since that's simulated.
+import ./island { Island }
 import ./sea_level { steps_per_ice_age }
 import ./volcano { Volcano }
 
@@ -14,6 +15,8 @@ pub const volcanoes: List<Volcano> = [
 
 pub const island_count = volcanoes.size
 
+pub type IslandNumber = Int where 0 <= it < island_count
+
 // Each island is older than the last, and no two sink at the same pace.
 claim every later in 0..volcanoes.size {
   every earlier in 0..later {
@@ -24,3 +27,5 @@ claim every later in 0..volcanoes.size {
 
 // "Its past" moves a whole ice age at a time from an island's birth, and has to land on today.
 claim every volcano in volcanoes { volcano.age % steps_per_ice_age == 0 }
+
+pub fn simulate_chain() -> List<Island> { volcanoes.map(volcano => Island(volcano)) }

@@ -1,6 +1,8 @@
-import ./island { Island }
 import ./stage { Stage, stage_of }
 import ./volcano { warmth }
+
+// Any test can call this, and then runs once for each island.
+pub fn each_island() -> IslandNumber { each(0..island_count) }
 
 test "sailing down the chain turns a peak into a ring, and then drowns it" {
   expected: List<Stage> = [
@@ -64,7 +66,7 @@ test "dry reef isn't stranded while coral lives seaward of it" {
 
 test "at no moment is an island said to be dark while it's sunlit, or cold while it's warm" {
   set_time_limit(120s)
-  island = Island(volcanoes[each(0..7)])
+  island = Island(volcanoes[each_island()])
   for step in 0..=island.volcano.age {
     survey = island.survey(step)
     stage = stage_of(survey)
@@ -93,7 +95,7 @@ test "each island spends as many steps under each name as it should" {
     [31, 0, 15, 64, 24, 38, 749, 0, 0],
     [31, 0, 18, 46, 28, 53, 948, 0, 217],
   ]
-  number = each(0..7)
+  number = each_island()
   island = Island(volcanoes[number])
   var counts = [0; 9]
   for step in 0..=island.volcano.age { counts[Int(stage_of(island.survey(step)))] += 1 }

@@ -1,9 +1,9 @@
-import ./chain { volcanoes }
+import ./chain { each_island, volcanoes }
 import ./island { Island }
 
 test "beyond the flank at a depth, the ground never comes up to that depth again" {
   set_time_limit(120s)
-  island = Island(volcanoes[each(0..7)])
+  island = Island(volcanoes[each_island()])
   for step in 0..=island.volcano.age by 10 {
     relief = Relief(island.survey(step))
     for degrees in 0..360 by 23 {

@@ -3,9 +3,9 @@ import test_tabs { BrowserTab, css, role, wait }
 import ../blend { rgb }
 import ../browsing { read, with_finds }
 import ../finds/sites { sites_of }
+import ../geology/chain { each_island }
 import ../geology/island { Island }
 import ../geology/strata { Column }
-import ../voyage/voyage { IslandNumber }
 
 with test_tabs
 
@@ -303,7 +303,7 @@ fn ringed(tab: BrowserTab) -> (Int, Int) {
 
 test "at every find, in both views, the pin shows and reads what's on top at the moment shown" {
   set_time_limit(240s)
-  number = IslandNumber.of(each(0..7)) else panic("there are seven islands")
+  number = each_island()
   island = Island(volcanoes[number])
   age = Int(island.volcano.age)
   sites = sites_of(number, island.today())

@@ -2,6 +2,7 @@ import random
 import test_tabs { BrowserTab, css, wait }
 
 import ../browsing { garland, open_core, read, store_cores, with_finds }
+import ../geology/chain { simulate_chain }
 import ../geology/island { Island }
 import ../words { moment }
 
@@ -48,7 +49,7 @@ fn do_anything(tab: BrowserTab, edit dice: random.Rng) {
 
 test "whatever she does, every frame's heading is of one island at one moment" {
   set_time_limit(240s)
-  islands = volcanoes.map(volcano => Island(volcano))
+  islands = simulate_chain()
   tab = with_finds(["4-lagoon"])
   store_cores(tab, [(4, 180, 3150), (1, 0, 6350)])
 

@@ -1,6 +1,5 @@
 // Which moment of its own life each island is drawn at.
-import ../geology/chain { volcanoes }
-import ./voyage { IslandNumber }
+import ../geology/chain { IslandNumber, volcanoes }
 
 // She's at the `nearest` island, which the heading shows `steps_ago`. While `is_winding`, the
 // slider or a replay is still changing that.

@@ -1,5 +1,5 @@
 import ../geology/island { Island }
-import ../geology/stage { Stage, stage_of }
+import ../geology/stage { stage_of }
 import ../words { meters }
 
 fn seen_from_garland(island: IslandNumber, steps_ago: Int) -> Text {

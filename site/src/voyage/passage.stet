@@ -6,7 +6,7 @@ import ../geology/island { Island, Survey }
 import ../geology/relief { Relief }
 import ../geology/sea_level { steps_per_ice_age }
 import ../geology/volcano { last_eruption }
-import ./voyage { Course, IslandNumber, Voyage, deepest_dive }
+import ./voyage { Course, Voyage, deepest_dive }
 
 const longest_move = 0.05
 

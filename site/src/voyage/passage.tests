@@ -2,19 +2,18 @@ import random
 
 import ../finds/search { directions, viewpoint }
 import ../finds/sites { Site, sites_of }
+import ../geology/chain { each_island, simulate_chain }
 import ../geology/relief { reach }
 import ../scene/camera { island_spacing, point_at }
 import ./pose { Pose }
 import ./voyage { turn_between }
-
-fn chain() -> List<Island> { volcanoes.map(volcano => Island(volcano)) }
 
 test "a replay shows each step of the eruptions, and then each ice age up to today" {
   var passage = Passage(), shown = List<Int>()
   passage.obey(:sail_on)
   passage.begin_replay()
   expect passage.steps_ago() == 0
-  islands = chain()
+  islands = simulate_chain()
   passage.advance(20.0, Relief(islands[0].today()), islands)
   passage.begin_replay()
   while passage.steps_ago() > 0 {
@@ -27,7 +26,7 @@ test "a replay shows each step of the eruptions, and then each ice age up to tod
 
 test "from between two stops, a replay goes on to the next, and then by the stops to today" {
   var passage = Passage(), shown = List<Int>()
-  islands = chain()
+  islands = simulate_chain()
   passage.obey(:sail_on)
   passage.advance(20.0, Relief(islands[0].today()), islands)
   expected = each<List<Int>>([2], [21, 20, 10], [29, 20, 10])
@@ -45,7 +44,7 @@ test "from between two stops, a replay goes on to the next, and then by the stop
 type Trial { passage: Passage, islands: List<Island>, sites: List<Site>, shown: List<Relief> }
 
 fn Trial.new() -> Trial {
-  islands = chain()
+  islands = simulate_chain()
   var sites = List<Site>()
   for number in 0..island_count { sites.append(sites_of(number, islands[number].today())) }
   Trial { passage: Passage(), islands, sites, shown: islands.map(it => Relief(it.today())) }
@@ -219,7 +218,7 @@ test "she sails from every find to every other through open water, and gets ther
 test "from deep on any side of an island that's wound back, she leaves by today's open water" {
   set_time_limit(120s)
   var trial = Trial()
-  island = IslandNumber.of(each(0..7)) else panic("there are seven islands")
+  island = each_island()
   age = volcanoes[island].age
   for step in [0, 20, age / 2, age - 2] {
     for side in 0..6 {

@@ -1,7 +1,7 @@
 // How the traveler moves. Her orders change only her course, and she then eases toward it, so any
 // order can interrupt any other.
 import ../blend { mix, ramp }
-import ../geology/chain { island_count }
+import ../geology/chain { IslandNumber, island_count }
 import ../geology/relief { Relief }
 import ./pose { Pose, anchorage, sea_lane }
 
@@ -11,8 +11,6 @@ const depth_stops = [0.0, 12.0, 30.0, 60.0, 120.0, 200.0, 300.0, 450.0, 600.0, 8
 
 // She keeps this many meters off the rock and the reef.
 const clearance = 260.0
-
-pub type IslandNumber = Int where 0 <= it < island_count
 
 pub data Course {
   island: IslandNumber = 0,

@@ -1,6 +1,6 @@
 import random
 
-import ../geology/chain { volcanoes }
+import ../geology/chain { each_island, volcanoes }
 import ../geology/island { Island }
 import ../geology/relief { reach }
 
@@ -41,7 +41,7 @@ test "she crosses the reef into a lagoon, and leaves it by surfacing" {
 }
 
 test "no run of orders takes her into the ground" {
-  island = IslandNumber.of(each(0..7)) else panic("there are seven islands")
+  island = each_island()
   relief = relief_of(island)
   var voyage = Voyage(island), dice = random.new(u64(island))
   for _ in 0..1500 {
@@ -99,7 +99,7 @@ test "from 200 m down at Garland's birth, she's in open water when today comes b
 
 test "however the ground is wound, and whatever she's doing, she's in open water" (seed: u64) {
   set_time_limit(120s)
-  number = IslandNumber.of(each(0..7)) else panic("there are seven islands")
+  number = each_island()
   island = Island(volcanoes[number])
   var voyage = Voyage(number), relief = Relief(island.today()), dice = random.new(seed)
   for _ in 0..100 {
