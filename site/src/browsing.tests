@@ -79,3 +79,16 @@ pub fn control_of(core: Str, name: Str) -> Text {
 
   css("[aria-label='{core}'] {selector}")
 }
+
+// The chain's age as the page gives it, or none if it doesn't.
+pub fn chain_years(tab: BrowserTab) -> Int? {
+  line = try tab.texts(css(".chain-age")).first()
+  (figure, unit) = match line.words().list() {
+    ["The", "chain", "here", "is", figure, "years", "old"] => (figure, 1.0)
+    ["The", "chain", "here", "is", figure, "million", "years", "old"] => (figure, 1e6)
+    else => panic("that isn't how the chain's age is worded")
+  }
+
+  number = figure.replace(",", "").to_float() else panic("the chain's age is a number")
+  (number * unit).round().to_int_clamped()
+}

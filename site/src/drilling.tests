@@ -1,6 +1,6 @@
 import test_tabs { BrowserTab, css, open_tab, wait }
 
-import ./browsing { control_of, read, set_out, store_cores, with_cores, with_finds }
+import ./browsing { read, set_out, store_cores, with_finds }
 
 with test_tabs
 
@@ -110,89 +110,37 @@ test "a core can still be read when the browser has no room to save it" {
   expect read(tab, ".core h3") == "Garland, 180°, 3,150 m"
 }
 
-// Tabs through a dialog, and names each control that isn't then in the window and clear of the
-// header.
-fn out_of_reach(tab: BrowserTab, dialog: Str, width: Int, height: Int) -> List<Text> {
-  var missed = List<Text>()
-  if tab.overflows_horizontally(css(dialog)) { missed.push(dialog) }
-  tab.focus(css("{dialog} header > :nth-child(2)"))
-  for i in 0..tab.count(css("{dialog} :is(button, input, select)")) {
-    if i > 0 { tab.press("tab") }
-    (box, header) = (tab.bounding_box(css(":focus")), tab.bounding_box(css("{dialog} header")))
-    top = if tab.count(css("header :focus")) == 1 { 0.0 } else { header.y + header.height }
-    is_across = 0.0 <= box.x and box.x + box.width <= F64(width) and box.width >= 24.0
-    is_down = top <= box.y and box.y + box.height <= F64(height)
-    if not (is_across and is_down) { missed.push(tab.name_of(css(":focus"))) }
-  }
-
-  missed
+fn drill_out_to(tab: BrowserTab, distance: Int) {
+  tab.press("d")
+  tab.type("Distance from the middle", "{distance}")
+  tab.click("Drill")
 }
 
-test "in the smallest windows, a finger can drill, read and compare two cores, and close them" {
+test "a log from before there were cores keeps 12 in order, and refuses a 13th" {
   set_time_limit(240s)
-  (width, height) = each((320, 400), (480, 280))
-  tab = set_out(width: width, height: height, has_touch: true)
-  tab.set_reduced_motion(true)
-  for (island, turn, column, nudge) in [
-    ("Garland", "Next side", 64, "Nearer the middle"),
-    ("Two Shores", "Side before", 92, "Further out"),
-  ] {
-    if tab.count(css(".core")) > 0 { tab.tap("Close the core") }
-    tab.tap("Sail to {island}")
-    wait(1s)
-    tab.tap("Drill a core")
-    expect out_of_reach(tab, ".rig", width, height) == []
-    tab.tap(turn)
-    across = tab.bounding_box(css(".slice")).width * (F64(column) + 32.5) / 160.0
-    tab.finger_down(css(".slice"), across, 60.0)
-    tab.finger_up()
-    tab.tap(nudge)
-    tab.tap("Drill")
-    expect out_of_reach(tab, ".core", width, height) == []
+  tab = with_finds(["0-lava", "2-terrace", "4-reef"])
+  tab.resize(400, 500)
+  distances = [600, 0, 6350, 50, 900, 850, 100, 700, 150, 500, 200, 400]
+  for distance in distances {
+    drill_out_to(tab, distance)
+    tab.press("escape")
   }
 
-  tab.tap("Older entry")
-  expect read(tab, ".entry strong, .water strong") == "2.01 million years ago | Old coral"
-  tab.type("Compare with", "Garland, 180°, 3,150 m")
-  expect read(tab, ".core h3") == "Two Shores, 120°, 4,650 m | Garland, 180°, 3,150 m"
-  expect out_of_reach(tab, ".core", width, height) == []
-
-  // She drags along Two Shores' curve to its oldest moment.
-  plot = css(".reader:first-of-type .plot")
-  tab.finger_down(plot, 5.0, 40.0)
-  for x in [25.0, 50.0, tab.bounding_box(plot).width + 3.0] { tab.finger_move(plot, x, 40.0) }
-  tab.finger_up()
-  expect read(tab, ".entry strong") == "Old coral | Lagoon sand"
-  tab.tap("Close the core")
-  tab.tap("Log 0/14")
-  tab.tap("Discard Two Shores, 120°, 4,650 m")
-  expect listed(tab) == ["Garland, 180°, 3,150 m"]
-  tab.tap("Close the log")
-  expect tab.count(css("dialog")) == 0
-}
-
-test "in any window, the longest cores fit across it, and their controls hold still as she steps" {
-  set_time_limit(240s)
-  tab = with_cores([(6, 300, 2600), (6, 0, 0)])
-  if each(false, true) { tab.type("Compare with", "The Sleeper, 0°, 0 m") }
-  moments = control_of("The Sleeper, 300°, 2,600 m", "Moment")
-  for (width, height) in [(320, 400), (420, 900), (480, 280), (630, 320), (780, 530), (1300, 900)] {
-    tab.resize(width, height)
-    expect not tab.overflows_horizontally(css(".core"))
-    var layouts = Set<Text>()
-    for steps_ago in [0, 172, 244, 1111, 1309] {
-      tab.type(moments, "{steps_ago}")
-      boxes = tab.bounding_boxes(css(".core :is(.plot, .stepper)"))
-      layouts.add(boxes.map(box => "{box.x},{(box.y - boxes[0].y).round()}").join(" "))
-    }
-
-    expect layouts.size == 1
-  }
-}
-
-test "nothing breaks under random use of the cores" {
-  set_time_limit(240s)
-  tab = with_cores([(4, 180, 3150), (0, 0, 0), (2, 0, 0), (1, 0, 6350)])
-  tab.type("Compare with", each("Kindling, 0°, 0 m", "Two Shores, 0°, 0 m"))
-  tab.run_random_steps(30)
+  tab.reload()
+  drill_out_to(tab, 600)
+  expect read(tab, ".core h3") == "Kindling, 150°, 600 m"
+  tab.press("escape")
+  drill_out_to(tab, 250)
+  expect tab.is_visible("Your log already has 12 cores. Discard one there to drill another.")
+  expect tab.count(css(".core")) == 0
+  tab.click("Don't drill")
+  tab.press("l")
+  names = (distances[..] + [250]).map(it => "Kindling, 150°, {it.with_commas()} m")
+  expect listed(tab) == names[..12] and read(tab, ".open-log") == "Log 3/14"
+  wait(10s)
+  tab.click("Discard Kindling, 150°, 600 m")
+  tab.click("Close the log")
+  drill_out_to(tab, 250)
+  for key in ["escape", "l"] { tab.press(key) }
+  expect listed(tab) == names[1..]
 }

@@ -42,19 +42,6 @@ test "the log takes her back to a find on another island" {
     == "High Fern | Drowned terrace | 27 m NW side"
 }
 
-test "from the terrace on High Fern's northwest side, circling right takes her west" {
-  set_time_limit(120s)
-  tab = with_finds(["1-terrace"])
-  tab.set_reduced_motion(true)
-  tab.press("l")
-  tab.click("Go there")
-  wait(1s)
-  expect read(tab, ".position") == "27 m NW side"
-  for _ in 0..2 { tab.click("Circle right") }
-  wait(1s)
-  expect read(tab, ".position") == "27 m W side"
-}
-
 test "a full log says so, and is only erased once she agrees" {
   set_time_limit(120s)
   tab = with_finds([

@@ -1,6 +1,17 @@
 import ./chain { each_island, volcanoes }
 import ./island { Island }
 
+test "along a spoke, the relief is just what was surveyed" {
+  survey = Island(volcanoes[2]).today()
+  relief = Relief(survey)
+  for spoke, soundings in survey.spokes {
+    for column, sounding in soundings {
+      ground = relief.at(tau * F64(spoke) / 12.0, F64(column * 50))
+      expect ground.height.is_near(F64(sounding.ground) / 100.0, 0.01)
+    }
+  }
+}
+
 test "beyond the flank at a depth, the ground never comes up to that depth again" {
   set_time_limit(120s)
   island = Island(volcanoes[each_island()])

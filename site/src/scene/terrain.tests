@@ -1,19 +1,7 @@
-import math { tau }
 import ./camera { stretched }
 import ../geology/chain { volcanoes }
 import ../geology/island { Island }
 import ../geology/stage { stage_of }
-
-test "along a spoke, the relief is just what was surveyed" {
-  survey = Island(volcanoes[2]).today()
-  relief = Relief(survey)
-  for spoke, soundings in survey.spokes {
-    for column, sounding in soundings {
-      ground = relief.at(tau * F64(spoke) / 12.0, F64(column * 50))
-      expect ground.height.is_near(F64(sounding.ground) / 100.0, 0.01)
-    }
-  }
-}
 
 test "an atoll is drawn with nothing higher than its islets, and water in the middle" {
   terrain = Terrain(Island(volcanoes[4]).today(), Grain(), 129, 0.0)

@@ -1,6 +1,6 @@
 import test_tabs { BrowserTab, css }
 
-import ../browsing { read, two_shores, with_cores }
+import ../browsing { read, with_cores }
 import ../geology/chain { volcanoes }
 import ../geology/island { Island }
 
@@ -77,49 +77,4 @@ test "the curve is in the sunlit band just when the ground was, however deep it 
     expect if depth < 0 { y < surface + 0.01 } else { y > surface - 0.01 }
     expect if depth > 5000 { y > limit - 0.01 } else { y < limit + 0.01 }
   }
-}
-
-fn at_a_desk() -> BrowserTab {
-  tab = with_cores([(4, 180, 3150), (2, 120, 4650)])
-  tab.resize(1280, 800)
-  tab
-}
-
-test "a drag past today, onto the picture of the core, gives today" {
-  set_time_limit(120s)
-  tab = at_a_desk()
-  (plot, shaft) = (tab.bounding_box(css(".plot")), tab.bounding_box(css(".shaft")))
-  expect shaft.x < plot.x - 100.0 < shaft.x + shaft.width
-  tab.point_at(css(".plot"), plot.width / 2.0, plot.height / 2.0)
-  tab.pointer_down()
-  for x in [20.0, -100.0] { tab.point_at(css(".plot"), x, plot.height / 2.0) }
-  tab.pointer_up()
-  expect read(tab, ".water strong") == "Today"
-}
-
-test "a drag from the picture of the core onto the curve keeps the moment that its press chose" {
-  set_time_limit(120s)
-  tab = at_a_desk()
-  (plot, shaft) = (tab.bounding_box(css(".plot")), tab.bounding_box(css(".shaft")))
-  y = plot.y + plot.height / 2.0 - shaft.y
-  tab.point_at(css(".shaft"), 20.0, y)
-  tab.pointer_down()
-  pressed = read(tab, ".water strong")
-  tab.point_at(css(".shaft"), plot.x + plot.width * 0.9 - shaft.x, y)
-  tab.pointer_up()
-  expect read(tab, ".water strong") == pressed and pressed == "2.1 million years ago"
-}
-
-test "a drag from Garland's curve onto Two Shores' gives Garland's oldest moment" {
-  set_time_limit(120s)
-  tab = at_a_desk()
-  tab.type("Compare with", two_shores)
-  plots = tab.bounding_boxes(css(".plot"))
-  first = css(".reader:first-of-type .plot")
-  tab.point_at(first, plots[0].width / 2.0, plots[0].height / 2.0)
-  tab.pointer_down()
-  tab.point_at(first, plots[1].x + plots[1].width / 2.0 - plots[0].x, plots[0].height / 2.0)
-  tab.pointer_up()
-  expect read(tab, ".water strong, .entry strong")
-    == "6.19 million years ago | Dry | 6.19 million years ago | Not yet formed"
 }

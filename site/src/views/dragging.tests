@@ -16,13 +16,57 @@ fn move_to(tab: BrowserTab, point: (F64, F64)) {
 
 fn chosen(tab: BrowserTab) -> Text { tab.texts(css(".water strong"))[0] }
 
+fn at_a_desk() -> BrowserTab {
+  tab = with_cores([(4, 180, 3150), (2, 120, 4650)])
+  tab.resize(1280, 800)
+  tab
+}
+
+test "a drag past today, onto the picture of the core, gives today" {
+  set_time_limit(120s)
+  tab = at_a_desk()
+  (plot, shaft) = (tab.bounding_box(css(".plot")), tab.bounding_box(css(".shaft")))
+  expect shaft.x < plot.x - 100.0 < shaft.x + shaft.width
+  tab.point_at(css(".plot"), plot.width / 2.0, plot.height / 2.0)
+  tab.pointer_down()
+  for x in [20.0, -100.0] { tab.point_at(css(".plot"), x, plot.height / 2.0) }
+  tab.pointer_up()
+  expect read(tab, ".water strong") == "Today"
+}
+
+test "a drag from the picture of the core onto the curve keeps the moment that its press chose" {
+  set_time_limit(120s)
+  tab = at_a_desk()
+  (plot, shaft) = (tab.bounding_box(css(".plot")), tab.bounding_box(css(".shaft")))
+  y = plot.y + plot.height / 2.0 - shaft.y
+  tab.point_at(css(".shaft"), 20.0, y)
+  tab.pointer_down()
+  pressed = read(tab, ".water strong")
+  tab.point_at(css(".shaft"), plot.x + plot.width * 0.9 - shaft.x, y)
+  tab.pointer_up()
+  expect read(tab, ".water strong") == pressed and pressed == "2.1 million years ago"
+}
+
+test "a drag from Garland's curve onto Two Shores' gives Garland's oldest moment" {
+  set_time_limit(120s)
+  tab = at_a_desk()
+  tab.type("Compare with", two_shores)
+  plots = tab.bounding_boxes(css(".plot"))
+  first = css(".reader:first-of-type .plot")
+  tab.point_at(first, plots[0].width / 2.0, plots[0].height / 2.0)
+  tab.pointer_down()
+  tab.point_at(first, plots[1].x + plots[1].width / 2.0 - plots[0].x, plots[0].height / 2.0)
+  tab.pointer_up()
+  expect read(tab, ".water strong, .entry strong")
+    == "6.19 million years ago | Dry | 6.19 million years ago | Not yet formed"
+}
+
 // A curve has this many moments, and a picture of a core has its own way to pick one.
 type Place = curve(count: Int) | picture | elsewhere
 
 test "wherever a drag goes, it chooses a moment only from where it began" {
   set_time_limit(240s)
-  tab = with_cores([(4, 180, 3150), (2, 120, 4650)])
-  tab.resize(1280, 800)
+  tab = at_a_desk()
   tab.type("Compare with", two_shores)
   (plots, shafts) = (tab.bounding_boxes(css(".plot")), tab.bounding_boxes(css(".shaft")))
   (place, box): (Place, BoundingBox) = match each(0..5) {

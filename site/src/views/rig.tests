@@ -1,4 +1,4 @@
-import test_tabs { BrowserTab, css, wait }
+import test_tabs { css, wait }
 
 import ../browsing { arrive_at, read, set_out, with_finds }
 
@@ -74,41 +74,6 @@ test "she can't aim in the past or under sail, though a find still gives today's
   expect read(tab, ".core h3, .summary")
     == "Garland, 180°, 3,150 m | 823.61 m thick, with 25 layers of coral and 228 of sand."
   expect read(tab, ".past strong") == if is_sailing { "Today" } else { "1.3 million years ago" }
-}
-
-fn drill_out_to(tab: BrowserTab, distance: Int) {
-  tab.press("d")
-  tab.type("Distance from the middle", "{distance}")
-  tab.click("Drill")
-}
-
-test "a log from before there were cores keeps 12 in order, and refuses a 13th" {
-  set_time_limit(240s)
-  tab = with_finds(["0-lava", "2-terrace", "4-reef"])
-  tab.resize(400, 500)
-  distances = [600, 0, 6350, 50, 900, 850, 100, 700, 150, 500, 200, 400]
-  for distance in distances {
-    drill_out_to(tab, distance)
-    tab.press("escape")
-  }
-
-  tab.reload()
-  drill_out_to(tab, 600)
-  expect read(tab, ".core h3") == "Kindling, 150°, 600 m"
-  tab.press("escape")
-  drill_out_to(tab, 250)
-  expect tab.is_visible("Your log already has 12 cores. Discard one there to drill another.")
-  expect tab.count(css(".core")) == 0
-  tab.click("Don't drill")
-  tab.press("l")
-  names = (distances[..] + [250]).map(it => "Kindling, 150°, {it.with_commas()} m")
-  expect tab.texts(css(".cores .link")) == names[..12] and read(tab, ".open-log") == "Log 3/14"
-  wait(10s)
-  tab.click("Discard Kindling, 150°, 600 m")
-  tab.click("Close the log")
-  drill_out_to(tab, 250)
-  for key in ["escape", "l"] { tab.press(key) }
-  expect tab.texts(css(".cores .link")) == names[1..]
 }
 
 test "the drill's buttons stop at the first and last side, and at the middle and the edge" {

@@ -1,10 +1,47 @@
-// The islands as she sees them in the past.
+// The picture of the sea and its islands, today and in the past.
 import test_tabs { BrowserTab, TestColor, css, wait }
 
-import ../browsing { arrive_at, set_out, with_cores }
+import ../browsing { arrive_at, read, set_out, with_cores, with_finds }
 import ../geology/chain { volcanoes }
 
 with test_tabs
+
+test "the volcano stands dark against the sky, until a dive fills the view with water" {
+  set_time_limit(120s)
+  tab = set_out()
+  wait(1s)
+  expect tab.color_at(css(".sea"), 500.0, 170.0).b < 130
+  expect tab.color_at(css(".sea"), 100.0, 20.0).b > 160
+  for _ in 0..8 { tab.press("down") }
+  wait(6s)
+  expect read(tab, ".position") == "600 m SE side"
+  expect tab.color_at(css(".sea"), 100.0, 20.0).b < 130
+}
+
+test "with less motion, every frame from any island to any lagoon shows sky or open water" {
+  set_time_limit(240s)
+  tab = with_finds(["2-lagoon", "3-lagoon", "4-lagoon", "5-lagoon"])
+  tab.set_reduced_motion(true)
+  for goal in volcanoes[2..6] {
+    for start in volcanoes {
+      tab.click("Sail to {start.name}")
+      tab.press("l")
+      tab.click("Lagoon at {goal.name}")
+      always(() => tab.color_at(css(".sea"), 20.0, 20.0).b > 150, () => tab.click("Go there"))
+      expect read(tab, "h2, .marker") == "{goal.name} | Lagoon"
+    }
+  }
+}
+
+test "just above High Fern's terrace, she sees open water and not the inside of a bump in it" {
+  set_time_limit(120s)
+  tab = set_out()
+  tab.set_reduced_motion(true)
+  for order in ["Sail on", "Dive", "Dive", "Dive"] { tab.click(order) }
+  wait(1s)
+  expect read(tab, "h2, .position") == "High Fern | 60 m SE side"
+  expect tab.color_at(css(".sea"), 950.0, 90.0).r < 70
+}
 
 // From due north or south, the rest of the chain is straight ahead.
 fn looking_along(island: Int, bearing: Int, steps_ago: Int = 0) -> BrowserTab {
