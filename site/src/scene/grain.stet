@@ -3,15 +3,17 @@ import extra/perlin
 
 import ./pixel { between }
 
-const side = 256
+const tile_size = 256
 
 // A tile of noise that repeats for ever. Looking it up is far quicker than computing it.
-pub type Grain { values: List<u8> } where values.size == side * side
+pub type Grain { values: List<u8> } where values.size == tile_size * tile_size
 
 pub fn Grain.new() -> Grain {
   noise = perlin.Noise { grid_spacing: 32.0, seed: 11, kind: :tiled(8), octaves: 4, gain: 0.58 }
-  values = List.filled_by(side * side, i => {
-    u8((128.0 + 250.0 * noise.sample(F64(i % side), F64(i / side))).to_int_clamped(0, 255))
+  values = List.filled_by(tile_size * tile_size, i => {
+    u8(
+      (128.0 + 250.0 * noise.sample(F64(i % tile_size), F64(i / tile_size))).to_int_clamped(0, 255)
+    )
   })
 
   Grain { values }
@@ -19,14 +21,14 @@ pub fn Grain.new() -> Grain {
 
 // A tile of heaped stones, which are bright on top and dark in the cracks.
 pub fn cobbles() -> Grain {
-  var values = List.filled(side * side, u8(30))
+  var values = List.filled(tile_size * tile_size, u8(30))
   for stone in 0..2600 {
     radius = (3.0 + 11.0 * scatter(stone, 0).powi(5)).to_int_clamped(3, 14)
     (x, y) = (fixed(scatter(stone, 1)), fixed(scatter(stone, 2)))
     for down in -radius..=radius {
       for across in -radius..=radius {
         dome = 1.0 - F64(across * across + down * down) / F64(radius * radius)
-        at = ((y + down) & (side - 1)) * side + ((x + across) & (side - 1))
+        at = ((y + down) & (tile_size - 1)) * tile_size + ((x + across) & (tile_size - 1))
         values[at] =
           max(values[at], u8((dome.sqrt() * F64(115 + 10 * radius)).to_int_clamped(0, 255)))
       }
@@ -50,7 +52,7 @@ pub inline fn Grain.at_fixed(self, x: Int, y: Int) -> u8 {
 }
 
 inline fn Grain.value(self, x: Int, y: Int) -> u64 {
-  @values[(y & (side - 1)) * side + (x & (side - 1))]
+  @values[(y & (tile_size - 1)) * tile_size + (x & (tile_size - 1))]
 }
 
 // A number in 256ths.

@@ -2,7 +2,7 @@
 import ../geology/strata { meter, sunlit_depth }
 import ./camera { Lens, Point, clarity, island_spacing, stretched }
 import ./grain { scatter }
-import ./scenery { Spot }
+import ./scenery { Patch }
 import ./terrain { Terrain }
 
 // Everything is drawn far larger than life. The sizes are in meters. A pillow is a bud of lava.
@@ -17,18 +17,18 @@ pub table Species | size: F64 {
 pub data Growth { species: Species, x: F64, y: F64, seed: Int }
 
 // Plants one cell of the terrain. A steep cell has more surface, and so more coral.
-pub inline fn plant(edit growths: List<Growth>, spot: Spot, cell: Int, at: Point, slope: F64) {
-  ground = spot.ground
+pub inline fn plant(edit growths: List<Growth>, patch: Patch, cell: Int, at: Point, slope: F64) {
+  ground = patch.ground
   (species, density): (Species, F64) = if at.height > 0.0 {
-    (:palm, if 15.0 < at.height < 45.0 and spot.quiet > 0.0 { 0.05 } else { 0.0 })
-  } else if spot.quiet <= 0.0 and ground.height > -220.0 {
-    (:pillow, if spot.patches > 0.05 { 0.8 } else { 0.03 })
+    (:palm, if 15.0 < at.height < 45.0 and patch.quiet > 0.0 { 0.05 } else { 0.0 })
+  } else if patch.quiet <= 0.0 and ground.height > -220.0 {
+    (:pillow, if patch.mottle > 0.05 { 0.8 } else { 0.03 })
   } else if ground.living > 0.0 {
     (:coral, 0.2 + min(slope * 1.6, 3.8))
   } else if ground.height < -60.0 {
-    (:sponge, if spot.patches > 0.25 { 0.05 } else { 0.0 })
+    (:sponge, if patch.mottle > 0.25 { 0.05 } else { 0.0 })
   } else {
-    (:seagrass, if ground.sand > 0.5 and spot.patches > 0.2 { 0.9 } else { 0.0 })
+    (:seagrass, if ground.sand > 0.5 and patch.mottle > 0.2 { 0.9 } else { 0.0 })
   }
 
   if density == 0.0 { return }
@@ -83,7 +83,7 @@ fn sight(growth: Growth, terrain: Terrain, lens: Lens, visibility: F64) -> Sight
   }
 }
 
-// The scenery's bumps can carry a spot out of the water, or too deep for coral.
+// The scenery's bumps can carry a plant out of the water, or too deep for coral.
 fn can_stand(species: Species, height: F64, size: F64) -> Bool {
   match species {
     :palm => height > 0.0

@@ -4,7 +4,7 @@ import ../geology/chain { island_count }
 import ../geology/island { Survey }
 import ./grain { Grain, cobbles }
 import ./raycast { Shot, cast, clear_of_ground }
-import ./terrain { Side, Terrain }
+import ./terrain { GridSize, Terrain }
 
 // An island that isn't drawn has no terrain.
 pub unique type Landscape { grain: Grain, texture: Grain, terrains: List<Terrain?> }
@@ -13,8 +13,8 @@ export fn empty_landscape() -> Landscape {
   Landscape { grain: Grain(), texture: cobbles(), terrains: List.filled(island_count, none) }
 }
 
-export fn Landscape.set_island(edit self, island: Int, survey: Survey, side: Side) {
-  @terrains[island] = Terrain(survey, @grain, side, F64(island) * 37.0)
+export fn Landscape.set_island(edit self, island: Int, survey: Survey, grid_size: GridSize) {
+  @terrains[island] = Terrain(survey, @grain, grid_size, F64(island) * 37.0)
 }
 
 export fn Landscape.remove_island(edit self, island: Int) { @terrains[island] = none }

@@ -14,7 +14,7 @@ import ./landscape { Landscape, empty_landscape }
 import ./pen { Pen }
 import ./plate { Plate }
 import ./raycast { Shot, whole_pixels }
-import ./terrain { Side }
+import ./terrain { GridSize }
 
 const air_visibility = 130_000.0
 
@@ -22,7 +22,7 @@ const air_visibility = 130_000.0
 const most_pixels = 3_500_000.0
 
 // Which moment of an island's life is in the landscape, and how finely.
-data Built { step: Int, side: Side, crater: Point? }
+data Built { step: Int, grid_size: GridSize, crater: Point? }
 
 // The islands that are drawn.
 unique type Chain { landscape: Landscape, built: Map<Int, Built> = Map() }
@@ -58,14 +58,16 @@ pub fn Painter.turn_to(edit self, is_past: Bool = false) {
 
 // Builds an island's ground as it was at a step, unless it's already there in enough detail.
 pub fn Painter.show(edit self, number: Int, island: Island, step: Int, is_close: Bool = false) {
-  side: Side = if is_close { 704 } else { 224 }
-  if @chain.built.get(number) is some(built) and built.step == step and built.side >= side {
+  grid_size: GridSize = if is_close { 704 } else { 224 }
+  if @chain.built.get(number) is some(built)
+      and built.step == step
+      and built.grid_size >= grid_size {
     return
   }
 
   survey = island.survey(step)
-  @chain.built[number] = Built { step, side, crater: crater_of(number, survey) }
-  @chain.landscape.set_island(number, survey, side)
+  @chain.built[number] = Built { step, grid_size, crater: crater_of(number, survey) }
+  @chain.landscape.set_island(number, survey, grid_size)
   @forget_plates()
 }
 

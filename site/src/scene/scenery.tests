@@ -3,16 +3,16 @@ import ../geology/island { Island, Survey }
 import ../geology/relief { reach }
 import ../geology/volcano { last_eruption }
 
-// The land among some spots that are spread over an island, and are different at each moment.
-fn land_of(survey: Survey, grain: Grain, count: Int) -> List<Spot> {
+// The land among some patches that are spread over an island, and are different at each moment.
+fn land_of(survey: Survey, grain: Grain, count: Int) -> List<Patch> {
   relief = Relief(survey)
-  spots = List.filled_by(count, i => {
+  patches = List.filled_by(count, i => {
     (angle, out) = (2.4 * F64(i + survey.step), 0.8 * reach * (F64(i) + 0.5) / F64(count))
     quiet = F64(survey.step - last_eruption)
-    spot_at(relief, grain, out * angle.sin(), out * angle.cos(), F64(survey.step), quiet)
+    patch_at(relief, grain, out * angle.sin(), out * angle.cos(), F64(survey.step), quiet)
   })
 
-  spots.filter(spot => spot.height() > 0.0)
+  patches.filter(patch => patch.height() > 0.0)
 }
 
 // Plants are green and limestone is pale. Lava and its black sand are neither.
@@ -29,9 +29,9 @@ test "at every moment, land looks like limestone or plants unless there's dry vo
     survey = island.survey(step)
     has_dry_volcano =
       survey.spokes.any(spoke => spoke.any(it => it.cover == :basalt and it.ground > 0))
-    for spot in land_of(survey, grain, 200) {
-      if has_dry_volcano and spot.ground.basalt > 0.0 { continue }
-      expect looks_like_reef(spot.land_color(spot.height()))
+    for patch in land_of(survey, grain, 200) {
+      if has_dry_volcano and patch.ground.basalt > 0.0 { continue }
+      expect looks_like_reef(patch.land_color(patch.height()))
       checked += 1
     }
   }
@@ -43,7 +43,7 @@ test "bare volcano keeps its lava, its forest and its black sand" {
   (island, step, expected) =
     each((0, 30, "77.07 69.67 62.52"), (4, 31, "78.77 72.19 63.01"), (1, 60, "75.24 91.01 65.57"))
   land = land_of(Island(volcanoes[island]).survey(step), Grain(), 4000)
-  colors = land.map(spot => spot.land_color(spot.height()))
+  colors = land.map(patch => patch.land_color(patch.height()))
   sums = [colors.sum(it => it.red), colors.sum(it => it.green), colors.sum(it => it.blue)]
   expect sums.map(sum => (sum / F64(land.size)).to_fixed(2)).join(" ") == expected
 }

@@ -63,13 +63,13 @@ fn draw_ripples(pen: Pen, camera: Camera, clock: F64, first: Int, color: Str) {
   pen.fill_style = color
   pen.begin_path()
   for ripple in first..first + 700 {
-    patch = if ripple % 2 == 0 { 9000.0 } else { 30_000.0 }
-    west = lens.eye.x + lens.ahead_x * (4000.0 + patch / 2.0) - patch / 2.0
-    south = lens.eye.y + lens.ahead_y * (4000.0 + patch / 2.0) - patch / 2.0
-    x = west + (scatter(ripple, 1) * patch - clock * 22.0 - west).floor_mod(patch)
-    y = south + (scatter(ripple, 2) * patch - south).floor_mod(patch)
+    square = if ripple % 2 == 0 { 9000.0 } else { 30_000.0 }
+    west = lens.eye.x + lens.ahead_x * (4000.0 + square / 2.0) - square / 2.0
+    south = lens.eye.y + lens.ahead_y * (4000.0 + square / 2.0) - square / 2.0
+    x = west + (scatter(ripple, 1) * square - clock * 22.0 - west).floor_mod(square)
+    y = south + (scatter(ripple, 2) * square - south).floor_mod(square)
     at = lens.project(Point { x, y, height: 0.0 }) else continue
-    length = at.scale * (60.0 + patch / 250.0) * (1.0 + (clock * 0.9 + F64(ripple)).sin())
+    length = at.scale * (60.0 + square / 250.0) * (1.0 + (clock * 0.9 + F64(ripple)).sin())
     pen.move_to(at.x - length, at.y)
     pen.quadratic_curve_to(at.x, at.y - length * 0.15, at.x + length, at.y)
   }

@@ -118,9 +118,9 @@ fn draw_branch(
   brush.stroke_style = shadowed(color, 0.12 * F64(forks - 1))
   brush.line_width = girth * (1.2 + 0.5 * F64(forks))
   stroke(brush, (x, y), (x, y), (tip_x, tip_y))
-  for side in -1..=1 {
-    bend = F64(side) * 0.14 * F64(forks) + 0.4 * (scatter(seed, side) - 0.5)
-    draw_branch(brush, seed * 3 + side + 1, color, tip_x, tip_y, angle + bend, forks - 1, girth)
+  for twig in -1..=1 {
+    bend = F64(twig) * 0.14 * F64(forks) + 0.4 * (scatter(seed, twig) - 0.5)
+    draw_branch(brush, seed * 3 + twig + 1, color, tip_x, tip_y, angle + bend, forks - 1, girth)
   }
 }
 

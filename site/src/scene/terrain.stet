@@ -7,14 +7,15 @@ import ../blend { Color, mix, ramp, rgb }
 import ./grain { Grain }
 import ./pixel { Pixel, between, rgba, unpack }
 import ../geology/relief { Relief, reach }
-import ./scenery { spot_at }
+import ./scenery { patch_at }
 
-pub type Side = Int where 2 <= it <= 1024
+// How many cells a terrain has each way.
+pub type GridSize = Int where 2 <= it <= 1024
 
 data Cell { height: F32, from_above: u32 = 0, from_below: u32 = 0 }
 
 pub type Terrain {
-  side: Side,
+  grid_size: GridSize,
   cells: List<Cell>,
   pub readonly peak: F64,
   pub readonly growths: List<Growth>,
@@ -22,39 +23,43 @@ pub type Terrain {
 
 // The sun is in the southwest, and the cells are made from that corner, so each one's light depends
 // only on those that came before.
-pub fn Terrain.new(survey: Survey, grain: Grain, side: Side, seed: F64) -> Terrain {
+pub fn Terrain.new(survey: Survey, grain: Grain, grid_size: GridSize, seed: F64) -> Terrain {
   relief = Relief(survey)
-  spacing = 2.0 * reach / F64(side - 1)
-  var cells = List.filled(side * side, Cell { height: -3000.0 }), peak = -reach
+  spacing = 2.0 * reach / F64(grid_size - 1)
+  var cells = List.filled(grid_size * grid_size, Cell { height: -3000.0 }), peak = -reach
   var growths = List<Growth>()
-  for row in 1..side {
+  for row in 1..grid_size {
     var shadow_top = -reach
-    for column in 1..side {
+    for column in 1..grid_size {
       (x, y) = (F64(column) * spacing - reach, F64(row) * spacing - reach)
       if x * x + y * y > reach * reach * 1.05 { continue }
-      spot = spot_at(relief, grain, x, y, seed, F64(survey.step - last_eruption))
-      height = spot.height()
-      at = row * side + column
+      patch = patch_at(relief, grain, x, y, seed, F64(survey.step - last_eruption))
+      height = patch.height()
+      at = row * grid_size + column
       rise_east = (height - F64(cells[at - 1].height)) / spacing
-      rise_north = (height - F64(cells[at - side].height)) / spacing
+      rise_north = (height - F64(cells[at - grid_size].height)) / spacing
       slope = (rise_east * rise_east + rise_north * rise_north).sqrt()
       shadow_top = max(shadow_top - 1.2 * spacing, height)
-      paint = if height > 0.0 { spot.land_color(height) } else { spot.seabed_color() }
-      reef = if height > 0.0 { spot.reef_share() } else { 0.0 }
+      paint = if height > 0.0 { patch.land_color(height) } else { patch.seabed_color() }
+      reef = if height > 0.0 { patch.reef_share() } else { 0.0 }
       color = lit(paint, rise_east, rise_north, shadow_top - height, reef)
-        .toward(rgb(255.0, 112.0, 36.0), spot.glow())
+        .toward(rgb(255.0, 112.0, 36.0), patch.glow())
       cells[at] = Cell {
         height: F32(height),
-        from_above: seen_from_above(color, height, spot.patches),
-        from_below: seen_from_below(silted(color.toward(paint, 0.2), slope), height, spot.distance),
+        from_above: seen_from_above(color, height, patch.mottle),
+        from_below: seen_from_below(
+          silted(color.toward(paint, 0.2), slope),
+          height,
+          patch.distance,
+        ),
       }
 
       peak = max(peak, height)
-      plant(edit growths, spot, at, Point { x, y, height }, slope)
+      plant(edit growths, patch, at, Point { x, y, height }, slope)
     }
   }
 
-  Terrain { side, cells, peak, growths }
+  Terrain { grid_size, cells, peak, growths }
 }
 
 // Sunlight is warm, and the light from the sky that fills the shadows is blue. Dry reef throws
@@ -79,10 +84,10 @@ inline fn lit(
 }
 
 // Shallows are turquoise, and deep water is left clear for the open sea to show through.
-inline fn seen_from_above(color: Color, height: F64, patches: F64) -> u32 {
+inline fn seen_from_above(color: Color, height: F64, mottle: F64) -> u32 {
   if height > 0.0 { return rgba(color, 1.0) }
   water = rgb(104.0, 234.0, 214.0)
-    .toward(rgb(18.0, 168.0, 204.0), ramp(height + 22.0 * patches, -40.0, -160.0))
+    .toward(rgb(18.0, 168.0, 204.0), ramp(height + 22.0 * mottle, -40.0, -160.0))
   rgba(color.toward(water, mix(0.5, 0.93, ramp(height, 0.0, -70.0))), ramp(height, -280.0, -100.0))
 }
 
@@ -107,7 +112,7 @@ pub data Place { x: i32, y: i32 }
 
 // The place that's this many meters east and north of the island's middle.
 pub inline fn Terrain.place(self, east: F64, north: F64) -> Place {
-  last = (@side - 1) * 256 - 1
+  last = (@grid_size - 1) * 256 - 1
   scale = F64(last) * (0.5 / reach)
   Place {
     x: i32(((east + reach) * scale).to_int_clamped(0, last)),
@@ -115,13 +120,15 @@ pub inline fn Terrain.place(self, east: F64, north: F64) -> Place {
   }
 }
 
-inline fn Terrain.index(self, place: Place) -> Int { Int(place.y >> 8) * @side + Int(place.x >> 8) }
+inline fn Terrain.index(self, place: Place) -> Int {
+  Int(place.y >> 8) * @grid_size + Int(place.x >> 8)
+}
 
 pub inline fn Terrain.height_at(self, place: Place) -> F64 {
   at = @index(place)
   share = F64(place.x & 255) / 256.0
   south = mix(F64(@cells[at].height), F64(@cells[at + 1].height), share)
-  north = mix(F64(@cells[at + @side].height), F64(@cells[at + @side + 1].height), share)
+  north = mix(F64(@cells[at + @grid_size].height), F64(@cells[at + @grid_size + 1].height), share)
   mix(south, north, F64(place.y & 255) / 256.0)
 }
 
@@ -129,7 +136,11 @@ pub inline fn Terrain.color_at(self, place: Place, is_underwater: Bool) -> Pixel
   at = @index(place)
   share = u8.wrap(place.x)
   south = between(@color(at, is_underwater), @color(at + 1, is_underwater), share)
-  north = between(@color(at + @side, is_underwater), @color(at + @side + 1, is_underwater), share)
+  north = between(
+    @color(at + @grid_size, is_underwater),
+    @color(at + @grid_size + 1, is_underwater),
+    share,
+  )
   between(south, north, u8.wrap(place.y))
 }
 

@@ -47,8 +47,8 @@ pub fn draw_diver(pen: Pen, camera: Camera, clock: F64) {
   pen.scale(-camera.zoom(), camera.zoom())
   pen.rotate(0.1 + 0.04 * (clock * 0.9).sin())
   draw_lamp(pen, ramp(camera.pose.depth, 40.0, 250.0))
-  for side in [-1.0, 1.0] {
-    kick = side * 9.0 * (clock * 2.4).sin()
+  for leg in [-1.0, 1.0] {
+    kick = leg * 9.0 * (clock * 2.4).sin()
     stroke_shape(pen, "#10283c", 8.0, "M-8 0 L-34 {4.0 + kick * 0.5} L-58 {kick}")
     fill_shape(
       pen,
