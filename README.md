@@ -126,7 +126,7 @@ It's only tested that the hints lead to every find, and that the controls, the c
 
 ## What's scenery
 
-The model is a toy, and the islands are invented. The view stretches heights, moves the islands closer together and fills in the ground between spokes. Valleys, islets, plants and animals are decoration, drawn far larger than life. None of that is in a cutaway.
+The model is a toy, and the islands are invented. The view stretches heights, moves the islands closer together and fills in the ground between sides. Valleys, islets, plants and animals are decoration, drawn far larger than life. None of that is in a cutaway.
 
 Dry coral and lagoon sand look like pale limestone or the plants on it, and so do islets. Only bare volcano looks like lava, and the two blend where they meet. That's only tested.
 

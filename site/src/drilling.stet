@@ -4,7 +4,7 @@ import widgets/toasts
 
 import ./cores/rack { Rack, most_cores, read_rack }
 import ./cores/spot { Spot, nearest_side }
-import ./geology/transect { column_count }
+import ./geology/side { column_count }
 import ./helm
 
 // These are saved apart from the finds, so that no damage to a core can cost her one.
@@ -19,8 +19,8 @@ pub live can_aim = not helm.is_sailing and helm.steps_ago == 0
 
 pub fn begin_aiming() {
   if not @can_aim { return }
-  spoke = nearest_side(helm.voyage.pose.bearing)
-  aim_at(Spot { island: helm.nearest, spoke, column: column_count / 2 })
+  side = nearest_side(helm.voyage.pose.bearing)
+  aim_at(Spot { island: helm.nearest, side, column: column_count / 2 })
 }
 
 pub fn aim_at(spot: Spot) { @aim = spot }

@@ -4,7 +4,7 @@ import ./geology/strata { meter }
 
 const compass = ["N", "NE", "E", "SE", "S", "SW", "W", "NW"]
 
-pub fn side_name(bearing: F64) -> Str {
+pub fn compass_point(bearing: F64) -> Str {
   compass[(bearing / 45.0).round().to_int_clamped().floor_mod(8)]
 }
 

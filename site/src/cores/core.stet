@@ -46,7 +46,7 @@ spec fn accounts_for(entries: [Entry], moments: Int) -> Bool {
 // `islands` is the whole chain.
 pub fn drill(islands: [Island], spot: Spot) -> Core {
   spec volcano = islands[spot.island].volcano
-  spec drilled = islands[spot.island].spokes[spot.spoke].columns[spot.column]
+  spec drilled = islands[spot.island].sides[spot.side].columns[spot.column]
   claim result.spot == spot and result.age == volcano.age
 
   // It has just the layers that were simulated, youngest first.
@@ -72,7 +72,7 @@ pub fn drill(islands: [Island], spot: Spot) -> Core {
   }
 
   island = islands[spot.island]
-  column = island.spokes[spot.spoke].columns[spot.column]
+  column = island.sides[spot.side].columns[spot.column]
   age = island.volcano.age
   water = List.filled_by(max(0, age - last_eruption), ago => {
     island.volcano.waterline(age - ago) - ground_before(column, age - ago)

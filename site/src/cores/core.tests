@@ -3,7 +3,7 @@ import ./wording { details_of, kind_of, summary, water_at }
 
 fn drill_at(name: Str, bearing: Int, distance: Int) -> Core {
   island = volcanoes.find_where(it => it.name == name) else panic("there's no such island")
-  drill(simulate_chain(), Spot { island, spoke: bearing / 30, column: distance / 50 })
+  drill(simulate_chain(), Spot { island, side: bearing / 30, column: distance / 50 })
 }
 
 fn told(core: Core) -> List<Text> {
@@ -73,8 +73,8 @@ test "a moment before a core's first is in the eruptions, or before the island" 
 test "the water is said to be before a layer in just the moments that have one, coral or sand" {
   islands = simulate_chain()
   island = each_island()
-  (core, age) = (drill(islands, Spot { island, spoke: 6, column: 63 }), volcanoes[island].age)
-  layers = islands[island].spokes[6].columns[63].layers
+  (core, age) = (drill(islands, Spot { island, side: 6, column: 63 }), volcanoes[island].age)
+  layers = islands[island].sides[6].columns[63].layers
   for ago in 0..age - 30 {
     expect water_at(core, ago)?.ends_with(" m deep before this layer.")
       == layers.any(layer => layer.step == age - ago)
@@ -87,16 +87,16 @@ test "on a whole side of each island, every moment of every core agrees with tha
   set_time_limit(120s)
   islands = simulate_chain()
   island = each_island()
-  (spoke, age) = (island * 5 % 12, Int(volcanoes[island].age))
-  columns = islands[island].spokes[spoke].columns
-  cores = List.filled_by(128, column => drill(islands, Spot { island, spoke, column }))
+  (side, age) = (island * 5 % 12, Int(volcanoes[island].age))
+  columns = islands[island].sides[side].columns
+  cores = List.filled_by(128, column => drill(islands, Spot { island, side, column }))
   for i, core in cores {
     expect layers_in(core.entries) == columns[i].layers.reversed()
     expect core.entries.sum(it => it.oldest - it.youngest + 1) == age - 30
   }
 
   for ago in 0..age - 30 {
-    for i, sounding in islands[island].survey(age - ago).spokes[spoke] {
+    for i, sounding in islands[island].survey(age - ago).sides[side] {
       :entry(at) = cores[i].record_at(ago) else panic("each moment has an entry")
       (entry, depth) = (cores[i].entries[at], cores[i].water[ago])
       expect entry.youngest <= ago <= entry.oldest

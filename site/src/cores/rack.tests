@@ -1,4 +1,4 @@
-fn spot(column: Int) -> Spot { Spot { island: 4, spoke: 6, column } }
+fn spot(column: Int) -> Spot { Spot { island: 4, side: 6, column } }
 
 test "a 13th core is refused until one is discarded, and a kept one never is" {
   var rack = Rack()

@@ -2,26 +2,28 @@
 import json { Json }
 
 import ../geology/chain { IslandNumber }
-import ../geology/island { spoke_count }
-import ../geology/transect { column_count, column_meters }
+import ../geology/island { side_count }
+import ../geology/side { column_count, column_meters }
 
-pub const degrees_per_side = 360 / spoke_count
+pub const degrees_per_side = 360 / side_count
 
-pub type SpokeNumber = Int where 0 <= it < spoke_count
+pub type SideNumber = Int where 0 <= it < side_count
 pub type ColumnNumber = Int where 0 <= it < column_count
 
-pub data Spot { island: IslandNumber, spoke: SpokeNumber, column: ColumnNumber }
-pub Spot is Json
+pub data Spot { island: IslandNumber, side: SideNumber, column: ColumnNumber }
+
+// Cores that are already saved have their side under this older name.
+pub Spot is Json { side as "spoke" }
 
 // In degrees clockwise from north.
-pub fn Spot.bearing(self) -> Int { @spoke * degrees_per_side }
+pub fn Spot.bearing(self) -> Int { @side * degrees_per_side }
 
 // In meters from the island's middle.
 pub fn Spot.distance(self) -> Int { @column * column_meters }
 
 // The traveler's bearing isn't wrapped at 360, so it may be any number of turns either way.
-pub fn nearest_side(bearing: F64) -> SpokeNumber {
-  (bearing / F64(degrees_per_side)).round().to_int_clamped().floor_mod(spoke_count)
+pub fn nearest_side(bearing: F64) -> SideNumber {
+  (bearing / F64(degrees_per_side)).round().to_int_clamped().floor_mod(side_count)
 }
 
 expect [146.0, 134.0, 346.0, -16.0, 800.0].map(nearest_side) == [5, 4, 0, 11, 3]

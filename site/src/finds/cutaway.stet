@@ -1,8 +1,8 @@
 // A cutaway is a grid of cells, each of which says what the simulation put at that spot.
-import ../geology/island { Island, Sounding, is_sounding_of, spoke_count }
+import ../geology/island { Island, Sounding, is_sounding_of, side_count }
 import ../geology/sea_level { steps_per_ice_age }
+import ../geology/side { Side, column_count, was_laid_below_todays_sea }
 import ../geology/strata { Column, Layer, meter }
-import ../geology/transect { Transect, column_count, was_laid_below_todays_sea }
 import ../geology/volcano { keeps_sinking }
 import ./sites { Site }
 
@@ -10,23 +10,23 @@ pub const row_count = 340
 
 pub type Fill = air | water | rock | layer(Layer)
 
-// A frame cuts through the island's middle. Its places count columns from there, out along `spoke`
-// to the right, and below zero out along the opposite spoke to the left.
-pub data Frame { spoke: Int, first_place: Int, place_count: Size, top: Int, row_height: Int }
+// A frame cuts through the island's middle. Its places count columns from there, out along `side`
+// to the right, and below zero out along the opposite side to the left.
+pub data Frame { side: Int, first_place: Int, place_count: Size, top: Int, row_height: Int }
 
 pub fn Frame.height_of(self, row: Int) -> Int { @top - row * @row_height }
 
 pub fn Frame.column(self, island: Island, across: Int) -> read Column {
-  // The two halves meet at the summit, and the left one is the spoke that's straight across.
+  // The two halves meet at the summit, and the left one is the side that's straight across.
   claim if @first_place + across >= 0 {
-    result == island.spokes[@spoke].columns[@first_place + across]
+    result == island.sides[@side].columns[@first_place + across]
   } else {
-    result == island.spokes[(@spoke + 6) % 12].columns[-(@first_place + across) - 1]
+    result == island.sides[(@side + 6) % 12].columns[-(@first_place + across) - 1]
   }
 
   place = @first_place + across
-  if place >= 0 { return island.spokes[@spoke].columns[place] }
-  island.spokes[(@spoke + spoke_count / 2) % spoke_count].columns[-1 - place]
+  if place >= 0 { return island.sides[@side].columns[place] }
+  island.sides[(@side + side_count / 2) % side_count].columns[-1 - place]
 }
 
 // The island as it was at the end of a step, as a list of cells from top to bottom for each place.
@@ -118,14 +118,14 @@ pub table Zoom | label: Str {
 // The wide frame is pinned to today's sea level, so the island sinks through it. The close one is
 // pinned to the island, so the sea climbs and falls across the site.
 pub fn frame_for(site: Site, island: Island, zoom: Zoom, step: Int) -> Frame {
-  claim result.spoke == site.spoke
+  claim result.side == site.side
 
-  // "Whole island" takes in every column of both spokes, and cuts off none of their layers.
+  // "Whole island" takes in every column of both sides, and cuts off none of their layers.
   claim if zoom == :whole and 0 <= step <= island.volcano.age {
     result.first_place == -column_count
       and result.place_count == 2 * column_count
-      and holds_every_layer(result, island.spokes[site.spoke], step)
-      and holds_every_layer(result, island.spokes[(site.spoke + 6) % 12], step)
+      and holds_every_layer(result, island.sides[site.side], step)
+      and holds_every_layer(result, island.sides[(site.side + 6) % 12], step)
   }
 
   // "Close up" has rows of a meter, and the find is in it.
@@ -135,19 +135,19 @@ pub fn frame_for(site: Site, island: Island, zoom: Zoom, step: Int) -> Frame {
         <= site.column
         < result.first_place + result.place_count
         <= column_count
-      and result.height_of(130) == island.spokes[site.spoke].columns[site.column].top
+      and result.height_of(130) == island.sides[site.side].columns[site.column].top
   }
 
-  if zoom == :whole { return whole_frame(island, site.spoke, step) }
+  if zoom == :whole { return whole_frame(island, site.side, step) }
 
-  top = island.spokes[site.spoke].columns[site.column].top + 130 * meter
+  top = island.sides[site.side].columns[site.column].top + 130 * meter
   first_place = min(site.column - 16, column_count - 32)
-  Frame { spoke: site.spoke, first_place, place_count: 32, top, row_height: meter }
+  Frame { side: site.side, first_place, place_count: 32, top, row_height: meter }
 }
 
-spec fn holds_every_layer(frame: Frame, spoke: Transect, step: Int) -> Bool {
+spec fn holds_every_layer(frame: Frame, side: Side, step: Int) -> Bool {
   bottom = frame.top - (row_count - 1) * frame.row_height
-  every column in spoke.columns {
+  every column in side.columns {
     every layer in column.layers {
       layer.step > step or (bottom <= layer.base and layer.top <= frame.top)
     }
@@ -156,22 +156,22 @@ spec fn holds_every_layer(frame: Frame, spoke: Transect, step: Int) -> Bool {
 
 // Its rows are 9 m high, or as much more as it takes to reach the deepest layer. That goes by
 // today, when the island has sunk furthest, so the scale holds still through a replay.
-fn whole_frame(island: Island, spoke: Int, step: Int) -> Frame {
+fn whole_frame(island: Island, side: Int, step: Int) -> Frame {
   claim if 0 <= step <= island.volcano.age {
-    holds_every_layer(result, island.spokes[spoke], step)
-      and holds_every_layer(result, island.spokes[(spoke + 6) % 12], step)
+    holds_every_layer(result, island.sides[side], step)
+      and holds_every_layer(result, island.sides[(side + 6) % 12], step)
   } by {
     keeps_sinking(island.volcano, step, island.volcano.age)
-    was_laid_below_todays_sea(island.spokes[spoke], step)
-    was_laid_below_todays_sea(island.spokes[(spoke + 6) % 12], step)
+    was_laid_below_todays_sea(island.sides[side], step)
+    was_laid_below_todays_sea(island.sides[(side + 6) % 12], step)
   }
 
   headroom = (island.volcano.peak + 100) * meter
-  opposite = (spoke + spoke_count / 2) % spoke_count
-  floor = min(island.spokes[spoke].deepest_base(), island.spokes[opposite].deepest_base())
+  opposite = (side + side_count / 2) % side_count
+  floor = min(island.sides[side].deepest_base(), island.sides[opposite].deepest_base())
   span = island.volcano.sunk(island.volcano.age) + headroom - floor
   Frame {
-    spoke,
+    side,
     first_place: -column_count,
     place_count: 2 * column_count,
     top: island.volcano.sunk(step) + headroom,
@@ -183,7 +183,7 @@ fn whole_frame(island: Island, spoke: Int, step: Int) -> Frame {
 // flicker, and takes every step while the site gets its shape.
 pub fn replay_steps(site: Site, island: Island) -> List<Int> {
   age = island.volcano.age
-  shaped = island.spokes[site.spoke].columns[site.column].layers.last()?.step else age
+  shaped = island.sides[site.side].columns[site.column].layers.last()?.step else age
   List
     .filled_by(age + 1, step => Int(step))
     .filter(step => (age - step) % steps_per_ice_age == 0 or shaped - 30 <= step <= shaped + 10)

@@ -16,9 +16,9 @@ test "a cut through an atoll's lagoon meets air, water, ever older layers and th
 
 test "the left of a frame is the far side of the island" {
   island = Island(volcanoes[1])
-  frame = Frame { spoke: 8, first_place: -60, place_count: 120, top: 0, row_height: 1 }
-  expect frame.column(island, 0) == island.spokes[2].columns[59]
-  expect frame.column(island, 119) == island.spokes[8].columns[59]
+  frame = Frame { side: 8, first_place: -60, place_count: 120, top: 0, row_height: 1 }
+  expect frame.column(island, 0) == island.sides[2].columns[59]
+  expect frame.column(island, 119) == island.sides[8].columns[59]
 }
 
 test "a replay runs from birth to today, and slows down for the terrace's last coral in step 43" {
@@ -46,7 +46,7 @@ test "at every moment, each find's whole island fits in rows of 9 m, summit and 
     for step in 0..=island.volcano.age {
       frame = frame_for(site, island, :whole, step)
       expect frame.row_height == 900
-      expect island.spokes[site.spoke].columns[0].rock_at(step) < frame.top
+      expect island.sides[site.side].columns[0].rock_at(step) < frame.top
       expect frame.height_of(row_count - 1) < island.volcano.waterline(step) < frame.top
     }
   }
@@ -54,9 +54,9 @@ test "at every moment, each find's whole island fits in rows of 9 m, summit and 
 
 test "an island that has sunk further than any in the chain gets taller rows, and keeps its oldest reef" {
   island = Island(Volcano { ..volcanoes[6], age: 900, pace: 250 })
-  site = Site { id: "", feature: :reef, island: 6, spoke: 0, column: 0, depth: 0 }
+  site = Site { id: "", feature: :reef, island: 6, side: 0, column: 0, depth: 0 }
   frame = frame_for(site, island, :whole, 900)
-  bases = island.spokes[0].columns.filter_map(column => column.layers.first()?.base)
+  bases = island.sides[0].columns.filter_map(column => column.layers.first()?.base)
   expect frame.row_height > 900 and not bases.is_empty()
   expect bases.all(base => frame.height_of(row_count - 1) <= base)
   expect frame_for(site, island, :whole, 100).row_height == frame.row_height

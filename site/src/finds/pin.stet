@@ -15,9 +15,9 @@ const head_over_tip = 16.5
 pub data Pin { fill: Fill, x: F64, tip: F64, foot: Probe }
 
 pub fn pin_for(site: Site, island: Island, frame: Frame, step: Int) -> Pin {
-  claim is_on_top(result.fill, island.spokes[site.spoke].columns[site.column], step)
+  claim is_on_top(result.fill, island.sides[site.side].columns[site.column], step)
 
-  column = island.spokes[site.spoke].columns[site.column]
+  column = island.sides[site.side].columns[site.column]
   (fill, ground): (Fill, Int) = match column.surface_at(step) {
     some(layer) => (:layer(layer), layer.top)
     none => (:rock, column.rock_at(step))

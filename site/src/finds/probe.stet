@@ -35,7 +35,7 @@ fn in_cell(frame: Frame, across: Int, row: Int) -> Probe {
 }
 
 test "a step to the right visits every cell in turn, and stops at the edge" {
-  frame = Frame { spoke: 0, first_place: 0, place_count: each(32, 256), top: 0, row_height: 1 }
+  frame = Frame { side: 0, first_place: 0, place_count: each(32, 256), top: 0, row_height: 1 }
   var probe = Probe.at_shares(0.0, 0.0)
   for steps in 1..300 {
     probe = probe.moved(frame, 1, 0)

@@ -2,8 +2,8 @@
 import browser
 
 import ../blend { Color, rgb }
+import ../geology/side { column_meters }
 import ../geology/strata { Layer, meter }
-import ../geology/transect { column_meters }
 import ../scene/pen { Pen, fill_shape, stroke_shape }
 import ../scene/pixel { rgba }
 import ../words { years }

@@ -39,7 +39,7 @@ test "every pixel of each find's cutaway reads back, by the key, as what was sim
   age = Int(island.volcano.age)
   for site in sites_of(number, island.today()) {
     // These are today, the last ice age, and the step in which the find got its top layer.
-    youngest = island.spokes[site.spoke].columns[site.column].layers.last()
+    youngest = island.sides[site.side].columns[site.column].layers.last()
     for step in [age, age - 2, youngest?.step else 0] {
       sea = island.volcano.waterline(step)
       for zoom in Zoom.all {

@@ -6,11 +6,11 @@ import ./search { directions, viewpoint }
 
 test "a terrace is four or more level columns of dead reef, below the light" {
   depths = [30, 30, 30, 30, 90, 90, 90, 140, 200, 201, 202, 203, 204, 400, 400, 400, 400]
-  var spoke =
+  var side =
     depths.map(depth => Sounding { ground: -depth * meter, rock: -999 * meter, cover: :dead_coral })
-  expect terraces(spoke) == [10, 15]
-  spoke[14].cover = :basalt
-  expect terraces(spoke) == [10]
+  expect terraces(side) == [10, 15]
+  side[14].cover = :basalt
+  expect terraces(side) == [10]
 }
 
 test "following the hints leads to every site, and so does its viewpoint" {

@@ -8,7 +8,7 @@ import ./sites { Feature, Site }
 
 pub fn story(site: Site, island: Island) -> Text {
   volcano = island.volcano
-  column = island.spokes[site.spoke].columns[site.column]
+  column = island.sides[site.side].columns[site.column]
   history = match (site.feature, column.layers.last()) {
     (_, none) => birth(island)
     (:reef | :lagoon, _) => foundation(column, volcano)
@@ -28,7 +28,7 @@ table opening(feature: Feature) -> Str {
 
 fn birth(island: Island) -> Text {
   volcano = island.volcano
-  summit = island.spokes[0].columns[0]
+  summit = island.sides[0].columns[0]
   var step = Int(volcano.age)
   while step > 0 and summit.rock_at(step - 1) > volcano.waterline(step - 1) { step -= 1 }
   "They heaped up until the summit "

@@ -70,7 +70,7 @@ test "at no moment is an island said to be dark while it's sunlit, or cold while
   for step in 0..=island.volcano.age {
     survey = island.survey(step)
     stage = stage_of(survey)
-    if survey.spokes.any(spoke => spoke.any(it => it.ground >= -5000)) {
+    if survey.sides.any(side => side.any(it => it.ground >= -5000)) {
       expect not ["light", "dark"].any(word => stage.description.contains(word))
     }
 

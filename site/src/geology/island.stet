@@ -1,27 +1,27 @@
-// An island is a wheel of transects, and a survey is how it looked at one moment of its life.
+// An island is its 12 sides, and a survey is how it looked at one moment of its life.
 import math { tau }
 import ./sea_level { sea_level }
+import ./side { Side, simulate }
 import ./strata { Column }
-import ./transect { Transect, simulate }
 import ./volcano { Volcano }
 
-// The spokes run clockwise from north.
-pub const spoke_count = 12
+// The sides run clockwise from north.
+pub const side_count = 12
 
-pub type Island { pub readonly volcano: Volcano, pub readonly spokes: List<Transect> }
-  claim @spokes.size == spoke_count
-  claim every spoke in @spokes { spoke.volcano == @volcano }
+pub type Island { pub readonly volcano: Volcano, pub readonly sides: List<Side> }
+  claim @sides.size == side_count
+  claim every side in @sides { side.volcano == @volcano }
 
 pub fn Island.new(volcano: Volcano) -> Island {
-  spokes = List.filled_by(spoke_count, spoke => simulate(volcano, steepness(volcano, spoke)))
-  Island { volcano, spokes }
+  sides = List.filled_by(side_count, side => simulate(volcano, steepness(volcano, side)))
+  Island { volcano, sides }
 }
 
 // The brief's rule, said of the sinking and the ice ages, and not of the waterline that a layer
 // recorded. No coral grew in the air, or more than 50 m down.
 pub proof fn coral_grew_in_the_light(island: Island) {
-  claim every spoke in island.spokes {
-    every column in spoke.columns {
+  claim every side in island.sides {
+    every column in side.columns {
       every layer in column.layers {
         sea = island.volcano.sunk(layer.step) + sea_level(island.volcano.age - layer.step)
         layer.material != :coral or sea - 5000 <= layer.base < layer.top <= sea
@@ -31,8 +31,8 @@ pub proof fn coral_grew_in_the_light(island: Island) {
 }
 
 // No volcano is round, so each has lobes and bays of its own.
-fn steepness(volcano: Volcano, spoke: Int) -> Int {
-  angle = tau * F64(spoke) / F64(spoke_count)
+fn steepness(volcano: Volcano, side: Int) -> Int {
+  angle = tau * F64(side) / F64(side_count)
   twist = F64(volcano.age + volcano.peak)
   lobes = 9.0 * (2.0 * angle + twist).sin() + 6.0 * (3.0 * angle + 1.7 * twist).sin()
   100 + lobes.to_int_clamped(-20, 20)
@@ -43,26 +43,26 @@ pub type Cover = basalt | living_coral | dead_coral | sand
 // One column's surface and the volcano's rock beneath it, as heights above the sea.
 pub data Sounding { ground: Int, rock: Int, cover: Cover }
 
-pub data Survey { step: Int, spokes: List<List<Sounding>> }
+pub data Survey { step: Int, sides: List<List<Sounding>> }
 
 pub fn Island.survey(self, step: Int) -> Survey {
-  claim result.step == step and result.spokes.size == spoke_count
-  claim every side, spoke in @spokes {
-    result.spokes[side].size == spoke.columns.size and every i, column in spoke.columns {
-      is_sounding_of(result.spokes[side][i], column, step, @volcano.waterline(step))
+  claim result.step == step and result.sides.size == side_count
+  claim every number, side in @sides {
+    result.sides[number].size == side.columns.size and every i, column in side.columns {
+      is_sounding_of(result.sides[number][i], column, step, @volcano.waterline(step))
     }
   }
 
   // The ground is never under its own rock, and living coral is never dry or in the dark.
-  claim every spoke in result.spokes {
-    every it in spoke {
+  claim every side in result.sides {
+    every it in side {
       it.rock <= it.ground and (it.cover != :living_coral or -5000 < it.ground <= 0)
     }
   }
 
   waterline = @volcano.waterline(step)
-  spokes = @spokes.map(spoke => spoke.columns.map(column => sound(column, step, waterline)))
-  Survey { step, spokes }
+  sides = @sides.map(side => side.columns.map(column => sound(column, step, waterline)))
+  Survey { step, sides }
 }
 
 pub fn Island.today(self) -> Survey { @survey(@volcano.age) }
@@ -104,15 +104,15 @@ fn sound(column: Column, step: Int, waterline: Int) -> Sounding {
 
 // The height of the volcano's own summit, which may be drowned or buried.
 pub fn Survey.summit(self) -> Int {
-  claim every spoke in @spokes {
-    every it in spoke { it.rock <= result }
+  claim every side in @sides {
+    every it in side { it.rock <= result }
   }
 
-  claim if @spokes.any(spoke => not spoke.is_empty()) {
-    any spoke in @spokes {
-      any it in spoke { it.rock == result }
+  claim if @sides.any(side => not side.is_empty()) {
+    any side in @sides {
+      any it in side { it.rock == result }
     }
   }
 
-  @spokes.filter_map(spoke => spoke.map(sounding => sounding.rock).max()).max() else 0
+  @sides.filter_map(side => side.map(sounding => sounding.rock).max()).max() else 0
 }

@@ -1,8 +1,8 @@
-// Fills in the ground between a survey's spokes. Lengths here are in meters.
+// Fills in the ground between a survey's sides. Lengths here are in meters.
 import math { tau }
-import ./island { Cover, Sounding, Survey, spoke_count }
+import ./island { Cover, Sounding, Survey, side_count }
 import ./strata { meter }
-import ./transect { column_count, column_meters }
+import ./side { column_count, column_meters }
 import ../blend { mix, ramp }
 
 // How far the simulated ground reaches from an island's middle.
@@ -30,11 +30,11 @@ data Profile { grounds: List<Ground>, crests: List<F64>, rim: F64 }
 pub type Relief { pub readonly step: Int, profiles: List<Profile> }
 
 pub fn Relief.new(survey: Survey) -> Relief {
-  Relief { step: survey.step, profiles: survey.spokes.map(spoke => profile_of(spoke)) }
+  Relief { step: survey.step, profiles: survey.sides.map(side => profile_of(side)) }
 }
 
-fn profile_of(spoke: [Sounding]) -> Profile {
-  grounds = spoke.map(it => Ground {
+fn profile_of(side: [Sounding]) -> Profile {
+  grounds = side.map(it => Ground {
     height: F64(it.ground) / F64(meter),
     basalt: share_of(it, :basalt),
     living: share_of(it, :living_coral),
@@ -46,8 +46,8 @@ fn profile_of(spoke: [Sounding]) -> Profile {
   var crests = grounds.map(it => it.height)
   for i in reverse 1..crests.size { crests[i - 1] = max(crests[i - 1], crests[i]) }
 
-  highest = spoke.map(it => min(it.ground, 0)).max() else 0
-  rim = spoke.find_last_where(it => it.ground > highest - 25 * meter) else 0
+  highest = side.map(it => min(it.ground, 0)).max() else 0
+  rim = side.find_last_where(it => it.ground > highest - 25 * meter) else 0
   Profile { grounds, crests, rim: F64(max(rim, 10) * column_meters) }
 }
 
@@ -73,23 +73,23 @@ fn Profile.crest(self, out: F64) -> F64 {
   mix(@crests[inner], @crests[inner + 1], share)
 }
 
-// The bearing is in radians, clockwise from north. The two nearest spokes are stretched until their
+// The bearing is in radians, clockwise from north. The two nearest sides are stretched until their
 // rims meet, since plainly averaging them would make two low reefs out of one high one.
 pub fn Relief.at(self, bearing: F64, distance: F64) -> Ground {
-  (before, after, share) = spokes_beside(bearing)
+  (before, after, share) = sides_around(bearing)
   out = distance / mix(@profiles[before].rim, @profiles[after].rim, share)
   @profiles[before].at(out).toward(@profiles[after].at(out), share)
 }
 
 pub fn Relief.rim(self, bearing: F64) -> F64 {
-  (before, after, share) = spokes_beside(bearing)
+  (before, after, share) = sides_around(bearing)
   mix(@profiles[before].rim, @profiles[after].rim, share)
 }
 
 // How far out the island's flank is at a depth, which takes in any old reef that stands off it.
 // Above a drowned island, it's as far as the rim.
 pub fn Relief.flank(self, bearing: F64, depth: F64) -> F64 {
-  (before, after, share) = spokes_beside(bearing)
+  (before, after, share) = sides_around(bearing)
   rim = @rim(bearing)
   var inside = rim, outside = reach
   while outside - inside > 0.1 {
@@ -101,11 +101,11 @@ pub fn Relief.flank(self, bearing: F64, depth: F64) -> F64 {
   outside
 }
 
-// The spokes on either side of a bearing, and how much the second one counts.
-inline fn spokes_beside(bearing: F64) -> (Int, Int, F64) {
+// The two sides that a bearing lies between, and how much the second one counts.
+inline fn sides_around(bearing: F64) -> (Int, Int, F64) {
   turns = bearing / tau
-  place = (turns - turns.floor()) * F64(spoke_count)
-  spoke = place.to_int_clamped(0, spoke_count - 1)
-  past = place - F64(spoke)
-  (spoke, (spoke + 1) % spoke_count, mix(past, ramp(past, 0.0, 1.0), 0.4))
+  place = (turns - turns.floor()) * F64(side_count)
+  side = place.to_int_clamped(0, side_count - 1)
+  past = place - F64(side)
+  (side, (side + 1) % side_count, mix(past, ramp(past, 0.0, 1.0), 0.4))
 }

@@ -1,12 +1,12 @@
 import ./chain { each_island, volcanoes }
 import ./island { Island }
 
-test "along a spoke, the relief is just what was surveyed" {
+test "along a side, the relief is just what was surveyed" {
   survey = Island(volcanoes[2]).today()
   relief = Relief(survey)
-  for spoke, soundings in survey.spokes {
+  for side, soundings in survey.sides {
     for column, sounding in soundings {
-      ground = relief.at(tau * F64(spoke) / 12.0, F64(column * 50))
+      ground = relief.at(tau * F64(side) / 12.0, F64(column * 50))
       expect ground.height.is_near(F64(sounding.ground) / 100.0, 0.01)
     }
   }

@@ -28,7 +28,7 @@ test "at every moment, land looks like limestone or plants unless there's dry vo
   for step in 0..=island.volcano.age {
     survey = island.survey(step)
     has_dry_volcano =
-      survey.spokes.any(spoke => spoke.any(it => it.cover == :basalt and it.ground > 0))
+      survey.sides.any(side => side.any(it => it.cover == :basalt and it.ground > 0))
     for patch in land_of(survey, grain, 200) {
       if has_dry_volcano and patch.ground.basalt > 0.0 { continue }
       expect looks_like_reef(patch.land_color(patch.height()))

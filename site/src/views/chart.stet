@@ -2,7 +2,7 @@
 import icons { Icon }
 
 import ../geology/chain { island_count, volcanoes }
-import ../geology/island { Survey, spoke_count }
+import ../geology/island { Survey, side_count }
 import ../geology/strata { meter }
 import ../helm
 import ./instruments { HelmButton }
@@ -41,7 +41,7 @@ view Silhouette(survey: Survey) {
 // The island from north to south, down to `floor`. Its shallows are deepened so that lagoons show.
 fn outline(survey: Survey, floor: F64) -> Text {
   var points = ""
-  for x, sounding in survey.spokes[0].reversed() + survey.spokes[spoke_count / 2] {
+  for x, sounding in survey.sides[0].reversed() + survey.sides[side_count / 2] {
     depth = F64(-sounding.ground) / F64(meter)
     points.add("{x},{min(depth / 25.0 + (depth / 6.0).clamp(0.0, 7.0), floor).round_to(1)} ")
   }

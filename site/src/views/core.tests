@@ -34,7 +34,7 @@ test "she steps through Garland's reef from the youngest entry, and jumps to the
 test "the keys step through all 304 of The Sleeper's entries, even a layer of one centimeter" {
   set_time_limit(240s)
   tab = with_cores([(6, 0, 0)])
-  core = drill(simulate_chain(), Spot { island: 6, spoke: 0, column: 0 })
+  core = drill(simulate_chain(), Spot { island: 6, side: 0, column: 0 })
   tab.focus("Entry")
   var seen = List<Text>()
   for i, it in core.entries {

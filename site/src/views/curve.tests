@@ -65,7 +65,7 @@ test "the curve is in the sunlit band just when the ground was, however deep it 
   (surface, limit) = (band.y - plot.y, band.y + band.height - plot.y)
   points = (tab.attribute(css("polyline"), "points") else panic("it has points")).words().list()
   volcano = volcanoes[island]
-  column = Island(volcano).spokes[bearing / 30].columns[distance / 50]
+  column = Island(volcano).sides[bearing / 30].columns[distance / 50]
   expect points.size == volcano.age - 30
   for ago, point in points {
     step = volcano.age - ago

@@ -51,7 +51,7 @@ test "the close-up's pixels are the simulated layers" {
   tab.click("Close up")
 
   // The reef is at column 63 on the south side. It's drawn 17th of 32, with its top in row 130.
-  columns = Island(volcanoes[4]).spokes[6].columns
+  columns = Island(volcanoes[4]).sides[6].columns
   var kinds = Set<Text>()
   for across in 7..22 by 2 {
     for row in 134..325 by 11 {
@@ -315,7 +315,7 @@ test "at every find, in both views, the pin shows and reads what's on top at the
     for key in ["tab", "up"] { tab.press(key) }
 
     // The ground can be far below the picture at the island's birth, and at its first layer.
-    column = island.spokes[site.spoke].columns[site.column]
+    column = island.sides[site.side].columns[site.column]
     first = column.layers.first()?.step else age
     thinnest = column.layers.min_by(it => it.top - it.base)?.step else age
     var pins = List<(Zoom, Int, Int, Int)>()

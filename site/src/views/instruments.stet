@@ -5,7 +5,7 @@ import ../geology/chain { volcanoes }
 import ../geology/stage { stage_of }
 import ../helm
 import ../voyage/passage { Order }
-import ../words { meters, side_name, years }
+import ../words { compass_point, meters, years }
 
 pub view Heading() {
   live stage = stage_of(helm.survey)
@@ -26,13 +26,13 @@ pub view Heading() {
 
 pub view Helm() {
   live depth = helm.voyage.pose.depth.round().to_int_clamped()
-  live side = side_name(helm.voyage.pose.bearing)
+  live compass = compass_point(helm.voyage.pose.bearing)
 
   <div class="helm glass" role="group" aria-label="Helm">
     <HelmButton order={:rise}><Icon name={icons.chevron_up}/></HelmButton>
     <HelmButton order={:surface}><Icon name={icons.arrow_up_to_line}/></HelmButton>
     <HelmButton order={:left}><Icon name={icons.chevron_left}/></HelmButton>
-    <p class="position"><strong>"{@depth} m"</strong>" {@side} side"</p>
+    <p class="position"><strong>"{@depth} m"</strong>" {@compass} side"</p>
     <HelmButton order={:right}><Icon name={icons.chevron_right}/></HelmButton>
     <HelmButton order={:dive}><Icon name={icons.chevron_down}/></HelmButton>
   </div>

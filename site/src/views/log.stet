@@ -11,7 +11,7 @@ import ../finds/story { story }
 import ../geology/chain { volcanoes }
 import ../helm
 import ../logbook
-import ../words { meters, side_name }
+import ../words { compass_point, meters }
 
 pub view Log() {
   <dialog.Sheet
@@ -57,7 +57,7 @@ view Entry(site: Site) {
     <h3>{site.feature.title}</h3>
     <p class="whereabouts">
       <span>
-        "{volcanoes[site.island].name}, {side_name(site.bearing())} side, {meters(site.depth)} down"
+        "{volcanoes[site.island].name}, {compass_point(site.bearing())} side, {meters(site.depth)} down"
       </span>
       <button class="link" on.click={logbook.return_to(site)}>"Go there"</button>
       <button class="link" on.click={drilling.drill_at(site.spot())}>"Drill here"</button>

@@ -4,8 +4,8 @@ import icons { Icon }
 import ../finds/search { directions }
 import ../finds/sites { Site }
 import ../geology/chain { volcanoes }
+import ../geology/side { column_meters }
 import ../geology/strata { meter }
-import ../geology/transect { column_meters }
 import ../helm
 import ../logbook
 import ../scene/camera { Camera, point_at, stretched }

@@ -11,14 +11,14 @@ import ../cores/wording { name_of, water_words }
 import ../drilling
 import ../finds/cutaway { cut, row_count }
 import ../finds/section { draw_cells, draw_scale }
-import ../geology/transect { column_count, column_meters }
+import ../geology/side { column_count, column_meters }
 import ../graphics
 import ../helm
-import ../words { side_name }
+import ../words { compass_point }
 
 pub view Rig(aim: Spot) {
-  live bearing = "{aim.bearing()}° ({side_name(F64(aim.bearing()))})"
-  live ground = helm.surveys[aim.island].spokes[aim.spoke][aim.column].ground
+  live bearing = "{aim.bearing()}° ({compass_point(F64(aim.bearing()))})"
+  live ground = helm.surveys[aim.island].sides[aim.side][aim.column].ground
 
   <dialog.Dialog class="rig leaf" aria-label="Where to drill" on.close={drilling.stop_aiming()}>
     <header>
@@ -32,7 +32,7 @@ pub view Rig(aim: Spot) {
       <div class="aim">
         <div>
           <h3>{name_of(aim)}</h3>
-          <p>"{side_name(F64(aim.bearing()))} side. {water_words(-@ground)}"</p>
+          <p>"{compass_point(F64(aim.bearing()))} side. {water_words(-@ground)}"</p>
         </div>
         <Stepper
           label="Bearing"
@@ -42,7 +42,7 @@ pub view Rig(aim: Spot) {
           last={360 - degrees_per_side}
           stride={degrees_per_side}
           words={@bearing}
-          on.choose={drilling.aim_at(Spot { ..aim, spoke: value / degrees_per_side })}
+          on.choose={drilling.aim_at(Spot { ..aim, side: value / degrees_per_side })}
         />
         <Stepper
           label="Distance from the middle"
@@ -62,11 +62,11 @@ pub view Rig(aim: Spot) {
 
 view Slice(aim: Spot) {
   live age = Int(helm.islands[aim.island].volcano.age)
-  live frame = slice_frame(helm.islands[aim.island], aim.spoke)
-  live rock = helm.islands[aim.island].spokes[aim.spoke].columns[aim.column].rock_at(@age)
+  live frame = slice_frame(helm.islands[aim.island], aim.side)
+  live rock = helm.islands[aim.island].sides[aim.side].columns[aim.column].rock_at(@age)
 
   task paint {
-    restart on aim.island, aim.spoke, graphics.restorations
+    restart on aim.island, aim.side, graphics.restorations
 
     await next_draw()
     pen = document.element("canvas#slice").get_context("2d") else return

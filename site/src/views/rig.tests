@@ -46,8 +46,8 @@ test "the slice is of the chosen side, and the drill goes where she points, down
   expect read(tab, ".rig h3") == "Garland, 180°, 3,150 m"
   bit = tab.bounding_box(css(".bit"))
   expect (bit.x + bit.width / 2.0 - picture.x - x).abs() < 0.1
-  for side in ["180", "270"] {
-    tab.type("Bearing", side)
+  for bearing in ["180", "270"] {
+    tab.type("Bearing", bearing)
     tip = tab.bounding_box(css(".bit")).height
     is_rock = [-3.0, 3.0].map(below => tab.color_at(css("#slice"), x, tip + below).r == 78)
     expect is_rock == [false, true]

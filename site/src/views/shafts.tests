@@ -15,7 +15,7 @@ test "Garland's core is drawn with each simulated layer at its depth, in the cut
   // Depths are measured against the labels, as she would.
   ticks = tab.bounding_boxes(css(".axis span")).map(box => box.y + box.height / 2.0)
   per_centimeter = (ticks[4] - ticks[0]) / 80_000.0
-  layers = Island(volcanoes[4]).spokes[6].columns[63].layers.reversed()
+  layers = Island(volcanoes[4]).sides[6].columns[63].layers.reversed()
   boxes = tab.bounding_boxes(css(".shaft .layer"))
   expect boxes.size == 253
   for i, layer in layers {

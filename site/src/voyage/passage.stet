@@ -87,7 +87,7 @@ pub fn Passage.steer(edit self, course: Course) {
 pub fn Passage.see_then(edit self, spot: Spot, steps_ago: Int) {
   require 0 <= steps_ago <= volcanoes[spot.island].age
   claim @voyage.course.island == spot.island and @winding == steps_ago
-  claim @voyage.course.bearing == F64(spot.spoke * 30) and @voyage.course.depth == 0.0
+  claim @voyage.course.bearing == F64(spot.side * 30) and @voyage.course.depth == 0.0
 
   @steer(Course { island: spot.island, bearing: F64(spot.bearing()) })
   @winding = steps_ago

@@ -80,7 +80,7 @@ fn Trial.run(edit self, frames: Int, seconds: F64) {
 
 // Any side of any island, and any moment of that island's life.
 fn any_sight(edit dice: random.Rng) -> (Spot, Int) {
-  spot = Spot { island: dice.below(island_count), spoke: dice.below(12), column: dice.below(128) }
+  spot = Spot { island: dice.below(island_count), side: dice.below(12), column: dice.below(128) }
   (spot, dice.below(volcanoes[spot.island].age + 1))
 }
 
@@ -175,14 +175,14 @@ test "whatever came before, she comes to a spot's side at its moment, and sees n
 
     pose = trial.come_to_rest()
     expect pose.along == F64(spot.island) and pose.depth == 0.0
-    expect turn_between(pose.bearing, F64(spot.spoke * 30)).is_near(0.0, 0.001)
+    expect turn_between(pose.bearing, F64(spot.side * 30)).is_near(0.0, 0.001)
     expect trial.shown[spot.island].step == volcanoes[spot.island].age - steps_ago
   }
 }
 
 test "on the way to a moment, only another course gives it up" {
   var trial = Trial()
-  trial.passage.see_then(Spot { island: 4, spoke: 6, column: 63 }, 2)
+  trial.passage.see_then(Spot { island: 4, side: 6, column: 63 }, 2)
   trial.run(20, 0.05)
   for order in [Order.left, :right, :dive, :rise, :surface] { trial.passage.obey(order) }
   trial.passage.drag(0.0, -200.0)
@@ -221,14 +221,14 @@ test "from deep on any side of an island that's wound back, she leaves by today'
   island = each_island()
   age = volcanoes[island].age
   for step in [0, 20, age / 2, age - 2] {
-    for side in 0..6 {
-      trial.passage.steer(Course { island, bearing: F64(side) * 60.0 })
+    for sixth in 0..6 {
+      trial.passage.steer(Course { island, bearing: F64(sixth) * 60.0 })
       trial.run(2, 20.0)
       trial.passage.look_back(age - step)
-      for _ in 0..=side { trial.passage.obey(:dive) }
+      for _ in 0..=sixth { trial.passage.obey(:dive) }
       trial.run(1, 20.0)
       expect trial.shown[island].step == step and trial.passage.voyage.pose.depth > 0.0
-      is_onward = island == 0 or (island < 6 and side % 2 == 0)
+      is_onward = island == 0 or (island < 6 and sixth % 2 == 0)
       trial.passage.obey(if is_onward { :sail_on } else { :sail_back })
       trial.run(400, 0.05)
       expect trial.shown[island].step == age

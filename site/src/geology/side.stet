@@ -1,4 +1,5 @@
-// The simulation. It runs along a line of columns, from a volcano's summit out to deep water.
+// The simulation. It runs on one side of an island, which is a line of columns from the volcano's
+// summit out to deep water.
 import ./strata { Column, meter, sunlit_depth }
 import ./volcano { Steps, Volcano, keeps_sinking, last_eruption, warmth }
 
@@ -19,7 +20,7 @@ const tallest_cliff = 45 * meter
 // The surf that feeds coral is spent once it has crossed this many columns of shallows.
 const surf_reach = 9
 
-pub type Transect { pub readonly volcano: Volcano, pub readonly columns: List<Column> }
+pub type Side { pub readonly volcano: Volcano, pub readonly columns: List<Column> }
   // Each layer was judged against where the sea really stood, at a step since the eruptions ended.
   claim every column in @columns { is_true_to(column, @volcano) }
   claim @columns.size == column_count and was_shaped_before(@columns, @volcano.age + 1)
@@ -35,22 +36,18 @@ spec fn was_shaped_before(columns: [Column], step: Int) -> Bool {
 }
 
 // A layer is never above where today's sea level lay on the island, at any step since it was laid.
-pub proof fn was_laid_below_todays_sea(transect: Transect, step: Steps) {
-  claim every column in transect.columns {
-    every layer in column.layers {
-      layer.step > step or layer.top <= transect.volcano.sunk(step)
-    }
+pub proof fn was_laid_below_todays_sea(side: Side, step: Steps) {
+  claim every column in side.columns {
+    every layer in column.layers { layer.step > step or layer.top <= side.volcano.sunk(step) }
   }
 
-  prove every earlier in 0..=step {
-    transect.volcano.sunk(earlier) <= transect.volcano.sunk(step)
-  } by {
-    keeps_sinking(transect.volcano, earlier, step)
+  prove every earlier in 0..=step { side.volcano.sunk(earlier) <= side.volcano.sunk(step) } by {
+    keeps_sinking(side.volcano, earlier, step)
   }
 }
 
 // Runs a volcano's whole life on one side. That side is `steepness` percent as steep as the usual.
-pub fn simulate(volcano: Volcano, steepness: Int) -> Transect {
+pub fn simulate(volcano: Volcano, steepness: Int) -> Side {
   claim result.volcano == volcano
 
   var columns = List.filled_by(column_count, i => {
@@ -58,19 +55,19 @@ pub fn simulate(volcano: Volcano, steepness: Int) -> Transect {
     Column(height - last_eruption * lava_per_step)
   })
 
-  var transect = Transect { volcano, columns }
+  var side = Side { volcano, columns }
   for step in 1..volcano.age + 1 {
     // Each step changes the rock later than any before it did, which keeps its history in order.
-    invariant was_shaped_before(transect.columns, step)
+    invariant was_shaped_before(side.columns, step)
 
-    if step <= last_eruption { transect.erupt(step) } else { transect.weather_and_grow(step) }
+    if step <= last_eruption { side.erupt(step) } else { side.weather_and_grow(step) }
   }
 
-  transect
+  side
 }
 
 // How low on the island its layers begin. If that's above its first shore, this is 0.
-pub fn Transect.deepest_base(self) -> Int {
+pub fn Side.deepest_base(self) -> Int {
   claim every column in @columns {
     every layer in column.layers { result <= layer.base }
   }
@@ -83,7 +80,7 @@ pub fn Transect.deepest_base(self) -> Int {
   deepest
 }
 
-fn Transect.erupt(edit self, step: Int) {
+fn Side.erupt(edit self, step: Int) {
   proved require step <= @volcano.age and was_shaped_before(@columns, step)
   claim was_shaped_before(@columns, step + 1)
 
@@ -91,7 +88,7 @@ fn Transect.erupt(edit self, step: Int) {
 }
 
 // This works from the open sea inward, as the waves do.
-fn Transect.weather_and_grow(edit self, step: Int) {
+fn Side.weather_and_grow(edit self, step: Int) {
   require last_eruption < step <= @volcano.age
   proved require was_shaped_before(@columns, step)
   claim was_shaped_before(@columns, step + 1)
