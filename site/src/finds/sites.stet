@@ -46,7 +46,7 @@ fn locate(feature: Feature, stage: Stage, side: [Sounding]) -> Int? {
   match (feature, stage) {
     (:lava, :erupting) => side.find_where(it => it.ground < -50 * meter)
     (:reef, :fringing_reef | :atoll) => living_crest(side)
-    (:lagoon, :barrier_reef | :almost_atoll | :atoll) =>
+    (:lagoon, :barrier_reef | :last_peak | :atoll) =>
       side[..try living_crest(side)].find_last_where(it => it.cover == :sand)
     (:summit, :drowned) => side.find(try side.max_by(it => it.ground))
     (_, :drowned) => none

@@ -6,19 +6,19 @@ pub fn each_island() -> IslandNumber { each(0..island_count) }
 
 test "sailing down the chain turns a peak into a ring, and then drowns it" {
   expected: List<Stage> = [
-    :erupting, :fringing_reef, :barrier_reef, :almost_atoll, :atoll, :atoll, :drowned,
+    :erupting, :fringing_reef, :barrier_reef, :last_peak, :atoll, :atoll, :drowned,
   ]
   expect volcanoes.map(volcano => stage_of(Island(volcano).today())) == expected
 }
 
 test "the oldest island has been each of the others in its time" {
   sleeper = Island(volcanoes[6])
-  expected: List<Stage> = [:erupting, :fringing_reef, :barrier_reef, :almost_atoll, :atoll]
+  expected: List<Stage> = [:erupting, :fringing_reef, :barrier_reef, :last_peak, :atoll]
   expect [30, 40, 200, 400, 800].map(step => stage_of(sleeper.survey(step))) == expected
 }
 
 test "an atoll isn't one while an ice age has drained its lagoon" {
-  expect stage_of(Island(volcanoes[4]).survey(648)) == :raised_reef
+  expect stage_of(Island(volcanoes[4]).survey(648)) == :stranded_reef
 }
 
 fn stages(island: Int, steps_ago: [Int]) -> List<Stage> {
@@ -27,7 +27,7 @@ fn stages(island: Int, steps_ago: [Int]) -> List<Stage> {
 }
 
 test "a ring is an atoll as soon as its volcano has gone under, though that leaves a shoal" {
-  expect stages(4, [140, 130]) == [:almost_atoll, :atoll]
+  expect stages(4, [140, 130]) == [:last_peak, :atoll]
   expect stages(5, [370]) == [:atoll]
   expect stages(6, [760]) == [:atoll]
 }
@@ -47,21 +47,21 @@ test "Last Tooth is a barrier reef at every stop from 3.3 million to 400,000 yea
   expect stops_since(3, 390)
     == List.filled(6, Stage.fringing_reef)
       + List.filled(30, Stage.barrier_reef)
-      + List.filled(4, Stage.almost_atoll)
+      + List.filled(4, Stage.last_peak)
 }
 
 test "a barrier reef is stranded all through the last ice age" {
-  expect stages(2, [9, 8, 7, 6, 5, 4, 3, 2, 1]) == List.filled(9, Stage.raised_reef)
+  expect stages(2, [9, 8, 7, 6, 5, 4, 3, 2, 1]) == List.filled(9, Stage.stranded_reef)
   expect stages(2, [10, 0]) == [:barrier_reef, :barrier_reef]
 }
 
 test "a ring that stands dry is stranded, though coral lives inside it" {
-  expect stages(3, [9, 7, 0]) == [:raised_reef, :raised_reef, :almost_atoll]
-  expect stages(4, [59]) == [:raised_reef]
+  expect stages(3, [9, 7, 0]) == [:stranded_reef, :stranded_reef, :last_peak]
+  expect stages(4, [59]) == [:stranded_reef]
 }
 
 test "dry reef isn't stranded while coral lives seaward of it" {
-  expect stages(1, [5, 2]) == [:raised_reef, :fringing_reef]
+  expect stages(1, [5, 2]) == [:stranded_reef, :fringing_reef]
 }
 
 test "at no moment is an island said to be dark while it's sunlit, or cold while it's warm" {

@@ -9,9 +9,9 @@ pub table Stage | label: Str       | description: Str {
   bare          | "Bare volcano"   | "The fires are out, and no coral is growing on its shores."
   fringing_reef | "Fringing reef"  | "The fires are out. As it begins to sink, coral takes hold along the shore."
   barrier_reef  | "Barrier reef"   | "The reef grows upward as the shore sinks away, and a lagoon opens between them."
-  almost_atoll  | "Last peak"      | "Only the summit still stands in the lagoon."
+  last_peak     | "Last peak"      | "Only the summit still stands in the lagoon."
   atoll         | "Atoll"          | "The volcano has gone under. A ring of living coral remembers its outline."
-  raised_reef   | "Stranded reef"  | "The sea has fallen, and left the old reef standing dry."
+  stranded_reef | "Stranded reef"  | "The sea has fallen, and left the old reef standing dry."
   bank          | "Coral bank"     | "Some coral still lives, but it makes no whole ring round a lagoon."
   drowned       | "Drowned island" | "The water grew too cold for coral, and the dead reef sank with its volcano."
 }
@@ -20,12 +20,12 @@ pub table Stage | label: Str       | description: Str {
 const least_lagoon = 10 * meter
 
 // A volcano that's lower than this is down to its last peak.
-const last_peak = 350 * meter
+const last_peak_height = 350 * meter
 
 pub fn stage_of(survey: Survey) -> Stage {
   spec is_quiet = survey.step > last_eruption
   claim (result == :atoll) == (is_quiet and is_atoll(survey) and not is_stranded(survey))
-  claim (result == :raised_reef)
+  claim (result == :stranded_reef)
     == (is_quiet and (is_stranded(survey) or (is_dry_limestone(survey) and not is_atoll(survey))))
   claim (result == :erupting) == not is_quiet
 
@@ -40,7 +40,7 @@ pub fn stage_of(survey: Survey) -> Stage {
   claim (result == :bare) == (is_high and is_lifeless(survey))
   claim (result == :fringing_reef) == (has_reef and lagoons < 6)
   claim (result == :barrier_reef) == (has_reef and lagoons >= 6 and not is_low)
-  claim (result == :almost_atoll) == (has_reef and lagoons >= 6 and is_low)
+  claim (result == :last_peak) == (has_reef and lagoons >= 6 and is_low)
 
   // One with no land at all is named by whether any coral lives.
   spec is_sunken = is_quiet and not has_peak(survey) and not has_land(survey)
@@ -51,21 +51,21 @@ pub fn stage_of(survey: Survey) -> Stage {
   has_living_reef = survey.sides.any(side => side.any(it => it.cover == :living_coral))
   stranded_sides = survey.sides.count(side => ends_in_dry_reef(side))
   if stranded_sides * 2 >= side_count or (stranded_sides > 0 and not has_living_reef) {
-    return :raised_reef
+    return :stranded_reef
   }
 
   if survey.sides.any(side => side.any(it => it.rock > 0)) {
     if not has_living_reef { return :bare }
     if survey.sides.count(side => has_lagoon(side)) * 2 < side_count { return :fringing_reef }
 
-    return if survey.summit() < last_peak { :almost_atoll } else { :barrier_reef }
+    return if survey.summit() < last_peak_height { :last_peak } else { :barrier_reef }
   }
 
   if survey.sides.size == side_count and survey.sides.all(side => rings_the_middle(side)) {
     return :atoll
   }
 
-  if survey.sides.any(side => side.any(it => it.ground > 0)) { return :raised_reef }
+  if survey.sides.any(side => side.any(it => it.ground > 0)) { return :stranded_reef }
   if has_living_reef { :bank } else { :drowned }
 }
 
@@ -191,7 +191,7 @@ pub proof fn no_false_drowning(island: Island, step: Int) {
 
 // A name that promises a volcano with a reef is given only when she can find both.
 pub proof fn no_false_reef(island: Island, step: Int) {
-  claim if stage_of(island.survey(step)) is :fringing_reef | :barrier_reef | :almost_atoll {
+  claim if stage_of(island.survey(step)) is :fringing_reef | :barrier_reef | :last_peak {
     (any side in island.sides {
       any column in side.columns { column.rock_at(step) > island.volcano.waterline(step) }
     })

@@ -16,7 +16,7 @@ expect stage_of(ring()) == :atoll
 test "one centimeter of volcano above the water is too much for an atoll" {
   var survey = ring()
   survey.sides[7][each(0..4)] = Sounding { ground: 1, rock: 1, cover: :basalt }
-  expect stage_of(survey) == :almost_atoll
+  expect stage_of(survey) == :last_peak
 }
 
 test "a ring that's dead on any one side isn't an atoll" {
@@ -45,7 +45,7 @@ test "a shoal doesn't undo a lagoon that's 10 m below its reef, on either side o
 }
 
 test "six stranded sides come before any other name, and five don't" {
-  (peak, name) = each((-30, Stage.atoll), (100, Stage.almost_atoll), (900, Stage.barrier_reef))
+  (peak, name) = each((-30, Stage.atoll), (100, Stage.last_peak), (900, Stage.barrier_reef))
   dry = Sounding { ..at(0, each(Cover.dead_coral, Cover.sand)), ground: 1 }
   var survey = ring()
   survey.sides[0][0] = Sounding { ground: peak * meter, rock: peak * meter, cover: :basalt }
@@ -53,7 +53,7 @@ test "six stranded sides come before any other name, and five don't" {
   survey.sides[5][3] = Sounding { ..dry, ground: 0 }
   expect stage_of(survey) == name
   survey.sides[5][3] = dry
-  expect stage_of(survey) == :raised_reef
+  expect stage_of(survey) == :stranded_reef
 }
 
 test "with no living coral, one stranded side is enough, and dry lava is none" {
@@ -65,11 +65,11 @@ test "with no living coral, one stranded side is enough, and dry lava is none" {
 
   expect stage_of(survey) == :bare
   survey.sides[7][2].ground = 1
-  expect stage_of(survey) == :raised_reef
+  expect stage_of(survey) == :stranded_reef
 }
 
 test "six lagoons make a barrier reef, and under 350 m its volcano is a last peak" {
-  (rock, name) = each((35_000, Stage.barrier_reef), (34_999, Stage.almost_atoll))
+  (rock, name) = each((35_000, Stage.barrier_reef), (34_999, Stage.last_peak))
   var survey = ring()
   survey.sides[0][0] = Sounding { ground: rock, rock, cover: :basalt }
   for edit side in survey.sides[6..] { side[..2].fill(at(-10, :sand)) }
