@@ -3,8 +3,8 @@ import storage
 import widgets/toasts
 
 import ./cores/rack { Rack, most_cores, read_rack }
-import ./cores/spot { Spot, nearest_side }
 import ./geology/side { column_count }
+import ./geology/spot { Spot, nearest_side }
 import ./helm
 
 // These are saved apart from the finds, so that no damage to a core can cost her one.

@@ -1,8 +1,8 @@
 // The state of the voyage. What each order does to it is in voyage/passage.stet.
 import ./blend { mix }
-import ./cores/spot { Spot }
 import ./geology/chain { IslandNumber, island_count, simulate_chain, volcanoes }
 import ./geology/relief { Relief }
+import ./geology/spot { Spot }
 import ./voyage/outlook { Outlook }
 import ./voyage/passage { Order, Passage, wound_back }
 import ./voyage/voyage { Course }

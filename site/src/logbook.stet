@@ -2,11 +2,11 @@
 import json { Json }
 import storage
 
-import ./cores/spot { Spot }
 import ./drilling
 import ./finds/search { directions, viewpoint }
 import ./finds/sites { Site, sites_of }
 import ./geology/chain { island_count }
+import ./geology/spot { Spot }
 import ./helm
 
 data Saved { found: List<Text> = [] }
@@ -16,7 +16,7 @@ live saved = storage.slot("log", Saved {})
 
 pub live sites = all_sites()
 pub live found = @sites.filter(site => @saved.value.found.has(site.id))
-live sites_here = @sites.filter(site => site.island == helm.nearest)
+live sites_here = @sites.filter(site => site.spot.island == helm.nearest)
 
 // She's led to an island's sites from the shallowest down.
 pub live next_site = @sites_here.filter(site => not @found.has(site)).min_by(site => site.depth)

@@ -2,9 +2,9 @@
 //
 // Its moments are counted in steps before today, so that two islands' cores can be compared.
 import ../geology/island { Island }
+import ../geology/spot { Spot }
 import ../geology/strata { Column, Layer, Material, sunlit_depth }
 import ../geology/volcano { Steps, last_eruption }
-import ./spot { Spot }
 
 pub table Reason | label: Str {
   dry            | "Dry"
@@ -72,7 +72,7 @@ pub fn drill(islands: [Island], spot: Spot) -> Core {
   }
 
   island = islands[spot.island]
-  column = island.sides[spot.side].columns[spot.column]
+  column = spot.column_in(island)
   age = island.volcano.age
   water = List.filled_by(max(0, age - last_eruption), ago => {
     island.volcano.waterline(age - ago) - ground_before(column, age - ago)

@@ -1,7 +1,7 @@
 // The cores that the log keeps. Only their spots are saved, since a spot has just one core.
 import json { Json }
 
-import ./spot { Spot }
+import ../geology/spot { Spot }
 
 pub const most_cores = 12
 

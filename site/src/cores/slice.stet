@@ -2,8 +2,8 @@
 import ../finds/cutaway { Frame, row_count }
 import ../geology/island { Island }
 import ../geology/side { column_count }
+import ../geology/spot { SideNumber }
 import ../geology/strata { meter }
-import ./spot { SideNumber }
 
 // This much of the far side keeps the summit clear of the scale's labels.
 const columns_behind = 32

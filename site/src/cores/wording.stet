@@ -1,10 +1,10 @@
 // How a core is put to the traveler.
 import ../finds/section { ink_of }
 import ../geology/chain { volcanoes }
+import ../geology/spot { Spot }
 import ../geology/strata { meter, sunlit_depth }
 import ../words { exact_meters, meters, span }
 import ./core { Core, Entry }
-import ./spot { Spot }
 
 pub fn name_of(spot: Spot) -> Text {
   "{volcanoes[spot.island].name}, {spot.bearing()}°, {spot.distance().with_commas()} m"

@@ -2,9 +2,9 @@
 import ../geology/island { Island, Sounding, is_sounding_of, side_count }
 import ../geology/sea_level { steps_per_ice_age }
 import ../geology/side { Side, column_count, was_laid_below_todays_sea }
+import ../geology/spot { Spot }
 import ../geology/strata { Column, Layer, meter }
 import ../geology/volcano { keeps_sinking }
-import ./sites { Site }
 
 pub const row_count = 340
 
@@ -116,33 +116,33 @@ pub table Zoom | label: Str {
 }
 
 // The wide frame is pinned to today's sea level, so the island sinks through it. The close one is
-// pinned to the island, so the sea climbs and falls across the site.
-pub fn frame_for(site: Site, island: Island, zoom: Zoom, step: Int) -> Frame {
-  claim result.side == site.side
+// pinned to the island, so the sea climbs and falls across the spot.
+pub fn frame_for(spot: Spot, island: Island, zoom: Zoom, step: Int) -> Frame {
+  claim result.side == spot.side
 
   // "Whole island" takes in every column of both sides, and cuts off none of their layers.
   claim if zoom == :whole and 0 <= step <= island.volcano.age {
     result.first_place == -column_count
       and result.place_count == 2 * column_count
-      and holds_every_layer(result, island.sides[site.side], step)
-      and holds_every_layer(result, island.sides[(site.side + 6) % 12], step)
+      and holds_every_layer(result, island.sides[spot.side], step)
+      and holds_every_layer(result, island.sides[(spot.side + 6) % 12], step)
   }
 
   // "Close up" has rows of a meter, and the find is in it.
   claim if zoom == :close {
     result.row_height == meter
       and result.first_place
-        <= site.column
+        <= spot.column
         < result.first_place + result.place_count
         <= column_count
-      and result.height_of(130) == island.sides[site.side].columns[site.column].top
+      and result.height_of(130) == spot.column_in(island).top
   }
 
-  if zoom == :whole { return whole_frame(island, site.side, step) }
+  if zoom == :whole { return whole_frame(island, spot.side, step) }
 
-  top = island.sides[site.side].columns[site.column].top + 130 * meter
-  first_place = min(site.column - 16, column_count - 32)
-  Frame { side: site.side, first_place, place_count: 32, top, row_height: meter }
+  top = spot.column_in(island).top + 130 * meter
+  first_place = min(spot.column - 16, column_count - 32)
+  Frame { side: spot.side, first_place, place_count: 32, top, row_height: meter }
 }
 
 spec fn holds_every_layer(frame: Frame, side: Side, step: Int) -> Bool {
@@ -180,10 +180,10 @@ fn whole_frame(island: Island, side: Int, step: Int) -> Frame {
 }
 
 // The steps that a replay shows. It skips from one warm age to the next, so that the sea doesn't
-// flicker, and takes every step while the site gets its shape.
-pub fn replay_steps(site: Site, island: Island) -> List<Int> {
+// flicker, and takes every step while the spot gets its shape.
+pub fn replay_steps(spot: Spot, island: Island) -> List<Int> {
   age = island.volcano.age
-  shaped = island.sides[site.side].columns[site.column].layers.last()?.step else age
+  shaped = spot.column_in(island).layers.last()?.step else age
   List
     .filled_by(age + 1, step => Int(step))
     .filter(step => (age - step) % steps_per_ice_age == 0 or shaped - 30 <= step <= shaped + 10)

@@ -1,11 +1,11 @@
 // The pin that marks a find in its cutaway. It stands for what's on top there, which may be too
 // thin to have a cell.
 import ../geology/island { Island }
+import ../geology/spot { Spot }
 import ../geology/strata { Column }
 import ./cutaway { Fill, Frame, row_count }
 import ./probe { Probe }
 import ./section { row_of, section_width }
-import ./sites { Site }
 
 // A pin is a round head on a point. These are in the picture's units, and take in its outline.
 const head_radius = 7.75
@@ -14,10 +14,10 @@ const head_over_tip = 16.5
 // `foot` is the highest cell under the find's ground, which the keys go on from.
 pub data Pin { fill: Fill, x: F64, tip: F64, foot: Probe }
 
-pub fn pin_for(site: Site, island: Island, frame: Frame, step: Int) -> Pin {
-  claim is_on_top(result.fill, island.sides[site.side].columns[site.column], step)
+pub fn pin_for(spot: Spot, island: Island, frame: Frame, step: Int) -> Pin {
+  claim is_on_top(result.fill, spot.column_in(island), step)
 
-  column = island.sides[site.side].columns[site.column]
+  column = spot.column_in(island)
   (fill, ground): (Fill, Int) = match column.surface_at(step) {
     some(layer) => (:layer(layer), layer.top)
     none => (:rock, column.rock_at(step))
@@ -25,11 +25,11 @@ pub fn pin_for(site: Site, island: Island, frame: Frame, step: Int) -> Pin {
 
   Pin {
     fill,
-    x: (F64(site.column - frame.first_place) + 0.5) * section_width / F64(frame.place_count),
+    x: (F64(spot.column - frame.first_place) + 0.5) * section_width / F64(frame.place_count),
 
     // Long ago, the ground may have been below the picture. The pin then waits at its edge.
     tip: min(row_of(frame, ground) - 4.0, F64(row_count)),
-    foot: Probe.under(frame, site.column, ground),
+    foot: Probe.under(frame, spot.column, ground),
   }
 }
 

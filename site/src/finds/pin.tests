@@ -9,7 +9,7 @@ test "at every moment, each find's pin is whole in the picture, and never under 
   for site in sites_of(number, island.today()) {
     for zoom in Zoom.all {
       for step in 0..=island.volcano.age {
-        pin = pin_for(site, island, frame_for(site, island, zoom, step), step)
+        pin = pin_for(site.spot, island, frame_for(site.spot, island, zoom, step), step)
         expect head_radius <= pin.head().1 and pin.tip <= F64(row_count)
         expect head_radius <= pin.x <= section_width - head_radius
         expect pin.foot.row == row_count - 1 or pin.tip < F64(pin.foot.row)

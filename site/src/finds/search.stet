@@ -13,8 +13,8 @@ pub fn viewpoint(site: Site) -> Course {
   depth = F64(site.depth) / F64(meter)
   above = if site.feature == :summit { depth * 0.4 } else { depth - min(depth * 0.55, 130.0) }
   Course {
-    island: site.island,
-    bearing: site.bearing() + 7.0,
+    island: site.spot.island,
+    bearing: F64(site.spot.bearing()) + 7.0,
     depth: above.round().clamp(12.0, deepest_dive),
     is_in_lagoon: site.feature == :lagoon,
   }

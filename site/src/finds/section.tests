@@ -39,11 +39,11 @@ test "every pixel of each find's cutaway reads back, by the key, as what was sim
   age = Int(island.volcano.age)
   for site in sites_of(number, island.today()) {
     // These are today, the last ice age, and the step in which the find got its top layer.
-    youngest = island.sides[site.side].columns[site.column].layers.last()
+    youngest = island.sides[site.spot.side].columns[site.spot.column].layers.last()
     for step in [age, age - 2, youngest?.step else 0] {
       sea = island.volcano.waterline(step)
       for zoom in Zoom.all {
-        frame = frame_for(site, island, zoom, step)
+        frame = frame_for(site.spot, island, zoom, step)
         pixels = pixels_of(cut(island, frame, step), frame, step)
         expect pixels.size == frame.place_count * row_count
         for at, pixel in pixels {
@@ -63,7 +63,7 @@ test "a layer's shade changes just where the note under its cutaway says" {
   age = Int(island.volcano.age)
   for site in sites_of(number, island.today()) {
     for zoom in Zoom.all {
-      frame = frame_for(site, island, zoom, age)
+      frame = frame_for(site.spot, island, zoom, age)
       cells = cut(island, frame, age)
       pixels = pixels_of(cells, frame, age)
       note = shading_note(frame)

@@ -1,7 +1,7 @@
 // The places that are worth finding. They're picked out of each survey, and not placed by hand.
-import ../cores/spot { Spot }
 import ../geology/chain { IslandNumber }
 import ../geology/island { Sounding, Survey, side_count }
+import ../geology/spot { Spot }
 import ../geology/stage { Stage, living_crest, stage_of }
 import ../geology/strata { meter, sunlit_depth }
 
@@ -18,18 +18,7 @@ pub table Feature | title: Str        | lure: Str {
 const terrace_columns = 4
 const deepest_terrace = 1100 * meter
 
-pub data Site {
-  key id: Text,
-  feature: Feature,
-  island: IslandNumber,
-  side: Int,
-  column: Int,
-  depth: Int,
-}
-
-pub fn Site.bearing(self) -> F64 { 360.0 * F64(@side) / F64(side_count) }
-
-pub fn Site.spot(self) -> Spot { Spot { island: @island, side: @side, column: @column } }
+pub data Site { key id: Text, feature: Feature, spot: Spot, depth: Int }
 
 pub fn sites_of(island: IslandNumber, survey: Survey) -> List<Site> {
   stage = stage_of(survey)
@@ -38,7 +27,7 @@ pub fn sites_of(island: IslandNumber, survey: Survey) -> List<Site> {
     side = (6 + island * 5 + Int(feature) * 4 + Int(feature) / 4 * 2) % side_count
     column = try locate(feature, stage, survey.sides[side])
     depth = -survey.sides[side][column].ground
-    Site { id: "{island}-{feature.name}", feature, island, side, column, depth }
+    Site { id: "{island}-{feature.name}", feature, spot: Spot { island, side, column }, depth }
   })
 }
 

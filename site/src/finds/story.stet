@@ -8,7 +8,7 @@ import ./sites { Feature, Site }
 
 pub fn story(site: Site, island: Island) -> Text {
   volcano = island.volcano
-  column = island.sides[site.side].columns[site.column]
+  column = site.spot.column_in(island)
   history = match (site.feature, column.layers.last()) {
     (_, none) => birth(island)
     (:reef | :lagoon, _) => foundation(column, volcano)

@@ -18,7 +18,7 @@ test "a terrace's story adds up to its depth of 397 m" {
 test "a lagoon's story gives the limestone between its floor and the rock" {
   island = Island(volcanoes[4])
   site = sites_of(4, island.today())[1]
-  sounding = island.today().sides[site.side][site.column]
+  sounding = island.today().sides[site.spot.side][site.spot.column]
   expect story(site, island)
     .contains("under {meters(sounding.ground - sounding.rock)} of limestone")
 }
@@ -28,7 +28,7 @@ test "a find is said to be alive, or too dark for coral, only if it is" {
   island = Island(volcanoes[number])
   survey = island.today()
   for site in sites_of(number, survey) {
-    sounding = survey.sides[site.side][site.column]
+    sounding = survey.sides[site.spot.side][site.spot.column]
     told = story(site, island)
     expect told.contains("is alive") == (sounding.cover == :living_coral)
     expect told.contains("sand settles") == (sounding.cover == :sand)

@@ -7,10 +7,10 @@ import ./shafts { Shafts }
 import ./stepper { Stepper }
 
 import ../cores/core { Core, drill }
-import ../cores/spot { Spot }
 import ../cores/wording { details_of, extent, kind_of, name_of, summary, water_at }
 import ../drilling
 import ../finds/section { band_note }
+import ../geology/spot { Spot }
 import ../helm
 import ../logbook
 import ../words { moment }

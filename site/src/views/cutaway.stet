@@ -9,9 +9,9 @@ import ../finds/probe { Probe }
 import ../finds/section {
   Ink, draw_cells, draw_pin, draw_scale, ink_of, section_width, shading_note,
 }
-import ../finds/sites { Site }
 import ../geology/chain { volcanoes }
 import ../geology/sea_level { sea_level }
+import ../geology/spot { Spot }
 import ../geology/stage { stage_of }
 import ../graphics
 import ../helm
@@ -20,24 +20,24 @@ import ../words { ago, meters, moment }
 // What she's reading. The pin moves with the moment and the view, and a cell's place holds still.
 type Probed = pin | cell(Probe)
 
-pub view Cutaway(site: Site) {
-  var step = Int(volcanoes[site.island].age)
+pub view Cutaway(spot: Spot) {
+  var step = Int(volcanoes[spot.island].age)
   var zoom = Zoom.whole
   var probed: Probed? = none
 
   // A pointer that leaves takes only its own reading with it, and not one from the keys.
   var is_pointed_at = false
 
-  live volcano = volcanoes[site.island]
-  live frame = frame_for(site, helm.islands[site.island], @zoom, @step)
-  live cells = cut(helm.islands[site.island], @frame, @step)
-  live survey = helm.islands[site.island].survey(@step)
-  live pin = pin_for(site, helm.islands[site.island], @frame, @step)
+  live volcano = volcanoes[spot.island]
+  live frame = frame_for(spot, helm.islands[spot.island], @zoom, @step)
+  live cells = cut(helm.islands[spot.island], @frame, @step)
+  live survey = helm.islands[spot.island].survey(@step)
+  live pin = pin_for(spot, helm.islands[spot.island], @frame, @step)
 
   action replay() {
     restart if running
 
-    for next in replay_steps(site, helm.islands[site.island]) {
+    for next in replay_steps(spot, helm.islands[spot.island]) {
       @step = next
       await sleep(130ms)
     }

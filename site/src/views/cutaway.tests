@@ -315,7 +315,7 @@ test "at every find, in both views, the pin shows and reads what's on top at the
     for key in ["tab", "up"] { tab.press(key) }
 
     // The ground can be far below the picture at the island's birth, and at its first layer.
-    column = island.sides[site.side].columns[site.column]
+    column = island.sides[site.spot.side].columns[site.spot.column]
     first = column.layers.first()?.step else age
     thinnest = column.layers.min_by(it => it.top - it.base)?.step else age
     var pins = List<(Zoom, Int, Int, Int)>()
@@ -326,8 +326,8 @@ test "at every find, in both views, the pin shows and reads what's on top at the
         (name, reading) = uppermost(column, step, age)
         (x, y) = ringed(tab)
         expect read(tab, ".reading") == reading and key_at(tab, x, y) == name
-        frame = frame_for(site, island, zoom, step)
-        expect frame.first_place + x * frame.place_count / 640 == site.column
+        frame = frame_for(site.spot, island, zoom, step)
+        expect frame.first_place + x * frame.place_count / 640 == site.spot.column
         pins.push((zoom, step, x, y))
       }
     }

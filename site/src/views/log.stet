@@ -53,17 +53,19 @@ fn ask_to_start_over() {
 }
 
 view Entry(site: Site) {
+  live compass = compass_point(F64(site.spot.bearing()))
+
   <article>
     <h3>{site.feature.title}</h3>
     <p class="whereabouts">
       <span>
-        "{volcanoes[site.island].name}, {compass_point(site.bearing())} side, {meters(site.depth)} down"
+        "{volcanoes[site.spot.island].name}, {@compass} side, {meters(site.depth)} down"
       </span>
       <button class="link" on.click={logbook.return_to(site)}>"Go there"</button>
-      <button class="link" on.click={drilling.drill_at(site.spot())}>"Drill here"</button>
+      <button class="link" on.click={drilling.drill_at(site.spot)}>"Drill here"</button>
     </p>
-    <p class="story">{story(site, helm.islands[site.island])}</p>
-    <Cutaway site={site}/>
+    <p class="story">{story(site, helm.islands[site.spot.island])}</p>
+    <Cutaway spot={site.spot}/>
   </article>
 }
 
@@ -72,7 +74,7 @@ view Contents() {
     for island, volcano in volcanoes key island {
       <li>
         <span class="island">{volcano.name}</span>
-        for site in logbook.sites.filter(it => it.island == island) {
+        for site in logbook.sites.filter(it => it.spot.island == island) {
           if logbook.found.has(site) {
             <button
               class="small"

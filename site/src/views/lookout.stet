@@ -4,7 +4,6 @@ import icons { Icon }
 import ../finds/search { directions }
 import ../finds/sites { Site }
 import ../geology/chain { volcanoes }
-import ../geology/side { column_meters }
 import ../geology/strata { meter }
 import ../helm
 import ../logbook
@@ -42,8 +41,8 @@ fn advice() -> Text {
 
   missing = logbook.sites.filter(site => not logbook.found.has(site))
   oldest = missing.last() else return "Your log is full. You've followed an island's whole life."
-  if oldest.island > helm.nearest { return "You've logged all there is here. Sail on." }
-  "There's more to find back at {volcanoes[oldest.island].name}."
+  if oldest.spot.island > helm.nearest { return "You've logged all there is here. Sail on." }
+  "There's more to find back at {volcanoes[oldest.spot.island].name}."
 }
 
 pub view Marker(site: Site) {
@@ -67,8 +66,8 @@ pub view Marker(site: Site) {
 
 // This is over the site, unless that would put it off the screen or under the instruments.
 fn place_of(site: Site, camera: Camera) -> (F64, F64) {
-  height = stretched(-F64(site.depth) / F64(meter))
-  point = point_at(F64(site.island), site.bearing(), F64(site.column * column_meters), height)
+  (spot, height) = (site.spot, stretched(-F64(site.depth) / F64(meter)))
+  point = point_at(F64(spot.island), F64(spot.bearing()), F64(spot.distance()), height)
   at = camera.below.project(point) else return (camera.width / 2.0, camera.height / 2.0)
   (at.x.clamp(110.0, camera.width - 110.0), at.y.clamp(camera.height * 0.4, camera.height - 220.0))
 }

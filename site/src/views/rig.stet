@@ -6,12 +6,12 @@ import ./stepper { Stepper }
 import ./track { Track }
 
 import ../cores/slice { slice_frame }
-import ../cores/spot { Spot, degrees_per_side }
 import ../cores/wording { name_of, water_words }
 import ../drilling
 import ../finds/cutaway { cut, row_count }
 import ../finds/section { draw_cells, draw_scale }
 import ../geology/side { column_count, column_meters }
+import ../geology/spot { Spot, degrees_per_side }
 import ../graphics
 import ../helm
 import ../words { compass_point }
@@ -63,7 +63,7 @@ pub view Rig(aim: Spot) {
 view Slice(aim: Spot) {
   live age = Int(helm.islands[aim.island].volcano.age)
   live frame = slice_frame(helm.islands[aim.island], aim.side)
-  live rock = helm.islands[aim.island].sides[aim.side].columns[aim.column].rock_at(@age)
+  live rock = aim.column_in(helm.islands[aim.island]).rock_at(@age)
 
   task paint {
     restart on aim.island, aim.side, graphics.restorations

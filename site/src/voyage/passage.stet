@@ -1,10 +1,10 @@
 // The orders that the traveler can give, and what they do to her voyage and to the moment that's
 // shown. The helm keeps one of these, and a test can sail another with no page.
-import ../cores/spot { Spot }
 import ../geology/chain { island_count, volcanoes }
 import ../geology/island { Island, Survey }
 import ../geology/relief { Relief }
 import ../geology/sea_level { steps_per_ice_age }
+import ../geology/spot { Spot }
 import ../geology/volcano { last_eruption }
 import ./voyage { Course, Voyage, deepest_dive }
 

@@ -210,7 +210,7 @@ test "she sails from every find to every other through open water, and gets ther
     trial.go_to(start)
     trial.passage.steer(viewpoint(goal))
     trial.run(600, 0.05)
-    expect trial.passage.voyage.pose.along == F64(goal.island)
+    expect trial.passage.voyage.pose.along == F64(goal.spot.island)
     expect directions(goal, trial.passage.voyage.pose) == []
   }
 }
@@ -260,7 +260,7 @@ test "she can go right round each lagoon, as deep as it lets her, and dive on ou
 
   pose = trial.passage.voyage.pose
   expect pose.depth > 23.0
-    and pose.range < trial.shown[lagoon.island].rim(pose.bearing.to_radians())
+    and pose.range < trial.shown[lagoon.spot.island].rim(pose.bearing.to_radians())
   trial.passage.obey(:dive)
   trial.run(300, 0.05)
   expect trial.passage.voyage.pose.depth == 30.0

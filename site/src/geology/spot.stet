@@ -1,9 +1,10 @@
-// Where a core can be drilled, which is at any column that was simulated.
+// One column on one side of one island. Each find is at a spot, and a core can be drilled at any.
 import json { Json }
 
-import ../geology/chain { IslandNumber }
-import ../geology/island { side_count }
-import ../geology/side { column_count, column_meters }
+import ./chain { IslandNumber }
+import ./island { Island, side_count }
+import ./side { column_count, column_meters }
+import ./strata { Column }
 
 pub const degrees_per_side = 360 / side_count
 
@@ -20,6 +21,13 @@ pub fn Spot.bearing(self) -> Int { @side * degrees_per_side }
 
 // In meters from the island's middle.
 pub fn Spot.distance(self) -> Int { @column * column_meters }
+
+// `island` is the one that the spot is on.
+pub fn Spot.column_in(self, island: Island) -> read Column {
+  claim result == island.sides[@side].columns[@column]
+
+  island.sides[@side].columns[@column]
+}
 
 // The traveler's bearing isn't wrapped at 360, so it may be any number of turns either way.
 pub fn nearest_side(bearing: F64) -> SideNumber {
