@@ -2,7 +2,7 @@
 import ../geology/chain { IslandNumber }
 import ../geology/island { Sounding, Survey, side_count }
 import ../geology/spot { Spot }
-import ../geology/stage { Stage, living_crest, stage_of }
+import ../geology/stage { Stage, stage_of }
 import ../geology/strata { meter, sunlit_depth }
 
 pub table Feature | title: Str        | lure: Str {
@@ -42,6 +42,27 @@ fn locate(feature: Feature, stage: Stage, side: [Sounding]) -> Int? {
     (:terrace, _) => terraces(side).get(0)
     (:lower_terrace, _) => terraces(side).get(1)
     else => none
+  }
+}
+
+// The column of a side where living coral stands highest, or the innermost of several.
+fn living_crest(side: [Sounding]) -> Int? {
+  claim if result is some(crest) {
+    is_crest(side, crest)
+  } else {
+    every it in side { it.cover != :living_coral }
+  }
+
+  highest = try side.filter(it => it.cover == :living_coral).max_by(it => it.ground)
+  side.find_where(it => it.cover == :living_coral and it.ground == highest.ground)
+}
+
+// No living coral is higher than this, and none nearer the middle is as high.
+spec fn is_crest(side: [Sounding], crest: Int) -> Bool {
+  0 <= crest < side.size and side[crest].cover == :living_coral and every i, other in side {
+    if other.cover == :living_coral {
+      other.ground < side[crest].ground or (other.ground == side[crest].ground and i >= crest)
+    }
   }
 }
 

@@ -13,6 +13,17 @@ test "a terrace is four or more level columns of dead reef, below the light" {
   expect terraces(side) == [10]
 }
 
+test "of two living corals that are as high, the inner one is the crest" {
+  var side = [5, 1, 30, 1].map(depth => Sounding {
+    ground: -depth * meter,
+    rock: -300 * meter,
+    cover: :living_coral,
+  })
+
+  side[2].cover = :sand
+  expect living_crest(side) == 1
+}
+
 test "following the hints leads to every site, and so does its viewpoint" {
   number = each_island()
   survey = Island(volcanoes[number]).today()

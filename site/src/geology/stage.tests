@@ -78,11 +78,6 @@ test "six lagoons make a barrier reef, and under 350 m its volcano is a last pea
   expect stage_of(survey) == :fringing_reef
 }
 
-test "of two living corals that are as high, the inner one is the crest" {
-  side = [at(-5, :living_coral), at(-1, :living_coral), at(-30, :sand), at(-1, :living_coral)]
-  expect living_crest(side) == 1
-}
-
 test "a reef has a lagoon 10 m below it, whether coral by the shore is lower, as high or higher" {
   var side = [at(each(-12, -8, -1), :living_coral), at(-18, :sand), at(-8, :living_coral)]
   expect has_lagoon(side)
