@@ -135,7 +135,7 @@ pub fn frame_for(spot: Spot, island: Island, zoom: Zoom, step: Int) -> Frame {
         <= spot.column
         < result.first_place + result.place_count
         <= column_count
-      and result.height_of(130) == spot.column_in(island).top
+      and result.height_of(130) == island.sides[spot.side].columns[spot.column].top
   }
 
   if zoom == :whole { return whole_frame(island, spot.side, step) }

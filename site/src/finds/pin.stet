@@ -15,7 +15,7 @@ const head_over_tip = 16.5
 pub data Pin { fill: Fill, x: F64, tip: F64, foot: Probe }
 
 pub fn pin_for(spot: Spot, island: Island, frame: Frame, step: Int) -> Pin {
-  claim is_on_top(result.fill, spot.column_in(island), step)
+  claim is_on_top(result.fill, island.sides[spot.side].columns[spot.column], step)
 
   column = spot.column_in(island)
   (fill, ground): (Fill, Int) = match column.surface_at(step) {

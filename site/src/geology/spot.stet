@@ -22,12 +22,8 @@ pub fn Spot.bearing(self) -> Int { @side * degrees_per_side }
 // In meters from the island's middle.
 pub fn Spot.distance(self) -> Int { @column * column_meters }
 
-// `island` is the one that the spot is on.
-pub fn Spot.column_in(self, island: Island) -> read Column {
-  claim result == island.sides[@side].columns[@column]
-
-  island.sides[@side].columns[@column]
-}
+// `island` is the one that the spot is on. Claims spell this out for themselves, and so check it.
+pub fn Spot.column_in(self, island: Island) -> read Column { island.sides[@side].columns[@column] }
 
 // The traveler's bearing isn't wrapped at 360, so it may be any number of turns either way.
 pub fn nearest_side(bearing: F64) -> SideNumber {

@@ -58,9 +58,7 @@ view Entry(site: Site) {
   <article>
     <h3>{site.feature.title}</h3>
     <p class="whereabouts">
-      <span>
-        "{volcanoes[site.spot.island].name}, {@compass} side, {meters(site.depth)} down"
-      </span>
+      <span>"{volcanoes[site.spot.island].name}, {@compass} side, {meters(site.depth)} down"</span>
       <button class="link" on.click={logbook.return_to(site)}>"Go there"</button>
       <button class="link" on.click={drilling.drill_at(site.spot)}>"Drill here"</button>
     </p>
