@@ -1,5 +1,5 @@
 // The slice of an island on which she aims the drill. It's a cutaway of one side, as it is today.
-import ../finds/cutaway { Frame, row_count }
+import ../cutaway/cells { Frame, row_count }
 import ../geology/island { Island }
 import ../geology/side { column_count }
 import ../geology/spot { SideNumber }

@@ -1,5 +1,5 @@
 // How a core is put to the traveler.
-import ../finds/section { ink_of }
+import ../cutaway/ink { ink_of }
 import ../geology/chain { volcanoes }
 import ../geology/spot { Spot }
 import ../geology/strata { meter, sunlit_depth }

@@ -2,14 +2,14 @@
 import icons { Icon }
 import widgets/dialog
 import ./curve { Curve }
-import ./cutaway { Key }
+import ./key { Key }
 import ./shafts { Shafts }
 import ./stepper { Stepper }
 
 import ../cores/core { Core, drill }
 import ../cores/wording { details_of, extent, kind_of, name_of, summary, water_at }
+import ../cutaway/shading { band_note }
 import ../drilling
-import ../finds/section { band_note }
 import ../geology/spot { Spot }
 import ../helm
 import ../logbook

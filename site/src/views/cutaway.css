@@ -1,7 +1,6 @@
 .views { display: flex; flex-wrap: wrap; align-items: center; justify-content: space-between; gap: 0.25rem 1rem; }
 .moment { margin: 0; font-size: 0.85rem; font-weight: 600; font-variant-numeric: tabular-nums; }
 .panel { position: relative; margin: 0.5rem 0; padding: 0; }
-canvas { display: block; width: 100%; height: auto; outline: 1px solid #b9a77f; cursor: crosshair; }
 
 .probe {
   position: absolute;
@@ -14,9 +13,6 @@ canvas { display: block; width: 100%; height: auto; outline: 1px solid #b9a77f; 
   pointer-events: none;
 }
 
-.key { display: flex; flex-wrap: wrap; gap: 0 0.8rem; margin: 0; padding: 0; font-size: 0.8rem; list-style: none; }
-.key li { margin: 0; }
-.key i { display: inline-block; width: 0.7rem; height: 0.7rem; margin-right: 0.3rem; border-radius: 2px; }
 .reading { margin: 0.2rem 0 0.6rem; color: #75603f; font-size: 0.8rem; }
 
 .replay { display: flex; align-items: center; gap: 1rem; }

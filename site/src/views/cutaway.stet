@@ -1,19 +1,19 @@
 // A find's cutaway, which can be wound back to any moment of the island's life.
-import browser
 import icons { Icon }
 import widgets/tabs
+import ./cutaway_canvas { CutawayCanvas }
+import ./key { Key }
 
-import ../finds/cutaway { Fill, Zoom, cut, frame_for, replay_steps, row_count }
-import ../finds/pin { pin_for }
-import ../finds/probe { Probe }
-import ../finds/section {
-  Ink, draw_cells, draw_pin, draw_scale, ink_of, section_width, shading_note,
-}
+import ../cutaway/cells { Fill, Zoom, cut, frame_for, replay_steps }
+import ../cutaway/ink { ink_of }
+import ../cutaway/picture { picture_height, picture_width }
+import ../cutaway/pin { pin_for }
+import ../cutaway/probe { Probe }
+import ../cutaway/shading { shading_note }
 import ../geology/chain { volcanoes }
 import ../geology/sea_level { sea_level }
 import ../geology/spot { Spot }
 import ../geology/stage { stage_of }
-import ../graphics
 import ../helm
 import ../words { ago, meters, moment }
 
@@ -43,20 +43,9 @@ pub view Cutaway(spot: Spot) {
     }
   }
 
-  task paint {
-    restart on @step, @zoom, graphics.restorations
-
-    await next_draw()
-    pen = document.element("canvas#cutaway").get_context("2d") else return
-    pen.set_transform(2, 0, 0, 2, 0, 0)
-    draw_cells(pen, @cells, @frame, @step)
-    draw_scale(pen, @frame, @volcano.sunk(@step))
-    draw_pin(pen, @pin, @step)
-  }
-
   fn point(event: PointerEvent) {
     (right, down) = (event.x / event.width, event.y / event.height)
-    is_on_pin = @pin.covers(right * section_width, down * F64(row_count))
+    is_on_pin = @pin.covers(right * picture_width, down * picture_height)
     @probed = if is_on_pin { :pin } else { :cell(Probe.at_shares(right, down)) }
     @is_pointed_at = true
   }
@@ -95,22 +84,24 @@ pub view Cutaway(spot: Spot) {
     <p class="moment">{caption(@volcano.age - @step, stage_of(@survey).label)}</p>
   </div>
   <tabs.Panel id="zoom" class="panel" on.keydown={press(event)}>
-    <canvas
+    <CutawayCanvas
       id="cutaway"
-      width="1280"
-      height="680"
-      role="img"
+      island={spot.island}
+      frame={@frame}
+      step={@step}
+      cells={@cells}
+      pin={@pin}
       aria-label="A cutaway of {@volcano.name}"
       on.pointerdown={point(event)}
       on.pointermove={point(event)}
       on.pointerleave={if @is_pointed_at and not event.touch { @probed = none }}
-    ></canvas>
+    />
     if @probed is some(probed) {
       (x, y) = if probed is :cell(probe) { probe.middle() } else { @pin.head() }
       <div
         class="probe"
-        style.left="{x * 100.0 / section_width}%"
-        style.top="{y * 100.0 / F64(row_count)}%"
+        style.left="{x * 100.0 / picture_width}%"
+        style.top="{y * 100.0 / picture_height}%"
       ></div>
     }
   </tabs.Panel>
@@ -148,18 +139,6 @@ pub view Cutaway(spot: Spot) {
       }
     />
   </div>
-}
-
-pub view Key(note: Str) {
-  <ul class="key">
-    for ink in Ink.all {
-      <li>
-        <i style.background-color="rgb({ink.color.red} {ink.color.green} {ink.color.blue})"></i>
-        {ink.label}
-      </li>
-    }
-    <li>{note}</li>
-  </ul>
 }
 
 fn caption(steps_ago: Int, stage: Str) -> Text {

@@ -2,6 +2,7 @@ import test_tabs { BrowserTab, css, role, wait }
 
 import ../blend { rgb }
 import ../browsing { read, with_finds }
+import ../cutaway/ink { Ink }
 import ../finds/sites { sites_of }
 import ../geology/chain { each_island }
 import ../geology/island { Island }

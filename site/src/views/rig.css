@@ -1,7 +1,6 @@
 form { display: grid; gap: 0.5rem 1rem; align-items: start; max-width: none; margin: 0; }
 
 .slice { position: relative; cursor: crosshair; touch-action: pan-y pinch-zoom; user-select: none; }
-canvas { display: block; width: 100%; height: auto; outline: 1px solid #b9a77f; }
 .bit { position: absolute; top: 0; width: 2px; background: #123a5e; box-shadow: 0 0 0 1px white; translate: -50%; pointer-events: none; }
 .bit::before { content: ""; position: absolute; top: 0; left: -5px; border: 6px solid transparent; border-top: 12px solid #123a5e; }
 

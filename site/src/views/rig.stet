@@ -1,18 +1,16 @@
 // Where she chooses a side and a distance to drill at.
-import browser
 import icons { Icon }
 import widgets/dialog
+import ./cutaway_canvas { CutawayCanvas }
 import ./stepper { Stepper }
 import ./track { Track }
 
 import ../cores/slice { slice_frame }
 import ../cores/wording { name_of, water_words }
+import ../cutaway/cells { cut, row_count }
 import ../drilling
-import ../finds/cutaway { cut, row_count }
-import ../finds/section { draw_cells, draw_scale }
 import ../geology/side { column_count, column_meters }
 import ../geology/spot { Spot, degrees_per_side }
-import ../graphics
 import ../helm
 import ../words { compass_point }
 
@@ -61,19 +59,13 @@ pub view Rig(aim: Spot) {
 }
 
 view Slice(aim: Spot) {
-  live age = Int(helm.islands[aim.island].volcano.age)
-  live frame = slice_frame(helm.islands[aim.island], aim.side)
-  live rock = aim.column_in(helm.islands[aim.island]).rock_at(@age)
+  // These don't go by the drill's distance, so a drag along the slice doesn't cut it again.
+  live (island, side) = (aim.island, aim.side)
+  live age = Int(helm.islands[@island].volcano.age)
+  live frame = slice_frame(helm.islands[@island], @side)
+  live cells = cut(helm.islands[@island], @frame, @age)
 
-  task paint {
-    restart on aim.island, aim.side, graphics.restorations
-
-    await next_draw()
-    pen = document.element("canvas#slice").get_context("2d") else return
-    pen.set_transform(2, 0, 0, 2, 0, 0)
-    draw_cells(pen, cut(helm.islands[aim.island], @frame, @age), @frame, @age)
-    draw_scale(pen, @frame, helm.islands[aim.island].volcano.sunk(@age))
-  }
+  live rock = aim.column_in(helm.islands[@island]).rock_at(@age)
 
   fn point(event: PointerEvent) {
     place = event.x / event.width * F64(@frame.place_count) + F64(@frame.first_place)
@@ -81,13 +73,14 @@ view Slice(aim: Spot) {
   }
 
   <Track class="slice" follows_finger={true} on.point={point(value)}>
-    <canvas
+    <CutawayCanvas
       id="slice"
-      width="1280"
-      height="680"
-      role="img"
+      island={@island}
+      frame={@frame}
+      step={@age}
+      cells={@cells}
       aria-label="A slice of the island, with the drill over {name_of(aim)}"
-    ></canvas>
+    />
     <div
       class="bit"
       style.left="{100.0 * (F64(aim.column - @frame.first_place) + 0.5) / F64(@frame.place_count)}%"

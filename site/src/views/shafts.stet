@@ -2,8 +2,8 @@
 import ../cores/core { Core, layers_in }
 import ../cores/depth_scale { DepthScale, extent_of, moment_at, scale_for }
 import ../cores/wording { name_of }
-import ../finds/cutaway { Fill }
-import ../finds/section { color_of }
+import ../cutaway/cells { Fill }
+import ../cutaway/shading { color_of }
 import ../words { meters }
 import ./track { Track }
 

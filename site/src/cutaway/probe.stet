@@ -1,15 +1,15 @@
 // The point of a cutaway that's being read, whether by the pointer or by the keys.
-import ./cutaway { Frame, row_count }
-import ./section { section_width }
+import ./cells { Frame, row_count }
+import ./picture { picture_height, picture_width }
 
 // This keeps a point of the picture, and not a cell, since the frame may change under it.
-pub data Probe { x: Int, row: Int } where 0 <= x < section_width and 0 <= row < row_count
+pub data Probe { x: Int, row: Int } where 0 <= x < picture_width and 0 <= row < row_count
 
 // Each share is of the picture's width or height.
 pub fn Probe.at_shares(right: F64, down: F64) -> Probe {
   Probe {
-    x: (right * section_width).to_int_clamped(0, section_width - 1),
-    row: (down * F64(row_count)).to_int_clamped(0, row_count - 1),
+    x: (right * picture_width).to_int_clamped(0, picture_width - 1),
+    row: (down * picture_height).to_int_clamped(0, row_count - 1),
   }
 }
 
@@ -20,7 +20,7 @@ pub fn Probe.under(frame: Frame, place: Int, height: Int) -> Probe {
 
 pub fn Probe.middle(self) -> (F64, F64) { (F64(@x) + 0.5, F64(@row) + 0.5) }
 
-pub fn Probe.across(self, frame: Frame) -> Int { @x * frame.place_count / section_width }
+pub fn Probe.across(self, frame: Frame) -> Int { @x * frame.place_count / picture_width }
 
 pub fn Probe.moved(self, frame: Frame, right: Int, down: Int) -> Probe {
   in_cell(frame, @across(frame) + right, @row + down)
@@ -29,7 +29,7 @@ pub fn Probe.moved(self, frame: Frame, right: Int, down: Int) -> Probe {
 // The middle of a cell, or of the nearest one that's in the picture.
 fn in_cell(frame: Frame, across: Int, row: Int) -> Probe {
   Probe {
-    x: (2 * across.clamp(0, frame.place_count - 1) + 1) * section_width / (2 * frame.place_count),
+    x: (2 * across.clamp(0, frame.place_count - 1) + 1) * picture_width / (2 * frame.place_count),
     row: row.clamp(0, row_count - 1),
   }
 }

@@ -1,6 +1,6 @@
+import ../finds/sites { sites_of }
 import ../geology/chain { each_island, volcanoes }
 import ../geology/volcano { Volcano }
-import ./sites { sites_of }
 
 test "a cut through an atoll's lagoon meets air, water, ever older layers and then rock" {
   island = Island(volcanoes[4])

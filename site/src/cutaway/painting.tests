@@ -1,8 +1,9 @@
+import ../finds/sites { sites_of }
 import ../geology/chain { each_island, volcanoes }
 import ../geology/island { Island }
 import ../geology/strata { Column }
-import ./cutaway { Zoom, cut, frame_for }
-import ./sites { sites_of }
+import ./cells { Zoom, cut, frame_for }
+import ./shading { shading_note }
 
 // Names a pixel as a visitor would, by whichever color in the key it's most like.
 fn looked_up(pixel: u32) -> Str {

@@ -3,9 +3,9 @@
 import ../geology/island { Island }
 import ../geology/spot { Spot }
 import ../geology/strata { Column }
-import ./cutaway { Fill, Frame, row_count }
+import ./cells { Fill, Frame }
+import ./picture { picture_height, picture_width, y_of }
 import ./probe { Probe }
-import ./section { row_of, section_width }
 
 // A pin is a round head on a point. These are in the picture's units, and take in its outline.
 const head_radius = 7.75
@@ -25,10 +25,10 @@ pub fn pin_for(spot: Spot, island: Island, frame: Frame, step: Int) -> Pin {
 
   Pin {
     fill,
-    x: (F64(spot.column - frame.first_place) + 0.5) * section_width / F64(frame.place_count),
+    x: (F64(spot.column - frame.first_place) + 0.5) * picture_width / F64(frame.place_count),
 
     // Long ago, the ground may have been below the picture. The pin then waits at its edge.
-    tip: min(row_of(frame, ground) - 4.0, F64(row_count)),
+    tip: min(y_of(frame, ground) - 4.0, picture_height),
     foot: Probe.under(frame, spot.column, ground),
   }
 }
