@@ -4,72 +4,23 @@ import widgets/tabs
 import ./cutaway_canvas { CutawayCanvas }
 import ./key { Key }
 
-import ../cutaway/cells { Fill, Zoom, cut, frame_for, replay_steps }
-import ../cutaway/ink { ink_of }
+import ../cutaway/cells { Zoom, cut, frame_for, replay_steps }
 import ../cutaway/picture { picture_height, picture_width }
 import ../cutaway/pin { pin_for }
-import ../cutaway/probe { Probe }
+import ../cutaway/reading { Reading, by_keys, by_pointer, describe }
 import ../cutaway/shading { shading_note }
 import ../geology/chain { volcanoes }
 import ../geology/sea_level { sea_level }
 import ../geology/spot { Spot }
 import ../geology/stage { stage_of }
 import ../helm
-import ../words { ago, meters, moment }
-
-// What she's reading. The pin moves with the moment and the view, and a cell's place holds still.
-type Probed = pin | cell(Probe)
+import ../words { meters, moment }
 
 pub view Cutaway(spot: Spot) {
   var step = Int(volcanoes[spot.island].age)
   var zoom = Zoom.whole
-  var probed: Probed? = none
 
-  // A pointer that leaves takes only its own reading with it, and not one from the keys.
-  var is_pointed_at = false
-
-  live volcano = volcanoes[spot.island]
-  live frame = frame_for(spot, helm.islands[spot.island], @zoom, @step)
-  live cells = cut(helm.islands[spot.island], @frame, @step)
-  live survey = helm.islands[spot.island].survey(@step)
-  live pin = pin_for(spot, helm.islands[spot.island], @frame, @step)
-
-  action replay() {
-    restart if running
-
-    for next in replay_steps(spot, helm.islands[spot.island]) {
-      @step = next
-      await sleep(130ms)
-    }
-  }
-
-  fn point(event: PointerEvent) {
-    (right, down) = (event.x / event.width, event.y / event.height)
-    is_on_pin = @pin.covers(right * picture_width, down * picture_height)
-    @probed = if is_on_pin { :pin } else { :cell(Probe.at_shares(right, down)) }
-    @is_pointed_at = true
-  }
-
-  // The first press reads the find itself.
-  fn press(event: KeyEvent) {
-    if event.alt or event.ctrl or event.meta { return }
-    stride = if event.shift { 10 } else { 1 }
-    (right, down) = match event.key {
-      "ArrowLeft" => (-stride, 0)
-      "ArrowRight" => (stride, 0)
-      "ArrowUp" => (0, -stride)
-      "ArrowDown" => (0, stride)
-      else => return
-    }
-
-    event.prevent_default()
-    @is_pointed_at = false
-    @probed = match @probed {
-      none => :pin
-      some(:pin) => :cell(@pin.foot.moved(@frame, right, down))
-      some(:cell(probe)) => :cell(probe.moved(@frame, right, down))
-    }
-  }
+  live stage = stage_of(helm.islands[spot.island].survey(@step))
 
   <div class="views">
     <tabs.Tabs
@@ -81,23 +32,56 @@ pub view Cutaway(spot: Spot) {
     >
       view label(choice) { {choice.label} }
     </tabs.Tabs>
-    <p class="moment">{caption(@volcano.age - @step, stage_of(@survey).label)}</p>
+    <p class="moment">{caption(volcanoes[spot.island].age - @step, @stage.label)}</p>
   </div>
+  <Picture spot={spot} zoom={@zoom} step={@step}/>
+  <Replay spot={spot} step={@step} on.choose={@step = value}/>
+}
+
+fn caption(steps_ago: Int, stage: Str) -> Text {
+  sea = if sea_level(steps_ago) == 0 { "" } else { " · sea {meters(sea_level(steps_ago))} lower" }
+  "{moment(steps_ago)} · {stage}{sea}"
+}
+
+// The picture with its key, and what she reads in it by the pointer or the keys.
+view Picture(spot: Spot, zoom: Zoom, step: Int) {
+  var reading: Reading? = none
+
+  live volcano = volcanoes[spot.island]
+  live frame = frame_for(spot, helm.islands[spot.island], zoom, step)
+  live cells = cut(helm.islands[spot.island], @frame, step)
+  live pin = pin_for(spot, helm.islands[spot.island], @frame, step)
+
+  fn point(event: PointerEvent) {
+    @reading = by_pointer(@pin, event.x / event.width, event.y / event.height)
+  }
+
+  // A mouse takes only its own reading with it, and a finger that's lifted leaves its own there.
+  fn leave(event: PointerEvent) {
+    if @reading?.source == :pointer and not event.touch { @reading = none }
+  }
+
+  fn press(event: KeyEvent) {
+    (right, down) = cells_moved_by(event) else return
+    event.prevent_default()
+    @reading = by_keys(@reading, @pin, @frame, right, down)
+  }
+
   <tabs.Panel id="zoom" class="panel" on.keydown={press(event)}>
     <CutawayCanvas
       id="cutaway"
       island={spot.island}
       frame={@frame}
-      step={@step}
+      step={step}
       cells={@cells}
       pin={@pin}
       aria-label="A cutaway of {@volcano.name}"
       on.pointerdown={point(event)}
       on.pointermove={point(event)}
-      on.pointerleave={if @is_pointed_at and not event.touch { @probed = none }}
+      on.pointerleave={leave(event)}
     />
-    if @probed is some(probed) {
-      (x, y) = if probed is :cell(probe) { probe.middle() } else { @pin.head() }
+    if @reading is some(reading) {
+      (x, y) = reading.point(@pin)
       <div
         class="probe"
         style.left="{x * 100.0 / picture_width}%"
@@ -107,17 +91,40 @@ pub view Cutaway(spot: Spot) {
   </tabs.Panel>
   <Key note={shading_note(@frame)}/>
   <p class="reading" role="status">
-    if @probed is some(probed) {
-      fill = if probed is :cell(probe) {
-        @cells[probe.across(@frame)][probe.row]
-      } else {
-        @pin.fill
-      }
-      {describe(fill, @step, @volcano.age)}
+    if @reading is some(reading) {
+      {describe(reading.fill(@pin, @frame, @cells), step, @volcano.age)}
     } else {
       "Point at a layer to date it, or use the arrow keys on the picture."
     }
   </p>
+}
+
+// How far right and down a key goes, or none if it isn't one of the picture's.
+fn cells_moved_by(event: KeyEvent) -> (Int, Int)? {
+  if event.alt or event.ctrl or event.meta { return none }
+  stride = if event.shift { 10 } else { 1 }
+  match event.key {
+    "ArrowLeft" => (-stride, 0)
+    "ArrowRight" => (stride, 0)
+    "ArrowUp" => (0, -stride)
+    "ArrowDown" => (0, stride)
+    else => none
+  }
+}
+
+// The button and the slider that choose the moment.
+view Replay(spot: Spot, step: Int, on.choose: Int) {
+  live age = volcanoes[spot.island].age
+
+  action replay() {
+    restart if running
+
+    for next in replay_steps(spot, helm.islands[spot.island]) {
+      await on.choose(next)
+      await sleep(130ms)
+    }
+  }
+
   <div class="replay">
     <button class="primary" on.click={if replay.running { replay.stop() } else { replay() }}>
       if replay.running {
@@ -130,30 +137,13 @@ pub view Cutaway(spot: Spot) {
       type="range"
       aria-label="Time in the cutaway"
       min="0"
-      max={@volcano.age}
-      value={@step}
-      aria-valuetext={moment(@volcano.age - @step)}
+      max={@age}
+      value={step}
+      aria-valuetext={moment(@age - step)}
       on.input={
         replay.stop()
-        @step = value
+        on.choose(value)
       }
     />
   </div>
-}
-
-fn caption(steps_ago: Int, stage: Str) -> Text {
-  sea = if sea_level(steps_ago) == 0 { "" } else { " · sea {meters(sea_level(steps_ago))} lower" }
-  "{moment(steps_ago)} · {stage}{sea}"
-}
-
-fn describe(fill: Fill, step: Int, today: Int) -> Text {
-  match fill {
-    :air => "Air"
-    :water => "Sea"
-    :rock => "Volcanic rock"
-    :layer(layer) => {
-      depth = meters(layer.waterline - layer.base)
-      "{ink_of(layer, step).label}, laid {ago(today - layer.step)} under {depth} of water"
-    }
-  }
 }

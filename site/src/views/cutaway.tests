@@ -7,6 +7,7 @@ import ../finds/sites { sites_of }
 import ../geology/chain { each_island }
 import ../geology/island { Island }
 import ../geology/strata { Column }
+import ../words { ago }
 
 with test_tabs
 
