@@ -22,7 +22,7 @@ live relief = Relief(@survey)
 pub live outlook = Outlook {
   nearest: @nearest,
   steps_ago: @steps_ago,
-  is_winding: @steps_ago > 0 and come_to_rest.running,
+  is_changing: @steps_ago > 0 and come_to_rest.running,
 }
 
 // The age of the chain where she is, which runs smoothly from one island's to the next. An island's

@@ -1,37 +1,37 @@
 // Puts the whole view together, from the sky down to the deep.
 import browser
-import ./traveler
-import ./wildlife
-import ./sprites { Sprites }
 
-import ../geology/island { Island, Survey }
-import ./camera { Camera, Point, point_at, stretched, swell }
-import ./sky
-import ./water
-import ../geology/stage { stage_of }
-import ../geology/strata { meter }
-import ./landscape { Landscape, empty_landscape }
+import ../geology/chain { IslandNumber, island_count }
+import ../geology/island { Island }
+import ../voyage/outlook { Outlook }
+import ./camera { Camera, swell }
+import ./diorama { Diorama }
 import ./pen { Pen }
 import ./plate { Plate }
 import ./raycast { Shot, whole_pixels }
+import ./sky
+import ./sprites { Sprites }
 import ./terrain { GridSize }
+import ./traveler
+import ./water
+import ./wildlife
 
 const air_visibility = 130_000.0
 
 // A still view of the terrain has up to this many pixels, however large the screen is.
 const most_pixels = 3_500_000.0
 
-// Which moment of an island's life is in the landscape, and how finely.
-data Built { step: Int, grid_size: GridSize, crater: Point? }
+// How many cells each way the island that she's bound for has, and how many the others have.
+const fine_grid: GridSize = 704
+const coarse_grid: GridSize = 224
 
-// The islands that are drawn.
-unique type Chain { landscape: Landscape, built: Map<Int, Built> = Map() }
+type Era = today | past
 
-// There's a chain for today and one for the past, so coming back builds nothing again.
 pub unique type Painter {
-  chain: Chain,
-  other_chain: Chain,
-  is_past: Bool = false,
+  // Today's islands are kept while she's in the past, so coming back builds nothing again.
+  today: Diorama,
+  past: Diorama,
+  era: Era = :today,
   sprites: Sprites,
   land: Plate,
   seabed: Plate,
@@ -41,41 +41,34 @@ pub unique type Painter {
 pub fn Painter.new() -> Painter {
   sprites = Sprites()
   Painter {
-    chain: Chain { landscape: empty_landscape() },
-    other_chain: Chain { landscape: empty_landscape() },
+    today: Diorama(),
+    past: Diorama(),
     sprites,
     land: Plate(sprites),
     seabed: Plate(sprites),
   }
 }
 
-pub fn Painter.turn_to(edit self, is_past: Bool = false) {
-  if is_past == @is_past { return }
-  swap(edit @chain, edit @other_chain)
-  @is_past = is_past
-  @forget_plates()
-}
+// Makes each island ready to paint as the outlook has it. `islands` is the whole chain.
+pub fn Painter.show(edit self, outlook: Outlook, islands: [Island], bound_for: IslandNumber) {
+  era: Era = if outlook.steps_ago > 0 { :past } else { :today }
+  if era != @era { @forget_plates() }
+  @era = era
+  for number in 0..island_count {
+    // A fine grid is slow to build, so that waits until the moment has stopped changing.
+    is_fine = number == bound_for and not outlook.is_changing
+    grid_size = if is_fine { fine_grid } else { coarse_grid }
+    has_changed = match outlook.step_of(number) {
+      some(step) => @diorama().build(number, islands[number], step, grid_size)
+      none => @diorama().remove(number)
+    }
 
-// Builds an island's ground as it was at a step, unless it's already there in enough detail.
-pub fn Painter.show(edit self, number: Int, island: Island, step: Int, is_close: Bool = false) {
-  grid_size: GridSize = if is_close { 704 } else { 224 }
-  if @chain.built.get(number) is some(built)
-      and built.step == step
-      and built.grid_size >= grid_size {
-    return
+    if has_changed { @forget_plates() }
   }
-
-  survey = island.survey(step)
-  @chain.built[number] = Built { step, grid_size, crater: crater_of(number, survey) }
-  @chain.landscape.set_island(number, survey, grid_size)
-  @forget_plates()
 }
 
-// Takes away an island's ground, and its smoke.
-pub fn Painter.leave_out(edit self, number: Int) {
-  if @chain.built.swap_remove(number) is none { return }
-  @chain.landscape.remove_island(number)
-  @forget_plates()
+fn Painter.diorama(self) -> edit Diorama {
+  if @era == :past { @past } else { @today }
 }
 
 // Makes all the pictures that it keeps over again.
@@ -106,29 +99,20 @@ pub fn Painter.paint(edit self, pen: Pen, camera: Camera, clock: F64) {
 fn Painter.paint_above(edit self, pen: Pen, camera: Camera, clock: F64) {
   sky.draw_sky(pen, camera, clock)
   sky.draw_open_sea(pen, camera, clock)
-  for _, built in @chain.built {
-    if built.crater is some(crater) { sky.draw_plume(pen, camera, crater, clock) }
-  }
-
-  @land.draw(pen, shot_of(camera, false), @detail, @chain.landscape)
+  for crater in @diorama().craters() { sky.draw_plume(pen, camera, crater, clock) }
+  @land.draw(pen, shot_of(camera, false), @detail, @diorama().landscape)
 }
 
 fn Painter.paint_below(edit self, pen: Pen, camera: Camera, clock: F64) {
   pen.save()
   water.flood(pen, camera, clock)
   water.draw_ceiling(pen, camera, clock)
-  @seabed.draw(pen, shot_of(camera, true), @detail, @chain.landscape)
+  @seabed.draw(pen, shot_of(camera, true), @detail, @diorama().landscape)
   water.draw_sunbeams(pen, camera, clock)
   wildlife.draw_wildlife(pen, camera, clock)
   traveler.draw_diver(pen, camera, clock)
   water.draw_specks(pen, camera, clock)
   pen.restore()
-}
-
-// Where the smoke comes from, if the island is erupting into the air.
-fn crater_of(island: Int, survey: Survey) -> Point? {
-  if stage_of(survey) != :erupting or survey.summit() <= 0 { return none }
-  point_at(F64(island), 0.0, 0.0, 0.76 * stretched(F64(survey.summit() / meter)))
 }
 
 fn shot_of(camera: Camera, is_underwater: Bool) -> Shot {

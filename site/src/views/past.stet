@@ -1,4 +1,5 @@
-// Winds back the island that she's at, to show that it once looked like the younger ones.
+// Winds back all the islands together, as far as the birth of the one that she's at. That shows how
+// it once looked like the younger ones.
 import icons { Icon }
 
 import ../geology/chain { volcanoes }

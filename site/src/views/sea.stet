@@ -2,7 +2,6 @@
 import browser
 import extra/gestures
 
-import ../geology/chain { island_count }
 import ../graphics
 import ../helm
 import ../scene/camera { Camera }
@@ -40,24 +39,10 @@ fn animate(canvas: HTMLCanvasElement) {
       painter.restore()
     }
 
-    show_islands(edit painter)
+    painter.show(helm.outlook, helm.islands, helm.voyage.course.island)
     painter.keep_pace(seconds)
     fit(canvas, pen)
     painter.paint(pen, @camera, clock)
-  }
-}
-
-// Building an island in full detail takes a moment, so that waits while its past is being played.
-fn show_islands(edit painter: Painter) {
-  outlook = helm.outlook
-  painter.turn_to(is_past: outlook.steps_ago > 0)
-  for island in 0..island_count {
-    if outlook.step_of(island) is some(step) {
-      is_close = island == helm.voyage.course.island and not outlook.is_winding
-      painter.show(island, helm.islands[island], step, is_close: is_close)
-    } else {
-      painter.leave_out(island)
-    }
   }
 }
 

@@ -3,7 +3,7 @@ import ../geology/stage { stage_of }
 import ../words { meters }
 
 fn seen_from_garland(island: IslandNumber, steps_ago: Int) -> Text {
-  outlook = Outlook { nearest: 4, steps_ago, is_winding: false }
+  outlook = Outlook { nearest: 4, steps_ago, is_changing: false }
   survey = Island(volcanoes[island]).survey(outlook.step_of(island) else return "Absent")
   "{stage_of(survey).label}, {meters(survey.summit())}"
 }

@@ -23,23 +23,23 @@ pub table Order | label: Str     | keys: Str {
 pub type Passage {
   pub readonly voyage: Voyage,
 
-  // How far she has wound back the island that her course is for. It shows once she's there.
-  winding: Int = 0,
+  // The moment that she has chosen to see. It shows once she has reached her course's island.
+  chosen_steps_ago: Int = 0,
 }
   // She's never bound for a lagoon in the past, where there may be a mountain in its place.
-  claim @winding == 0 or not @voyage.course.is_in_lagoon
+  claim @chosen_steps_ago == 0 or not @voyage.course.is_in_lagoon
 
 pub fn Passage.new() -> Passage { Passage { voyage: Voyage(0) } }
 
-// How far the nearest island is shown wound back. It's always 0 while she sails.
+// How far every island is shown wound back. It's always 0 while she sails.
 pub fn Passage.steps_ago(self) -> Int {
   claim @voyage.is_sailing()
-    or (@voyage.nearest_island() == @voyage.course.island and result == @winding)
+    or (@voyage.nearest_island() == @voyage.course.island and result == @chosen_steps_ago)
 
   // No island that she passes is shown at the moment that she chose for another.
   claim if @voyage.is_sailing() or @voyage.nearest_island() != @voyage.course.island { result == 0 }
 
-  if @voyage.is_sailing() { 0 } else { @winding }
+  if @voyage.is_sailing() { 0 } else { @chosen_steps_ago }
 }
 
 // How an island is shown when it's wound back this far.
@@ -60,8 +60,8 @@ pub fn Passage.can_obey(self, order: Order) -> Bool {
 
 pub fn Passage.obey(edit self, order: Order) {
   // She keeps her moment for just as long as she keeps to her island.
-  claim @winding
-    == if @voyage.course.island == old @voyage.course.island { old @winding } else { 0 }
+  claim @chosen_steps_ago
+    == if @voyage.course.island == old @voyage.course.island { old @chosen_steps_ago } else { 0 }
   claim order is :sail_on | :sail_back or @voyage.course.island == old @voyage.course.island
 
   if not @can_obey(order) { return }
@@ -77,25 +77,26 @@ pub fn Passage.obey(edit self, order: Order) {
 }
 
 pub fn Passage.steer(edit self, course: Course) {
-  claim @winding == 0 and @steps_ago() == 0 and identical(@voyage.course, course)
+  claim @chosen_steps_ago == 0 and @steps_ago() == 0 and identical(@voyage.course, course)
 
-  @winding = 0
+  @chosen_steps_ago = 0
   @voyage.set_course(course)
 }
 
 // Sets a course for the surface on a spot's side of its island, as it was at a moment.
 pub fn Passage.see_then(edit self, spot: Spot, steps_ago: Int) {
   require 0 <= steps_ago <= volcanoes[spot.island].age
-  claim @voyage.course.island == spot.island and @winding == steps_ago
+  claim @voyage.course.island == spot.island and @chosen_steps_ago == steps_ago
   claim @voyage.course.bearing == F64(spot.side * 30) and @voyage.course.depth == 0.0
 
   @steer(Course { island: spot.island, bearing: F64(spot.bearing()) })
-  @winding = steps_ago
+  @chosen_steps_ago = steps_ago
 }
 
 // The world follows the pointer, so a drag upward takes her down. It goes further in deep water.
 pub fn Passage.drag(edit self, right: F64, down: F64) {
-  claim @winding == old @winding and @voyage.course.island == old @voyage.course.island
+  claim @chosen_steps_ago == old @chosen_steps_ago
+    and @voyage.course.island == old @voyage.course.island
 
   if @voyage.is_sailing() { return }
   if right.abs() >= down.abs() {
@@ -107,7 +108,7 @@ pub fn Passage.drag(edit self, right: F64, down: F64) {
 
 // `relief` is that of the nearest island as it's shown, which the caller keeps between frames.
 pub fn Passage.advance(edit self, seconds: F64, relief: Relief, islands: [Island]) {
-  claim @winding == old @winding and identical(@voyage.course, old @voyage.course)
+  claim @chosen_steps_ago == old @chosen_steps_ago and identical(@voyage.course, old @voyage.course)
 
   moves = (seconds / longest_move).ceil().to_int_clamped(1, 1000)
   var reached: Relief? = none
@@ -149,25 +150,26 @@ pub fn stop_for(asked: Size, shown: Int, stride: Int) -> Int {
 
 // She watches from the surface, since the ground is about to move.
 pub fn Passage.look_back(edit self, steps: Int) {
-  claim @winding == if (old @voyage).is_sailing() { old @winding } else { steps }
+  claim @chosen_steps_ago == if (old @voyage).is_sailing() { old @chosen_steps_ago } else { steps }
   claim @steps_ago() == if (old @voyage).is_sailing() { 0 } else { steps }
 
   if @voyage.is_sailing() { return }
   @voyage.dive_to(0.0)
-  @winding = steps
+  @chosen_steps_ago = steps
 }
 
 // A replay goes on from the moment that's shown, or from the island's birth if that's today.
 pub fn Passage.begin_replay(edit self) {
-  @look_back(if @winding == 0 { @age() } else { @winding })
+  @look_back(if @chosen_steps_ago == 0 { @age() } else { @chosen_steps_ago })
 }
 
 // The eruptions are over so soon that they're shown a step at a time. After them, it goes from
 // stop to stop.
 pub fn Passage.continue_replay(edit self) {
-  claim if (old @voyage).is_sailing() { @winding == old @winding }
+  claim if (old @voyage).is_sailing() { @chosen_steps_ago == old @chosen_steps_ago }
 
   if @voyage.is_sailing() { return }
-  is_erupting = @age() - @winding < last_eruption
-  @winding = stop_for(max(0, @winding - 1), @winding, if is_erupting { 1 } else { @time_stride() })
+  is_erupting = @age() - @chosen_steps_ago < last_eruption
+  stride = if is_erupting { 1 } else { @time_stride() }
+  @chosen_steps_ago = stop_for(max(0, @chosen_steps_ago - 1), @chosen_steps_ago, stride)
 }

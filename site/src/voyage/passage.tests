@@ -40,7 +40,8 @@ test "from between two stops, a replay goes on to the next, and then by the stop
   expect shown == expected
 }
 
-// A passage with the ground that the page would show: today's, but for the island that she's at.
+// A passage with the ground that she could run into. The page winds back every island, but in the
+// past only her own is within her reach, so this leaves the others as they are today.
 type Trial { passage: Passage, islands: List<Island>, sites: List<Site>, shown: List<Relief> }
 
 fn Trial.new() -> Trial {
