@@ -7,6 +7,16 @@
   --foam: #f4fbff;
   --sun: #ffd98a;
   --glass: rgb(4 30 54 / 0.62);
+
+  /* The log's paper, and what's written and drawn on it. */
+  --paper: #f8f1e1;
+  --ink: #33291f;
+  --faded-ink: #75603f;
+  --frame: #b9a77f;
+  --ruling: #e2d5b8;
+  --pointer-blue: #123a5e;
+  --chosen-orange: #d9480f;
+
   color-scheme: light;
 }
 
@@ -45,25 +55,25 @@ body { margin: 0; background: #06304f; }
 .instruments button.sunny { border-radius: 2rem; background: var(--sun); color: #33250a; font-weight: 650; }
 .instruments button.sunny:hover:enabled { background: #ffe9b8; }
 
+/* The paper of the log and of its loose leaves. */
+dialog.paper { display: block; max-width: 100vw; overflow-y: auto; background: var(--paper); color: var(--ink); }
+.paper > header { display: flex; align-items: center; }
+.paper h2 { margin: 0; color: var(--faded-ink); font: 600 0.7rem var(--font-sans); letter-spacing: 0.16em; text-transform: uppercase; }
+
 /* A loose leaf of the log, which scrolls under its header where the window is small.
    It hangs from the top, so that a longer reading doesn't move its controls. */
 dialog.leaf {
   --drop: max(0px, (100dvh - 42rem) / 2);
-  display: block;
   width: min(52rem, 100vw);
-  max-width: 100vw;
   max-height: calc(100dvh - var(--drop));
   margin: var(--drop) auto auto;
   padding: 0 clamp(0.6rem, 3vw, 1.5rem) clamp(0.6rem, 3vh, 1.5rem);
-  overflow-y: auto;
   scroll-padding: 3rem 0 6rem;
-  background: #f8f1e1;
-  color: #33291f;
 }
 
-.leaf > header { position: sticky; top: 0; z-index: 1; display: flex; align-items: center; gap: 0.5rem; margin: 0; padding: clamp(0.125rem, 2vh - 0.4rem, 0.6rem) 0; background: inherit; box-shadow: 0.5rem 0 #f8f1e1, -0.5rem 0 #f8f1e1; }
+.leaf > header { position: sticky; top: 0; z-index: 1; gap: 0.5rem; margin: 0; padding: clamp(0.125rem, 2vh - 0.4rem, 0.6rem) 0; background: inherit; box-shadow: 0.5rem 0 var(--paper), -0.5rem 0 var(--paper); }
 .leaf > header button { flex: none; margin: 0; }
-.leaf > header h2 { flex: 1; margin: 0; color: #75603f; font: 600 0.7rem var(--font-sans); letter-spacing: 0.16em; text-transform: uppercase; white-space: nowrap; }
+.leaf > header h2 { flex: 1; white-space: nowrap; }
 
 @media (max-width: 860px) and (orientation: portrait) {
   .instruments {

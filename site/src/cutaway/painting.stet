@@ -11,6 +11,10 @@ import ./picture { picture_height, picture_width, y_of }
 import ./pin { Pin }
 import ./shading { color_of, is_lined }
 
+// These match `--ink` and `--pointer-blue` in style.css.
+const lettering = "#33291f"
+const pin_outline = "#123a5e"
+
 pub fn draw_cells(pen: Pen, cells: [List<Fill>], frame: Frame, step: Int) {
   pixels = pixels_of(cells, frame, step)
   grid = OffscreenCanvas(cells.size, row_count)
@@ -47,20 +51,20 @@ pub fn draw_scale(pen: Pen, frame: Frame, zero: Int) {
   }
 
   bar = F64(2 * spacing / column_meters) * picture_width / F64(frame.place_count)
-  stroke_shape(pen, "#33291f", 1.5, "M{picture_width - 14.0} 14 v5 h{-bar} v-5")
+  stroke_shape(pen, lettering, 1.5, "M{picture_width - 14.0} 14 v5 h{-bar} v-5")
   label(pen, "{(2 * spacing).with_commas()} m", picture_width - bar - 78.0, 16.0)
 }
 
 // It has the key's own color, with no stripe, and an outline that sets it off from the cells.
 pub fn draw_pin(pen: Pen, pin: Pin, step: Int) {
   ink = if pin.fill is :layer(layer) { ink_of(layer, step) } else { Ink.rock }
-  stroke_shape(pen, "#123a5e", 2.5, pin.shape())
+  stroke_shape(pen, pin_outline, 2.5, pin.shape())
   fill_shape(pen, ink.color.css(), pin.shape())
 }
 
 fn label(pen: Pen, words: Str, x: F64, y: F64) {
   pen.fill_style = "#fffcf3d0"
   pen.fill_rect(x - 3.0, y - 8.0, pen.measure_text(words).width + 6.0, 15)
-  pen.fill_style = "#33291f"
+  pen.fill_style = lettering
   pen.fill_text(words, x, y)
 }

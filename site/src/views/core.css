@@ -18,7 +18,7 @@ select { width: min(14rem, 55%); font-size: 0.85rem; }
 }
 
 h3 { margin: 0; font: 500 1.5rem/1.15 var(--font-heading); }
-.summary, .extent { margin: 0; color: #75603f; font-size: 0.85rem; }
+.summary, .extent { margin: 0; color: var(--faded-ink); font-size: 0.85rem; }
 
 .blank { margin: 0.7rem 0; font: italic 1rem/1.3 var(--font-heading); }
 
@@ -28,7 +28,7 @@ h3 { margin: 0; font: 500 1.5rem/1.15 var(--font-heading); }
 .see-then { margin-bottom: 0.5rem; }
 .entry { min-height: 2.7rem; }
 .entry strong { font: 600 1.1rem/1.3rem var(--font-heading); }
-.entry small { margin-left: 0.3rem; color: #75603f; white-space: nowrap; }
+.entry small { margin-left: 0.3rem; color: var(--faded-ink); white-space: nowrap; }
 .entry span { display: block; }
 
 @container (max-width: 32rem) {

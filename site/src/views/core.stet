@@ -27,7 +27,7 @@ pub view CoreDialog(spot: Spot) {
   // put away, she's left at the oldest moment that's still there.
   live steps_ago = min(@chosen, @cores.map(core => max(0, core.water.size - 1)).max() else 0)
 
-  <dialog.Dialog class="core leaf" aria-label="A core" on.close={drilling.close()}>
+  <dialog.Dialog class="core paper leaf" aria-label="A core" on.close={drilling.close()}>
     <header>
       <h2>
         if @cores.size == 1 { "A core" } else { "Two cores" }

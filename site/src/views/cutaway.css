@@ -6,14 +6,14 @@
   position: absolute;
   width: 0.8rem;
   height: 0.8rem;
-  border: 2px solid #123a5e;
+  border: 2px solid var(--pointer-blue);
   border-radius: 50%;
   box-shadow: 0 0 0 1px white;
   translate: -50% -50%;
   pointer-events: none;
 }
 
-.reading { margin: 0.2rem 0 0.6rem; color: #75603f; font-size: 0.8rem; }
+.reading { margin: 0.2rem 0 0.6rem; color: var(--faded-ink); font-size: 0.8rem; }
 
 .replay { display: flex; align-items: center; gap: 1rem; }
 .replay button { flex: none; width: 9.5rem; }

@@ -1,1 +1,1 @@
-canvas { display: block; width: 100%; height: auto; outline: 1px solid #b9a77f; cursor: crosshair; }
+canvas { display: block; width: 100%; height: auto; outline: 1px solid var(--frame); cursor: crosshair; }

@@ -16,7 +16,7 @@ import ../words { compass_point, meters }
 pub view Log() {
   <dialog.Sheet
     side={:right}
-    class="log"
+    class="log paper"
     aria-label="The traveler's log"
     on.close={logbook.close()}
   >

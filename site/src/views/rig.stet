@@ -18,7 +18,7 @@ pub view Rig(aim: Spot) {
   live bearing = "{aim.bearing()}° ({compass_point(F64(aim.bearing()))})"
   live ground = helm.surveys[aim.island].sides[aim.side][aim.column].ground
 
-  <dialog.Dialog class="rig leaf" aria-label="Where to drill" on.close={drilling.stop_aiming()}>
+  <dialog.Dialog class="rig paper leaf" aria-label="Where to drill" on.close={drilling.stop_aiming()}>
     <header>
       <h2>"Where to drill"</h2>
       <button class="icon ghost" aria-label="Don't drill" on.click={drilling.stop_aiming()}>
