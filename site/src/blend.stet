@@ -1,4 +1,5 @@
 // Small helpers for blending numbers and colors.
+import colors
 
 pub fn mix(from: F64, to: F64, share: F64) -> F64 { from + (to - from) * share }
 
@@ -20,5 +21,12 @@ pub fn Color.toward(self, other: Color, share: F64) -> Color {
 pub fn Color.css(self, opacity: F64 = 1.0) -> Text {
   "rgb({@red.round()} {@green.round()} {@blue.round()} / {opacity.round_to(3)})"
 }
+
+// A style or an SVG attribute takes a color in this form, and refuses text such as `css` gives.
+pub fn Color.for_markup(self) -> colors.Color {
+  colors.rgb(nearest_byte(@red), nearest_byte(@green), nearest_byte(@blue))
+}
+
+fn nearest_byte(part: F64) -> u8 { u8(part.round().to_int_clamped(0, 255)) }
 
 expect [-1.0, 5.0, 11.0].map(value => ramp(value, 10.0, 0.0)) == [1.0, 0.5, 0.0]

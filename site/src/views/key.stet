@@ -5,7 +5,7 @@ pub view Key(note: Str) {
   <ul class="key">
     for ink in Ink.all {
       <li>
-        <i style.background-color="rgb({ink.color.red} {ink.color.green} {ink.color.blue})"></i>
+        <i style.background-color="{ink.color.for_markup()}"></i>
         {ink.label}
       </li>
     }

@@ -75,13 +75,11 @@ view Strata(core: Core, scale: DepthScale) {
 }
 
 view Band(fill: Fill, top: Int, base: Int, today: Int) {
-  color = color_of(fill, today, false)
-
   <rect
     class.layer={fill is :layer(_)}
     y={top}
     width="1"
     height={base - top}
-    fill="rgb({color.red} {color.green} {color.blue})"
+    fill="{color_of(fill, today, false).for_markup()}"
   />
 }

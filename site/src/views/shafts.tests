@@ -26,13 +26,13 @@ test "Garland's core is drawn with each simulated layer at its depth, in the cut
 
   for i in 0..253 by 7 {
     color = color_of(:layer(layers[i]), 650, false)
-    expect tab.attribute(css(".shaft rect:nth-of-type({i + 4})"), "fill")
-      == "rgb({color.red} {color.green} {color.blue})"
+    parts = [color.red, color.green, color.blue].map(part => part.round().to_int_clamped().hex(2))
+    expect tab.attribute(css(".shaft rect:nth-of-type({i + 4})"), "fill") == "#{parts.join("")}ff"
   }
 
   // The sea is over it, and the volcano under it.
   fills = [2, 3].map(nth => tab.attribute(css(".shaft rect:nth-of-type({nth})"), "fill"))
-  expect fills == ["rgb(170 214 226)", "rgb(78 68 72)"]
+  expect fills == ["#aad6e2ff", "#4e4448ff"]
   rock = tab.bounding_box(css(".shaft rect:nth-of-type(3)"))
   expect (rock.y - boxes[252].y - boxes[252].height).abs() < 0.01
 }
