@@ -120,7 +120,7 @@ view Replay(spot: Spot, step: Int, on.choose: Int) {
     restart if running
 
     for next in replay_steps(spot, helm.islands[spot.island]) {
-      await on.choose(next)
+      on.choose(next)
       await sleep(130ms)
     }
   }
