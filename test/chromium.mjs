@@ -91,6 +91,8 @@ export async function with_tab(found, steps) {
     browser.kill();
     server.close();
     await closed;
-    fs.rmSync(profile, { recursive: true, force: true, maxRetries: 5 });
+
+    // Chromium's helpers may still be writing here. Unlike `rmSync`, this looks again at each retry.
+    await fs.promises.rm(profile, { recursive: true, force: true, maxRetries: 5 });
   }
 }
